@@ -1,0 +1,53 @@
+// One lap's readings, as the logger wrote them.
+
+// A time on the logger's clock, which needn't start at zero.
+pub type Millis = Int where 0 <= it <= 1_000_000_000_000_000
+
+// A reading is none if it's missing.
+pub data Row {
+  time: Millis,
+  distance: F64?,      // in meters
+  steering: F64?,      // in degrees at the wheel
+  sideways: F64?,      // in g, and positive to the left
+  line: Text? = none,  // the timing line that the car is crossing
+}
+
+// The first row is at the start line, and the last is at the finish.
+pub type Lap { pub readonly rows: List<Row> }
+  claim @rows.size >= 2
+  claim every i in 0..@rows.size, j in i + 1..@rows.size { @rows[i].time < @rows[j].time }
+
+// Why some rows aren't a lap. `row` is an index into them.
+pub type Fault = too_few_rows | time_stalls(row: Size) | distance_falls(row: Size) | never_moves
+
+pub fn Lap.new(take rows: List<Row>) -> Lap {
+  claim if succeeds { identical(result.rows, old rows) }
+
+  if rows.size < 2 { fail Fault.too_few_rows }
+  for row in 1..rows.size {
+    invariant every i in 0..row, j in i + 1..row { rows[i].time < rows[j].time }
+
+    if rows[row].time <= rows[row - 1].time { fail Fault.time_stalls(row) }
+  }
+
+  check_distances(rows)
+  Lap { rows }
+}
+
+// The measured distance adds up the wheels' turns, so it may stand still but it can't fall.
+fn check_distances(rows: [Row]) {
+  var latest: F64? = none, has_moved = false
+  for at, row in rows {
+    distance = row.distance else continue
+    if latest is some(before) {
+      if distance < before { fail Fault.distance_falls(at) }
+      if distance > before { has_moved = true }
+    }
+
+    latest = distance
+  }
+
+  if not has_moved { fail Fault.never_moves }
+}
+
+pub fn Lap.duration(self) -> Int { @rows[@rows.size - 1].time - @rows[0].time }

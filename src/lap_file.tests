@@ -1,0 +1,51 @@
+const header = "time_ms,distance_m,steering_deg,lateral_g,timing_line\n"
+
+fn refusal(text: Str) -> Text {
+  _ = parse(text) catch e { return e.message }
+  "accepted"
+}
+
+test "columns are found by name, and others are ignored" {
+  parsed = parse(
+    "rpm,timing_line,lateral_g,steering_deg,distance_m,time_ms\r\n9000,,0.5,-3,0,100\r\n"
+      + "9100, S1 , -1.25 ,40,2.5,150\r\n"
+  )
+  expect parsed.rows == [
+    Row { time: 100, distance: 0.0, steering: -3.0, sideways: 0.5 },
+    Row { time: 150, distance: 2.5, steering: 40.0, sideways: -1.25, line: "S1" },
+  ]
+  expect parsed.duration() == 50
+}
+
+test "an empty cell and NaN are missing readings" {
+  gap = each("", " ", "NaN", "nan")
+  parsed = parse("{header}0,0,0,0,\n10,{gap},{gap},{gap},\n20,1,0,0,")
+  expect parsed.rows[1] == Row { time: 10, distance: none, steering: none, sideways: none }
+}
+
+test "a reading that no car could give is missing" {
+  rows = parse("{header}0,0,-1440,20,\n10,1,-9999,20.1,").rows
+  expect rows[0].steering == -1440.0 and rows[0].sideways == 20.0
+  expect rows[1].steering is none and rows[1].sideways is none
+}
+
+test "a bad row is refused with its line" {
+  start = "{header}10,5,0,0,\n\n"
+  bad_time = "line 4: time_ms isn't a whole number from 0 to 10^15"
+  expect refusal("{start}{each("", "-1", "20.5", "1000000000000001")},6,0,0,") == bad_time
+  expect refusal("{start}{each(9, 10)},6,0,0,")
+    == "line 4: time_ms isn't later than on the row before"
+  expect refusal("{start}20,,0,0,\n30,4.9,0,0,")
+    == "line 5: distance_m is less than on an earlier row"
+  expect refusal("{start}20,2e9,0,0,") == "line 4: distance_m is over a million kilometers"
+  expect refusal("{start}20,6,left,0,") == "line 4: steering_deg isn't a number"
+  expect refusal("{start}20,6,0,inf,") == "line 4: lateral_g isn't a number"
+  expect refusal("{start}20,6").contains("line 4")
+}
+
+test "a file that isn't a lap is refused" {
+  expect refusal("") == "there's no column named time_ms"
+  expect refusal("time_ms,distance_m\n0,0\n1,1") == "there's no column named steering_deg"
+  expect refusal("{header}0,0,0,0,") == "a lap needs at least two rows"
+  expect refusal("{header}0,7,0,0,\n10,{each("7", "")},0,0,") == "distance_m never increases"
+}
