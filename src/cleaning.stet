@@ -1,0 +1,22 @@
+// Has the old C module clean a lap's readings.
+import ./lap { Lap }
+import ./legacy { Legacy }
+
+// A row after cleaning. Its distance is known or estimated, and counts from the start line.
+pub data Sample { time: lap.Millis, distance: F64, steering: F64?, sideways: F64? }
+
+pub fn clean(raw: Lap) -> List<Sample> {
+  claim result.size == raw.rows.size
+  claim every i in 0..result.size { result[i].time == raw.rows[i].time }
+
+  times = raw.rows.map(row => Int(row.time))
+  distances = Legacy.fill_distances(times, raw.rows.map(row => legacy.to_c(row.distance)))
+  steering = Legacy.clean(times, raw.rows.map(row => legacy.to_c(row.steering)))
+  sideways = Legacy.clean(times, raw.rows.map(row => legacy.to_c(row.sideways)))
+  List.filled_by(raw.rows.size, i => Sample {
+    time: raw.rows[i].time,
+    distance: distances[i] - distances[0],
+    steering: legacy.from_c(steering[i]),
+    sideways: legacy.from_c(sideways[i]),
+  })
+}
