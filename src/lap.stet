@@ -13,12 +13,24 @@ pub data Row {
 }
 
 // The first row is at the start line, and the last is at the finish.
-pub type Lap { pub readonly rows: List<Row> }
+pub type Lap {
+  pub readonly rows: List<Row>,
+  pub readonly lines: Map<Text, Size>,  // the row of each timing line between those two
+}
   claim @rows.size >= 2
   claim every i in 0..@rows.size, j in i + 1..@rows.size { @rows[i].time < @rows[j].time }
+  claim every _, row in @lines { 0 < row < @rows.size - 1 }
+  claim every row in 1..@rows.size - 1 {
+    if @rows[row].line is some(name) { @lines.get(name) == row }
+  }
 
 // Why some rows aren't a lap. `row` is an index into them.
-pub type Fault = too_few_rows | time_stalls(row: Size) | distance_falls(row: Size) | never_moves
+pub type Fault =
+  | too_few_rows
+  | time_stalls(row: Size)
+  | distance_falls(row: Size)
+  | never_moves
+  | line_repeats(row: Size)
 
 pub fn Lap.new(take rows: List<Row>) -> Lap {
   claim if succeeds { identical(result.rows, old rows) }
@@ -31,7 +43,19 @@ pub fn Lap.new(take rows: List<Row>) -> Lap {
   }
 
   check_distances(rows)
-  Lap { rows }
+  lines = index_lines(rows)
+  Lap { rows, lines }
+}
+
+fn index_lines(rows: [Row]) -> Map<Text, Size> {
+  var lines = Map<Text, Size>()
+  for row in 1..rows.size - 1 {
+    name = rows[row].line else continue
+    if lines.has(name) { fail Fault.line_repeats(row) }
+    lines[name] = row
+  }
+
+  lines
 }
 
 // The measured distance adds up the wheels' turns, so it may stand still but it can't fall.

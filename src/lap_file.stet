@@ -74,6 +74,7 @@ fn explain(fault: Fault, line_numbers: [Size]) -> BadFile {
     :time_stalls(row) => bad_line(line_numbers[row], "time_ms isn't later than on the row before")
     :distance_falls(row) => bad_line(line_numbers[row], "distance_m is less than on an earlier row")
     :never_moves => BadFile { message: "distance_m never increases" }
+    :line_repeats(row) => bad_line(line_numbers[row], "this timing line was already crossed")
   }
 }
 

@@ -38,6 +38,8 @@ test "a bad row is refused with its line" {
   expect refusal("{start}20,,0,0,\n30,4.9,0,0,")
     == "line 5: distance_m is less than on an earlier row"
   expect refusal("{start}20,2e9,0,0,") == "line 4: distance_m is over a million kilometers"
+  expect refusal("{start}20,6,0,0,S1\n30,7,0,0,S1\n40,8,0,0,")
+    == "line 5: this timing line was already crossed"
   expect refusal("{start}20,6,left,0,") == "line 4: steering_deg isn't a number"
   expect refusal("{start}20,6,0,inf,") == "line 4: lateral_g isn't a number"
   expect refusal("{start}20,6").contains("line 4")

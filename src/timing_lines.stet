@@ -1,0 +1,63 @@
+// Finds the places where two laps are known to be level: the start, the finish, and the timing
+// lines that both crossed.
+import ./lap { Lap }
+
+// The same place on the track, as an index into each lap.
+pub data Anchor { reference: Size, other: Size }
+
+pub type Conflict = out_of_order(line: Text) | at_an_end(line: Text)
+
+Conflict is Shown {
+  fn text(self) -> Text {
+    match self {
+      :out_of_order(line) => "timing line {line} comes in a different order in the two laps"
+      :at_an_end(line) => "timing line {line} is at an end of one lap, but partway round the other"
+    }
+  }
+}
+
+// Whether the anchors run from the start of both laps to their finish, always moving on in both.
+pub spec fn span(anchors: [Anchor], reference_size: Int, other_size: Int) -> Bool {
+  anchors.size >= 2
+    and anchors[0].reference == 0
+    and anchors[0].other == 0
+    and anchors[anchors.size - 1].reference == reference_size - 1
+    and anchors[anchors.size - 1].other == other_size - 1
+    and every i in 0..anchors.size, j in i + 1..anchors.size {
+      anchors[i].reference < anchors[j].reference and anchors[i].other < anchors[j].other
+    }
+}
+
+// Returns the rows at which the laps are level. A line that only one lap crossed is passed over.
+pub fn anchors(reference: Lap, other: Lap) -> List<Anchor> {
+  claim if succeeds { span(result, reference.rows.size, other.rows.size) }
+
+  check_ends(reference, other)
+  check_ends(other, reference)
+
+  var found: List<Anchor> = [Anchor { reference: 0, other: 0 }]
+  for row in 1..reference.rows.size - 1 {
+    name = reference.rows[row].line else continue
+    other_row = other.lines.get(name) else continue
+    if other_row <= found[found.size - 1].other { fail Conflict.out_of_order(name) }
+    found.push(Anchor { reference: row, other: other_row })
+  }
+
+  found.push(Anchor { reference: reference.rows.size - 1, other: other.rows.size - 1 })
+  found
+}
+
+// A lap's ends are paired with the other's ends, so a line there can't be paired with anything
+// else.
+fn check_ends(one: Lap, another: Lap) {
+  for row in [0, one.rows.size - 1] {
+    if one.rows[row].line is some(name) and another.lines.has(name) {
+      fail Conflict.at_an_end(name)
+    }
+  }
+}
+
+// Returns the timing lines that `one` crossed and `another` didn't.
+pub fn only_in(one: Lap, another: Lap) -> List<Text> {
+  one.lines.keys().filter(name => not another.lines.has(name))
+}
