@@ -3,6 +3,9 @@
 #include <math.h>
 
 #define SMOOTHING_MS 50
+#define POINTS_PER_DEGREE 1.0
+#define POINTS_PER_G 50.0
+#define POINTS_IF_MISSING 5.0
 
 static double median(double a, double b, double c) {
   return fmax(fmin(a, b), fmin(fmax(a, b), c));
@@ -55,4 +58,24 @@ int lt_fill_distance(const int64_t *ms, double *meters, size_t count) {
   for (size_t i = last + 1; i < count; i++)
     meters[i] = meters[last] + speed * (double)(ms[i] - ms[last]);
   return 0;
+}
+
+static double channel_mismatch(double a, double b, double weight) {
+  return isnan(a) || isnan(b) ? POINTS_IF_MISSING : fabs(a - b) * weight;
+}
+
+double lt_mismatch(double steering_a, double sideways_a, double steering_b, double sideways_b) {
+  return channel_mismatch(steering_a, steering_b, POINTS_PER_DEGREE) +
+         channel_mismatch(sideways_a, sideways_b, POINTS_PER_G);
+}
+
+void lt_stretch(const double *a, size_t a_count, const double *b, size_t b_count, int64_t *partners) {
+  size_t k = 0;
+  partners[0] = 0;
+  for (size_t i = 1; i + 1 < a_count; i++) {
+    double target = a[i] / a[a_count - 1] * b[b_count - 1];
+    while (k + 1 < b_count && (b[k] + b[k + 1]) / 2 < target) k++;
+    partners[i] = (int64_t)k;
+  }
+  partners[a_count - 1] = (int64_t)b_count - 1;
 }

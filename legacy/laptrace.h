@@ -17,4 +17,12 @@ void lt_smooth(const int64_t *ms, const double *in, double *out, size_t count);
  * speed before the first or after the last. Returns -1 if fewer than two are known, or else 0. */
 int lt_fill_distance(const int64_t *ms, double *meters, size_t count);
 
+/* Scores how unlike two moments are: a point for each degree of steering between them, and for
+ * each 0.02 g of sideways force. A channel that either lacks scores 5 points. */
+double lt_mismatch(double steering_a, double sideways_a, double steering_b, double sideways_b);
+
+/* Stretches lap b evenly over lap a: partners[i] becomes the point of b that's nearest to the same
+ * share of its lap as a[i]. Distances start at 0 and end above it. Each lap has two points or more. */
+void lt_stretch(const double *a, size_t a_count, const double *b, size_t b_count, int64_t *partners);
+
 #endif

@@ -19,3 +19,19 @@ static F64List legacy_fill_distances(IntSlice times, F64Slice meters) {
   if (lt_fill_distance(times.data, filled.data, filled.size) != 0) abort();
   return filled;
 }
+
+// lap_file.stet limits each reading, so a score is under 5,000 points.
+static U32List legacy_score(double steering, double sideways, F64Slice their_steering, F64Slice their_sideways) {
+  uint32_t *scores = stet_allocate(their_steering.size * sizeof(uint32_t));
+  for (size_t i = 0; i < their_steering.size; i++) {
+    double points = lt_mismatch(steering, sideways, their_steering.data[i], their_sideways.data[i]);
+    scores[i] = (uint32_t)(points * 100 + 0.5);
+  }
+  return (U32List){scores, their_steering.size};
+}
+
+static IntList legacy_stretch(F64Slice reference, F64Slice other) {
+  int64_t *partners = stet_allocate(reference.size * sizeof(int64_t));
+  lt_stretch(reference.data, reference.size, other.data, other.size, partners);
+  return (IntList){partners, reference.size};
+}
