@@ -2,6 +2,16 @@
 // lap, the index of the other lap's point that's at the same place on the track.
 import ./grid { Grid }
 import ./legacy { Legacy }
+import ./scoring { Scorer }
+import ./warp
+
+// What it costs to repeat or skip a point, in hundredths of a mismatch point. If it's much lower,
+// the alignment chases noise and differences in driving. If it's much higher, it ignores gentle
+// bends.
+const penalty = 1500
+
+// How far the drift may wander and come back within a sector, in points. That's 100 m or more.
+const slack = 400
 
 // Whether the partners go from the other lap's start to its finish without ever running backward.
 pub spec fn runs_forward(partners: [Int], laps: Grid) -> Bool {
@@ -9,6 +19,33 @@ pub spec fn runs_forward(partners: [Int], laps: Grid) -> Bool {
     and partners[0] == 0
     and partners[partners.size - 1] == laps.other.size - 1
     and every i in 0..partners.size, j in i..partners.size { partners[i] <= partners[j] }
+}
+
+// The new method. Each sector is warped by itself, so the timing lines can't come apart.
+pub fn by_warping(laps: Grid) -> List<Int> {
+  claim runs_forward(result, laps)
+  claim every anchor in laps.anchors { result[anchor.reference] == anchor.other }
+
+  scorer = Scorer(laps.other)
+  var partners: List<Int> = [0]
+  for k in 1..laps.anchors.size {
+    start = laps.anchors[k - 1]
+    end = laps.anchors[k]
+    sector = warp.Table {
+      rows: end.reference - start.reference + 1,
+      columns: end.other - start.other + 1,
+      penalty,
+      slack,
+    }
+
+    path = sector.cheapest_path((row, from, to) => {
+      scorer.against(laps.reference[start.reference + row], start.other + from, start.other + to)
+    })
+
+    partners.append(path[1..].map(column => start.other + column))
+  }
+
+  partners
 }
 
 // The old method, which ignores the readings and the timing lines.
