@@ -1,0 +1,52 @@
+import ./driving { Drive }
+
+fn gains(found: Comparison) -> List<Int> { found.splits.map(split => split.gain()) }
+
+test "a lap gains nothing on itself" {
+  driven = Drive { noise_seed: 1 }.lap()
+  found = compare(driven, driven)
+  expect found.splits.map(split => split.shape)
+    == [:straight, :left, :straight, :right, :straight, :left, :straight]
+  expect gains(found) == [0, 0, 0, 0, 0, 0, 0]
+  expect found.mismatch == Mismatch { warped: 0.0, stretched: 0.0 }
+}
+
+// The largest error in any section, given that all of `total` belongs to one bend.
+fn worst_error(found: [Int], bend: Size, total: Int) -> Int {
+  errors =
+    List.filled_by(found.size, at => (found[at] - if at == 2 * bend + 1 { total } else { 0 }).abs())
+  errors.max() else panic("a lap has a section")
+}
+
+test "time lost lands in the right corner, wherever either car's wheels spin" {
+  set_time_limit(120s)
+  slow_bend = Size(each(0..3))
+  spin_bend = Size(each(0..3))
+  (our_spin, their_spin) = each((0.0, 15.0), (15.0, 0.0))
+  reference = Drive { spin_bend, spin: our_spin, noise_seed: 1 }.lap()
+  other = Drive {
+    slow_bend,
+    slowdown: 0.2,
+    spin_bend,
+    spin: their_spin,
+    tire_error: 0.004,
+    noise_seed: 2,
+  }.lap()
+
+  total = reference.duration() - other.duration()
+  expect total < -400
+
+  // 40 ms is about a meter at these speeds.
+  found = compare(reference, other)
+  expect found.splits.size == 7 and gains(found).sum() == total
+  expect worst_error(gains(found), slow_bend, total) <= 40
+  expect worst_error(found.splits.map(split => split.stretched_gain()), slow_bend, total) > 100
+  expect found.mismatch is some(mismatch) and mismatch.warped < mismatch.stretched
+}
+
+test "loggers may run at different rates" {
+  reference = Drive { every_ms: 5 }.lap()
+  other = Drive { every_ms: 100, slow_bend: 1, slowdown: 0.2, spin: 8.0 }.lap()
+  expect worst_error(gains(compare(reference, other)), 1, reference.duration() - other.duration())
+    <= 40
+}
