@@ -1,5 +1,6 @@
 // Works out where one lap gained and lost time on another.
 import ./alignment
+import ./gaps
 import ./grid { Grid }
 import ./lap { Lap, Millis }
 import ./scoring { Mismatch }
@@ -17,7 +18,8 @@ pub data Split {
   to: F64,
   reference: Visit,
   other: Visit,
-  stretched: Visit,  // the other lap's visit, according to the old method
+  stretched: Visit,            // the other lap's visit, according to the old method
+  is_uncertain: Bool = false,  // either lap has readings missing here
 }
 
 // The milliseconds that the other lap gained here. A loss is negative.
@@ -40,9 +42,15 @@ pub fn compare(reference: Lap, other: Lap) -> Comparison {
   warped = alignment.by_warping(laps)
   stretched = alignment.by_stretching(laps)
 
+  our_step = gaps.longest_step(reference)
+  their_step = gaps.longest_step(other)
   var splits = List<Split>()
   for section in sections.divide(track(laps, warped)) {
-    splits.push(measure(laps, section, warped, stretched))
+    split = measure(laps, section, warped, stretched)
+    is_uncertain = gaps.any_between(
+      reference, our_step, split.reference.entry, split.reference.exit,
+    ) or gaps.any_between(other, their_step, split.other.entry, split.other.exit)
+    splits.push(Split { ..split, is_uncertain })
   }
 
   Comparison { splits, mismatch: scoring.mismatch_left(laps, warped, stretched) }

@@ -1,4 +1,5 @@
 import ./driving { Drive }
+import ./lap { Row }
 
 fn gains(found: Comparison) -> List<Int> { found.splits.map(split => split.gain()) }
 
@@ -49,4 +50,44 @@ test "loggers may run at different rates" {
   other = Drive { every_ms: 100, slow_bend: 1, slowdown: 0.2, spin: 8.0 }.lap()
   expect worst_error(gains(compare(reference, other)), 1, reference.duration() - other.duration())
     <= 40
+}
+
+type Outage = steering | sideways | both | distance | whole_rows
+
+// Loses readings from `from` to `to` meters.
+fn with_outage(drive: Drive, outage: Outage, from: F64, to: F64) -> Lap {
+  Lap(drive.rows().filter_map(row => {
+    if not (row.distance is some(at) and from <= at <= to) { return row }
+    match outage {
+      :steering => Row { ..row, steering: none }
+      :sideways => Row { ..row, sideways: none }
+      :both => Row { ..row, steering: none, sideways: none }
+      :distance => Row { ..row, distance: none }
+      :whole_rows => none
+    }
+  }))
+}
+
+fn uncertain_sections(found: Comparison) -> List<Int> {
+  List.filled_by(found.splits.size, at => Int(at)).filter(at => found.splits[at].is_uncertain)
+}
+
+test "a gap in either lap marks its own section, and no other" {
+  set_time_limit(120s)
+  whole = Drive { noise_seed: 1 }.lap()
+  patchy = with_outage(Drive { spin: 8.0, noise_seed: 2 }, each(Outage.all), 355.0, 375.0)
+  found = if each(true, false) { compare(whole, patchy) } else { compare(patchy, whole) }
+  expect uncertain_sections(found) == [3]
+}
+
+test "a corner that one lap lost is still listed, and the others are still right" {
+  set_time_limit(120s)
+  whole = Drive { noise_seed: 1 }.lap()
+  slow = Drive { slow_bend: 2, slowdown: 0.2, spin: 8.0, noise_seed: 2 }
+  patchy = with_outage(slow, each(Outage.all), 300.0, 430.0)
+  found = if each(true, false) { compare(whole, patchy) } else { compare(patchy, whole) }
+  expect found.splits.size == 7 and uncertain_sections(found) == [2, 3, 4]
+
+  certain = found.splits.map(split => if split.is_uncertain { 0 } else { split.gain() })
+  expect worst_error(certain, 2, gains(found).sum()) <= 40
 }

@@ -1,6 +1,7 @@
 // Resamples two laps at even steps of measured distance, so that neither the car's speed nor the
 // logger's rate affects how they line up.
 import ./cleaning { Sample }
+import ./gaps
 import ./lap { Lap, Millis }
 import ./timing_lines { Anchor }
 
@@ -26,12 +27,19 @@ pub fn Grid.new(reference: Lap, other: Lap) -> Grid {
   theirs = cleaning.clean(other)
   longer = max(ours[ours.size - 1].distance, theirs[theirs.size - 1].distance)
   spacing = max(finest_spacing, longer / most_steps)
+  our_step = gaps.longest_step(reference)
+  their_step = gaps.longest_step(other)
 
   var our_points: List<Sample> = [ours[0]], their_points: List<Sample> = [theirs[0]]
   var anchors: List<Anchor> = [Anchor { reference: 0, other: 0 }]
   for k in 1..rows.size {
-    add_sector(edit our_points, ours[rows[k - 1].reference..rows[k].reference + 1], spacing)
-    add_sector(edit their_points, theirs[rows[k - 1].other..rows[k].other + 1], spacing)
+    add_sector(
+      edit our_points,
+      ours[rows[k - 1].reference..rows[k].reference + 1],
+      spacing,
+      our_step,
+    )
+    add_sector(edit their_points, theirs[rows[k - 1].other..rows[k].other + 1], spacing, their_step)
     anchors.push(Anchor { reference: our_points.size - 1, other: their_points.size - 1 })
   }
 
@@ -39,15 +47,19 @@ pub fn Grid.new(reference: Lap, other: Lap) -> Grid {
 }
 
 // Adds a point for each step after the sector's first sample, and then its last sample.
-fn add_sector(edit points: List<Sample>, sector: [Sample], spacing: F64) {
+fn add_sector(edit points: List<Sample>, sector: [Sample], spacing: F64, longest_step: Int) {
   require sector.size >= 2
 
   var next = ticks_per_step, from = 0
   for i in 1..sector.size {
     ticks = (sector[i].distance - sector[0].distance) / spacing * F64(ticks_per_step)
     to = ticks.round().to_int() else panic("a lap has a limited number of steps")
+    are_rows_dropped = sector[i].time - sector[i - 1].time > longest_step
     while next < to {
-      points.push(between(sector[i - 1], sector[i], next - from, to - from))
+      point = between(sector[i - 1], sector[i], next - from, to - from)
+      points.push(
+        if are_rows_dropped { Sample { ..point, steering: none, sideways: none } } else { point }
+      )
       next += ticks_per_step
     }
 

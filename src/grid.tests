@@ -33,6 +33,11 @@ test "nothing is interpolated from a missing reading" {
   expect found.map(point => point.steering) == [0.0, 0.0, none, none, none, 0.0]
 }
 
+test "no reading is made up where rows were dropped" {
+  found = points([row(0, 0.0), row(100, 0.4), row(300, 0.8), row(400, 1.2)])
+  expect found.map(point => point.steering) == [0.0, 0.0, none, none, 0.0, 0.0]
+}
+
 test "a very long lap has no more points than one of 10 km" {
   expect points([row(0, 0.0), row(1_000_000_000_000_000, each(1e4, 1e9))]).size == 40_001
 }

@@ -1,0 +1,32 @@
+// Finds where a lap's readings are missing: an empty cell, or rows that the logger dropped.
+import ./lap { Lap, Row }
+
+// Returns the longest time between two rows that doesn't mean that one was dropped. Dropping a row
+// doubles the usual step, so this is halfway to that.
+pub fn longest_step(logged: Lap) -> Int {
+  var steps =
+    List.filled_by(logged.rows.size - 1, i => logged.rows[i + 1].time - logged.rows[i].time)
+  steps.sort()
+  steps[(steps.size - 1) / 2] * 3 / 2
+}
+
+fn is_complete(row: Row) -> Bool {
+  row.distance is not none and row.steering is not none and row.sideways is not none
+}
+
+// A gap runs from the last good row to the next, since all that's between them is a guess.
+fn is_gap(before: Row, after: Row, longest: Int) -> Bool {
+  not is_complete(before) or not is_complete(after) or after.time - before.time > longest
+}
+
+// Whether a gap touches the time from `entry` to `exit`. `longest` is the lap's longest step.
+pub fn any_between(logged: Lap, longest: Int, entry: Int, exit: Int) -> Bool {
+  rows = logged.rows
+  first = rows.partition_point(row => row.time < entry)
+  for i in max(first, 1)..rows.size {
+    if rows[i - 1].time > exit { break }
+    if is_gap(rows[i - 1], rows[i], longest) { return true }
+  }
+
+  false
+}
