@@ -4,8 +4,10 @@
 import cli
 import io
 import system
+import ./comparison
 import ./lap { Lap }
 import ./lap_file
+import ./report
 
 // Lines up two laps, and prints where LAP gained and lost time on REFERENCE. Each is a CSV file
 // with the columns time_ms, distance_m, steering_deg, lateral_g and timing_line.
@@ -23,7 +25,11 @@ fn read_lap(file: cli.File) -> Lap {
 fn run(options: Options) {
   reference = read_lap(options.reference)
   other = read_lap(options.other)
-  io.write_stdout("{reference.duration() - other.duration()} ms gained\n") catch e {
+  found = comparison.compare(reference, other) catch conflict {
+    fail Failure.bad_laps("{conflict}")
+  }
+
+  io.write_stdout(report.text(reference, other, found)) catch e {
     fail Failure.write_failed("the output is incomplete: {e}")
   }
 }

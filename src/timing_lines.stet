@@ -61,3 +61,7 @@ fn check_ends(one: Lap, another: Lap) {
 pub fn only_in(one: Lap, another: Lap) -> List<Text> {
   one.lines.keys().filter(name => not another.lines.has(name))
 }
+
+pub fn in_both(one: Lap, another: Lap) -> List<Text> {
+  one.lines.keys().filter(name => another.lines.has(name))
+}
