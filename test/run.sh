@@ -1,7 +1,32 @@
 #!/bin/sh
-# Runs the built program, $PROGRAM, on real files.
+# Runs the built program, $PROGRAM, on the example laps and on a very large pair.
 set -eu
+examples=$(dirname "$0")/../examples
 
-printf 'time_ms,distance_m,steering_deg,lateral_g,timing_line\n0,0,0,0,\n1000,50,0,0,\n' > lap.csv
-"$PROGRAM" lap.csv lap.csv > report
-grep -q 'a tie' report
+# Checks the Gain column of the file `report`: the corner named $1 has the whole difference in lap
+# times and the other sections have none, each to within 40 ms, and they add up exactly.
+expect_loss_in() {
+  difference=$(($(tail -n 1 "$2" | cut -d, -f1) - $(tail -n 1 "$3" | cut -d, -f1)))
+  test "$difference" -lt -300
+  awk -v corner="$1" -v difference="$difference" '
+    $1 == "straight" || $1 ~ /^T[0-9]/ {
+      gain = $1 == "straight" ? $6 : $7
+      total += gain
+      error = gain - ($1 == corner ? difference : 0)
+      if (error < -40 || error > 40) { print "wrong gain: " $0; is_wrong = 1 }
+    }
+    END { exit is_wrong || total != difference }
+  ' report
+}
+
+"$PROGRAM" "$examples/reference.csv" "$examples/wheelspin.csv" > report
+expect_loss_in T2 "$examples/reference.csv" "$examples/wheelspin.csv"
+test "$(grep uncertain report | cut -d' ' -f1)" = T4
+
+# 25 km at 1,000 rows a second, with no timing line to help.
+make_long_lap() { awk -v corners=50 -v every_ms=1 -v lines=0 "$@" -f "$examples/make_lap.awk"; }
+make_long_lap > reference.csv
+make_long_lap -v slow=30 -v spin=10 -v seed=2 > lap.csv
+"$PROGRAM" reference.csv lap.csv > report
+expect_loss_in T30 reference.csv lap.csv
+test "$(grep -c '^T[0-9]' report)" = 50
