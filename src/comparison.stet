@@ -1,7 +1,7 @@
 // Works out where one lap gained and lost time on another.
 import ./alignment
 import ./gaps
-import ./grid { Grid }
+import ./grid { Grid, StepLimit }
 import ./lap { Lap, Millis }
 import ./scoring { Mismatch }
 import ./sections { Section, Shape, Spot }
@@ -29,7 +29,7 @@ pub fn Split.stretched_gain(self) -> Int { @reference.duration() - @stretched.du
 
 pub data Comparison { splits: List<Split>, mismatch: Mismatch? }
 
-pub fn compare(reference: Lap, other: Lap) -> Comparison {
+pub fn compare(reference: Lap, other: Lap, most_steps: StepLimit = grid.usual_steps) -> Comparison {
   claim if succeeds {
     result.splits.sum(split => split.gain()) == reference.duration() - other.duration()
   }
@@ -38,7 +38,7 @@ pub fn compare(reference: Lap, other: Lap) -> Comparison {
     result.splits.sum(split => split.stretched_gain()) == reference.duration() - other.duration()
   }
 
-  laps = Grid(reference, other)
+  laps = Grid(reference, other, most_steps)
   warped = alignment.by_warping(laps)
   stretched = alignment.by_stretching(laps)
 

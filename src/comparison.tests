@@ -91,3 +91,82 @@ test "a corner that one lap lost is still listed, and the others are still right
   certain = found.splits.map(split => if split.is_uncertain { 0 } else { split.gain() })
   expect worst_error(certain, 2, gains(found).sum()) <= 40
 }
+
+// Odd laps: a car that stands still or leaps ahead, a clock that stalls for years, and many gaps.
+table Wait | ms: Int {
+  short    | 1
+  usual    | 100
+  years    | 100_000_000_000
+}
+
+table Travel | meters: F64 {
+  still      | 0.0
+  creep      | 0.01
+  step       | 0.25
+  leap       | 7.0
+}
+
+table Turn | g: F64? {
+  left     | 20.0
+  right    | -1.0
+  level    | 0.0
+  missing  | none
+}
+
+data Step { wait: Wait, travel: Travel, turn: Turn, has_distance: Bool, is_line: Bool }
+type Steps = List<Step> where it.size <= 16
+
+// The nth timing line of one lap matches the other's nth. Only the last two rows are sure to move.
+fn odd_lap(steps: Steps) -> Lap {
+  var rows = List<Row>(), time = 0, distance = 0.0, lines = 0
+  for at, step in steps {
+    is_line = step.is_line and at > 0
+    lines += Int(is_line)
+    rows.push(Row {
+      time,
+      distance: if step.has_distance { distance } else { none },
+      steering: step.turn.g.map(g => 72.0 * g),
+      sideways: step.turn.g,
+      line: if is_line { "S{lines}" } else { none },
+    })
+
+    time += step.wait.ms
+    distance += step.travel.meters
+  }
+
+  rows.push(Row { time, distance, steering: 0.0, sideways: 0.0 })
+  rows.push(Row { time: time + 100, distance: distance + 0.1, steering: 0.0, sideways: 0.0 })
+  Lap(rows)
+}
+
+fn is_missing_during(logged: Lap, visit: Visit) -> Bool {
+  logged.rows.any(row => {
+    visit.entry <= row.time <= visit.exit and (row.distance is none or row.steering is none)
+  })
+}
+
+test "the rules hold on odd laps" (ours: Steps, theirs: Steps) {
+  set_time_limit(120s)
+  reference = odd_lap(ours)
+  other = odd_lap(theirs)
+
+  // A distance that's estimated over years is huge, and a full grid is too large for a test.
+  most_steps = 300
+  laps = Grid(reference, other, most_steps)
+  partners = alignment.by_warping(laps)
+  pairs =
+    List.filled_by(partners.size, at => (laps.reference[at].time, laps.other[partners[at]].time))
+  expect pairs.map(pair => pair.0).is_sorted() and pairs.map(pair => pair.1).is_sorted()
+  for name, row in reference.lines {
+    other_row = other.lines.get(name) else continue
+    expect pairs.has((reference.rows[row].time, other.rows[other_row].time))
+  }
+
+  found = compare(reference, other, most_steps)
+  expect gains(found).sum() == reference.duration() - other.duration()
+  for split in found.splits {
+    if is_missing_during(reference, split.reference) or is_missing_during(other, split.other) {
+      expect split.is_uncertain
+    }
+  }
+}

@@ -8,7 +8,10 @@ import ./timing_lines { Anchor }
 // Points are a quarter of a meter apart. On a lap of over 10 km they're further apart, which keeps
 // the time and memory that the alignment takes the same.
 const finest_spacing = 0.25
-const most_steps = 40_000.0
+pub const usual_steps = 40_000
+
+// The most steps that a lap is divided into. Only tests pass a lower one.
+pub type StepLimit = Int where 1 <= it <= usual_steps
 
 // Positions are whole numbers of ticks, so that times can be interpolated exactly.
 const ticks_per_step = 1024
@@ -21,12 +24,12 @@ pub type Grid {
 }
   claim timing_lines.span(@anchors, @reference.size, @other.size)
 
-pub fn Grid.new(reference: Lap, other: Lap) -> Grid {
+pub fn Grid.new(reference: Lap, other: Lap, most_steps: StepLimit = usual_steps) -> Grid {
   rows = timing_lines.anchors(reference, other)
   ours = cleaning.clean(reference)
   theirs = cleaning.clean(other)
   longer = max(ours[ours.size - 1].distance, theirs[theirs.size - 1].distance)
-  spacing = max(finest_spacing, longer / most_steps)
+  spacing = max(finest_spacing, longer / F64(most_steps))
   our_step = gaps.longest_step(reference)
   their_step = gaps.longest_step(other)
 
