@@ -1,6 +1,6 @@
 // Finds the places where two laps are known to be level: the start, the finish, and the timing
 // lines that both crossed.
-import ./lap { Lap }
+import ./lap { Lap, Row }
 
 // The same place on the track, as an index into each lap.
 pub data Anchor { reference: Size, other: Size }
@@ -28,9 +28,20 @@ pub spec fn span(anchors: [Anchor], reference_size: Int, other_size: Int) -> Boo
     }
 }
 
+pub spec fn is_same_line(one: Row, another: Row) -> Bool {
+  one.line is not none and one.line == another.line
+}
+
 // Returns the rows at which the laps are level. A line that only one lap crossed is passed over.
 pub fn anchors(reference: Lap, other: Lap) -> List<Anchor> {
   claim if succeeds { span(result, reference.rows.size, other.rows.size) }
+  claim if succeeds {
+    every i in 1..reference.rows.size - 1, j in 1..other.rows.size - 1 {
+      if is_same_line(reference.rows[i], other.rows[j]) {
+        result.has(Anchor { reference: i, other: j })
+      }
+    }
+  }
 
   check_ends(reference, other)
   check_ends(other, reference)

@@ -89,8 +89,15 @@ fn next_row(above: Costs, low: Int, scores: [u32], penalty: Int) -> (Costs, List
 }
 
 fn Table.trace_back(self, marks: [List<u8>]) -> List<Int> {
+  claim result.size == @rows and result[0] == 0 and result[@rows - 1] == @columns - 1
+  claim every i in 0..@rows, j in i..@rows { result[i] <= result[j] }
+
   var path = List.filled(@rows, @columns - 1), column = @columns - 1
   for row in reverse 0..@rows - 1 {
+    invariant path.size == @rows and path[@rows - 1] == @columns - 1
+    invariant column == path[row] and @low(row) <= column <= @high(row)
+    invariant every i in row..@rows, j in i..@rows { path[i] <= path[j] }
+
     low = @low(row)
     is_repeated = (marks[row + 1][column - @low(row + 1)] & repeats) != 0
     column = min(if is_repeated or column == low { column } else { column - 1 }, @high(row))
