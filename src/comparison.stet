@@ -5,6 +5,7 @@ import ./grid { Grid, StepLimit }
 import ./lap { Lap, Millis }
 import ./scoring { Mismatch }
 import ./sections { Section, Shape, Spot }
+import ./timing_lines
 
 // When a lap entered and left a section, by its own clock.
 pub data Visit { entry: Millis, exit: Millis }
@@ -29,6 +30,34 @@ pub fn Split.stretched_gain(self) -> Int { @reference.duration() - @stretched.du
 
 pub data Comparison { splits: List<Split>, mismatch: Mismatch? }
 
+// Whether the splits take each lap from its start to its finish, with no hole, overlap or step
+// back.
+spec fn account_for(splits: [Split], reference: Lap, other: Lap) -> Bool {
+  splits.size >= 1
+    and splits[0].reference.entry == reference.rows[0].time
+    and splits[0].other.entry == other.rows[0].time
+    and splits[splits.size - 1].reference.exit == reference.rows[reference.rows.size - 1].time
+    and splits[splits.size - 1].other.exit == other.rows[other.rows.size - 1].time
+    and (every split in splits {
+      split.reference.entry <= split.reference.exit and split.other.entry <= split.other.exit
+    })
+    and every i in 1..splits.size {
+      splits[i - 1].reference.exit == splits[i].reference.entry
+        and splits[i - 1].other.exit == splits[i].other.entry
+    }
+}
+
+// Whether a split ends on the same side of a timing line in both laps, given when each crossed it.
+spec fn Split.respects_line(self, ours: Int, theirs: Int) -> Bool {
+  not (@reference.exit < ours and @other.exit > theirs)
+    and not (@reference.exit > ours and @other.exit < theirs)
+}
+
+spec fn Split.lacks_reading(self, reference: Lap, other: Lap) -> Bool {
+  gaps.lacks_reading(reference, @reference.entry, @reference.exit)
+    or gaps.lacks_reading(other, @other.entry, @other.exit)
+}
+
 pub fn compare(reference: Lap, other: Lap, most_steps: StepLimit = grid.usual_steps) -> Comparison {
   claim if succeeds {
     result.splits.sum(split => split.gain()) == reference.duration() - other.duration()
@@ -38,6 +67,23 @@ pub fn compare(reference: Lap, other: Lap, most_steps: StepLimit = grid.usual_st
     result.splits.sum(split => split.stretched_gain()) == reference.duration() - other.duration()
   }
 
+  claim if succeeds { account_for(result.splits, reference, other) }
+
+  // No time is moved across a timing line.
+  claim if succeeds {
+    every i in 1..reference.rows.size - 1, j in 1..other.rows.size - 1, split in result.splits {
+      if timing_lines.is_same_line(reference.rows[i], other.rows[j]) {
+        split.respects_line(reference.rows[i].time, other.rows[j].time)
+      }
+    }
+  }
+
+  claim if succeeds {
+    every split in result.splits {
+      if split.lacks_reading(reference, other) { split.is_uncertain }
+    }
+  }
+
   laps = Grid(reference, other, most_steps)
   warped = alignment.by_warping(laps)
   stretched = alignment.by_stretching(laps)
@@ -45,7 +91,24 @@ pub fn compare(reference: Lap, other: Lap, most_steps: StepLimit = grid.usual_st
   our_step = gaps.longest_step(reference)
   their_step = gaps.longest_step(other)
   var splits = List<Split>()
-  for section in sections.divide(track(laps, warped)) {
+  parts = sections.divide(track(laps, warped))
+  for k, section in parts {
+    invariant splits.size == k
+    invariant every i in 0..k {
+      splits[i].reference.entry == laps.reference[parts[i].from].time
+        and splits[i].reference.exit == laps.reference[parts[i].to].time
+        and splits[i].other.entry == laps.other[warped[parts[i].from]].time
+        and splits[i].other.exit == laps.other[warped[parts[i].to]].time
+    }
+
+    invariant every split in splits {
+      if split.lacks_reading(reference, other) { split.is_uncertain }
+    }
+
+    invariant splits.sum(split => split.gain()) == gain_until(laps, warped, end_of(parts[..k]))
+    invariant splits.sum(split => split.stretched_gain())
+      == gain_until(laps, stretched, end_of(parts[..k]))
+
     split = measure(laps, section, warped, stretched)
     is_uncertain = gaps.any_between(
       reference, our_step, split.reference.entry, split.reference.exit,
@@ -54,6 +117,17 @@ pub fn compare(reference: Lap, other: Lap, most_steps: StepLimit = grid.usual_st
   }
 
   Comparison { splits, mismatch: scoring.mismatch_left(laps, warped, stretched) }
+}
+
+spec fn end_of(parts: [Section]) -> Int {
+  if parts.size == 0 { 0 } else { parts[parts.size - 1].to }
+}
+
+// The time gained from the start line to the reference lap's point `at`.
+spec fn gain_until(laps: Grid, partners: [Int], at: Int) -> Int {
+  laps.reference[at].time
+    - laps.reference[0].time
+    - (laps.other[partners[at]].time - laps.other[0].time)
 }
 
 // The other lap fills the reference's gaps, so that a corner isn't lost with its readings.

@@ -19,8 +19,24 @@ fn is_gap(before: Row, after: Row, longest: Int) -> Bool {
   not is_complete(before) or not is_complete(after) or after.time - before.time > longest
 }
 
+// Whether a row from `entry` to `exit` has an empty cell.
+pub spec fn lacks_reading(logged: Lap, entry: Int, exit: Int) -> Bool {
+  any row in logged.rows {
+    entry <= row.time <= exit
+      and (row.distance is none or row.steering is none or row.sideways is none)
+  }
+}
+
 // Whether a gap touches the time from `entry` to `exit`. `longest` is the lap's longest step.
 pub fn any_between(logged: Lap, longest: Int, entry: Int, exit: Int) -> Bool {
+  claim result == any i in 1..logged.rows.size {
+    logged.rows[i - 1].time <= exit
+      and entry <= logged.rows[i].time
+      and is_gap(logged.rows[i - 1], logged.rows[i], longest)
+  }
+
+  claim if lacks_reading(logged, entry, exit) { result }
+
   rows = logged.rows
   first = rows.partition_point(row => row.time < entry)
   for i in max(first, 1)..rows.size {

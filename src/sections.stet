@@ -30,7 +30,11 @@ pub fn divide(spots: [Spot]) -> List<Section> {
   claim cover(result, spots.size)
 
   var sections = List<Section>(), at: Size = 0
-  for corner in corners(spots) {
+  found = corners(spots)
+  for k, corner in found {
+    invariant at == if k == 0 { 0 } else { found[k - 1].to }
+    invariant if k == 0 { sections.is_empty() } else { cover(sections, at + 1) }
+
     if length(spots, at, corner.from) >= shortest_straight {
       sections.push(Section { shape: :straight, from: at, to: corner.from })
       sections.push(corner)
@@ -54,8 +58,14 @@ pub fn divide(spots: [Spot]) -> List<Section> {
 }
 
 fn corners(spots: [Spot]) -> List<Section> {
+  claim every corner in result { corner.from <= corner.to < spots.size }
+  claim every i in 1..result.size { result[i - 1].to < result[i].from }
+
   var found = List<Section>(), from: Size = 0
   for to in 0..spots.size {
+    invariant from <= to and every corner in found { corner.from <= corner.to < from }
+    invariant every i in 1..found.size { found[i - 1].to < found[i].from }
+
     shape = shape_at(spots[to])
     if to + 1 < spots.size and shape_at(spots[to + 1]) == shape { continue }
 
