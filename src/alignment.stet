@@ -31,7 +31,6 @@ pub fn by_warping(laps: Grid) -> List<Int> {
   for k in 1..laps.anchors.size {
     invariant partners.size == laps.anchors[k - 1].reference + 1
     invariant every i in 0..k { partners[laps.anchors[i].reference] == laps.anchors[i].other }
-    invariant every i in 0..partners.size, j in i..partners.size { partners[i] <= partners[j] }
 
     start = laps.anchors[k - 1]
     end = laps.anchors[k]

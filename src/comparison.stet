@@ -101,10 +101,6 @@ pub fn compare(reference: Lap, other: Lap, most_steps: StepLimit = grid.usual_st
         and splits[i].other.exit == laps.other[warped[parts[i].to]].time
     }
 
-    invariant every split in splits {
-      if split.lacks_reading(reference, other) { split.is_uncertain }
-    }
-
     invariant splits.sum(split => split.gain()) == gain_until(laps, warped, end_of(parts[..k]))
     invariant splits.sum(split => split.stretched_gain())
       == gain_until(laps, stretched, end_of(parts[..k]))

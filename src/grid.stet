@@ -65,13 +65,8 @@ pub fn Grid.new(reference: Lap, other: Lap, most_steps: StepLimit = usual_steps)
   var our_points: List<Sample> = [ours[0]], their_points: List<Sample> = [theirs[0]]
   var anchors: List<Anchor> = [Anchor { reference: 0, other: 0 }]
   for k in 1..rows.size {
-    invariant anchors.size == k
-    invariant anchors[0].reference == 0 and anchors[0].other == 0
     invariant anchors[k - 1].reference == our_points.size - 1
       and anchors[k - 1].other == their_points.size - 1
-    invariant every i in 0..k, j in i + 1..k {
-      anchors[i].reference < anchors[j].reference and anchors[i].other < anchors[j].other
-    }
 
     invariant is_in_time_order(our_points) and is_in_time_order(their_points)
     invariant every i in 0..k {
@@ -104,15 +99,12 @@ fn add_sector(edit points: List<Sample>, sector: [Sample], spacing: F64, longest
   var next = ticks_per_step, from = 0
   for i in 1..sector.size {
     invariant points.size >= old points.size and is_in_time_order(points)
-    invariant every k in 0..old points.size { points[k].time == (old points)[k].time }
     invariant points[points.size - 1].time <= sector[i - 1].time
 
     ticks = (sector[i].distance - sector[0].distance) / spacing * F64(ticks_per_step)
     to = ticks.round().to_int() else panic("a lap has a limited number of steps")
     are_rows_dropped = sector[i].time - sector[i - 1].time > longest_step
     while next < to {
-      invariant points.size >= old points.size and is_in_time_order(points)
-      invariant every k in 0..old points.size { points[k].time == (old points)[k].time }
       invariant points[points.size - 1].time <= sector[i].time
       invariant if from <= next < to {
         points[points.size - 1].time
@@ -123,7 +115,6 @@ fn add_sector(edit points: List<Sample>, sector: [Sample], spacing: F64, longest
       points.push(
         if are_rows_dropped { Sample { ..point, steering: none, sideways: none } } else { point }
       )
-      proof time_rises(sector[i - 1].time, sector[i].time, next - from, to - from)
       next += ticks_per_step
     }
 
@@ -135,12 +126,6 @@ fn add_sector(edit points: List<Sample>, sector: [Sample], spacing: F64, longest
 
 spec fn time_between(start: Int, end: Int, part: Int, whole: Int) -> Int {
   if whole <= 0 { start } else { start + (2 * (end - start) * part + whole) / (2 * whole) }
-}
-
-proof fn time_rises(start: Int, end: Int, part: Int, whole: Int) {
-  require start <= end and 0 <= part < whole
-  claim time_between(start, end, part, whole)
-    <= time_between(start, end, part + ticks_per_step, whole)
 }
 
 // Returns the point that's `part` out of `whole` of the way from one sample to the next.

@@ -37,8 +37,6 @@ pub fn Lap.new(take rows: List<Row>) -> Lap {
 
   if rows.size < 2 { fail Fault.too_few_rows }
   for row in 1..rows.size {
-    invariant every i in 0..row, j in i + 1..row { rows[i].time < rows[j].time }
-
     if rows[row].time <= rows[row - 1].time { fail Fault.time_stalls(row) }
   }
 

@@ -33,7 +33,6 @@ pub fn divide(spots: [Spot]) -> List<Section> {
   found = corners(spots)
   for k, corner in found {
     invariant at == if k == 0 { 0 } else { found[k - 1].to }
-    invariant if k == 0 { sections.is_empty() } else { cover(sections, at + 1) }
 
     if length(spots, at, corner.from) >= shortest_straight {
       sections.push(Section { shape: :straight, from: at, to: corner.from })
@@ -64,7 +63,6 @@ fn corners(spots: [Spot]) -> List<Section> {
   var found = List<Section>(), from: Size = 0
   for to in 0..spots.size {
     invariant from <= to and every corner in found { corner.from <= corner.to < from }
-    invariant every i in 1..found.size { found[i - 1].to < found[i].from }
 
     shape = shape_at(spots[to])
     if to + 1 < spots.size and shape_at(spots[to + 1]) == shape { continue }

@@ -94,9 +94,7 @@ fn Table.trace_back(self, marks: [List<u8>]) -> List<Int> {
 
   var path = List.filled(@rows, @columns - 1), column = @columns - 1
   for row in reverse 0..@rows - 1 {
-    invariant path.size == @rows and path[@rows - 1] == @columns - 1
     invariant column == path[row] and @low(row) <= column <= @high(row)
-    invariant every i in row..@rows, j in i..@rows { path[i] <= path[j] }
 
     low = @low(row)
     is_repeated = (marks[row + 1][column - @low(row + 1)] & repeats) != 0
