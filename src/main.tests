@@ -1,5 +1,5 @@
 // These tests run the real main on a simulated machine.
-import server/scenarios { CommandResult, run_command, write_file }
+import server/scenarios { CommandResult, run_command, start_command, write_file }
 
 fn with_tool(scene: fn()) { scenarios.run(main, autostart: false, scene) }
 
@@ -95,5 +95,14 @@ test "a file that's missing or isn't a lap is named" with scenarios {
     expect run_command("x a")
       == CommandResult { exit_code: 2, stderr: "lapalign: x: no such file or folder\n" }
     expect run_command("a").exit_code == 2
+  })
+}
+
+test "a report that can't be written ends with 3" with scenarios {
+  with_tool(() => {
+    write_lap("a", "0,0,0,0,\n1000,5,0,0,")
+    process = start_command("a a")
+    process.close_output()
+    expect process.wait_for_exit(1m) == 3
   })
 }
