@@ -12,3 +12,16 @@
 4. A stretch in which either lap has missing readings is marked as uncertain.
 5. Time that I lost in a corner shows up in that corner, even when wheel spin has made the distance drift.
 6. Both methods' mismatch is scored by the same C code, on the same points.
+
+## Other rules
+- A corner is at least 10 m with 0.25 g or more to one side, reaching 0.5 g. Corners are numbered as they're found in the reference lap, so the numbers may differ from the track's own. Where the reference lacks the force, the other lap's is used, and where both do, the section is listed as an uncertain straight.
+- A straight of under 20 m joins the next corner, or the last one at the finish. Two corners to the same side that are that close are one.
+- Steering beyond 1,440 degrees or a force beyond 20 g counts as a missing reading.
+- Rows count as dropped where the time between two is over 1.5 times that lap's median.
+- A gap runs from the last complete row to the next, and marks every section that it touches. Missing distances are estimated from the time, and count as a gap too.
+- Cleaning takes the median of three readings, and then the mean of those within 50 ms.
+- Timing lines are matched by name. One that only one lap crossed is listed and not used. Laps are refused if they cross lines in different orders, if one crosses a line twice between its ends, or if a line at one lap's end is partway round the other.
+- A lap is refused if its distance never increases, or is over a million kilometers. Times run from 0 to 10^15 ms.
+- Laps are compared every 0.25 m, or at 40,000 points if the longer is over 10 km, so a gain is only as exact as the time between two points.
+- Between two timing lines, drift in one direction may be of any size. Drift that goes one way and comes back is followed for 400 points, which is 100 m or more.
+- The mismatch only counts the points where both methods have steering and force for both laps. The old stretch ignores timing lines, as it always did.
