@@ -92,6 +92,16 @@ test "a corner that one lap lost is still listed, and the others are still right
   expect worst_error(certain, 2, gains(found).sum()) <= 40
 }
 
+test "a lap that loses four rows in five for most of its length is marked from there on" {
+  set_time_limit(120s)
+  whole = Drive { noise_seed: 1 }.lap()
+  rows = Drive { noise_seed: 2 }.rows()
+  finish = rows[rows.size - 1].time
+  thinned = Lap(rows.filter(row => row.time <= 3000 or row.time % 100 == 0 or row.time == finish))
+  found = if each(true, false) { compare(whole, thinned) } else { compare(thinned, whole) }
+  expect uncertain_sections(found) == [1, 2, 3, 4, 5, 6]
+}
+
 // Odd laps: a car that stands still or leaps ahead, a clock that stalls for years, and many gaps.
 table Wait | ms: Int {
   short    | 1

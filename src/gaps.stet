@@ -1,13 +1,31 @@
 // Finds where a lap's readings are missing: an empty cell, or rows that the logger dropped.
 import ./lap { Lap, Row }
 
+// A logger shows its rate by keeping it up for this many steps. Over fewer, jitter would count for
+// too much.
+const run_steps = 10
+
 // Returns the longest time between two rows that doesn't mean that one was dropped. Dropping a row
-// doubles the usual step, so this is halfway to that.
+// doubles the logger's step, so this is halfway to that. The median alone would take a lap that
+// lost most of its rows for one from a slower logger.
 pub fn longest_step(logged: Lap) -> Int {
+  var longest = median_step(logged) * 3 / 2
+  for end in run_steps..logged.rows.size {
+    run = logged.rows[end - run_steps..end + 1]
+
+    // A timing line may have a row of its own, between two that are on the logger's beat.
+    if run.any(row => row.line is not none) { continue }
+    longest = min(longest, (run[run_steps].time - run[0].time) * 3 / (2 * run_steps))
+  }
+
+  longest
+}
+
+fn median_step(logged: Lap) -> Int {
   var steps =
     List.filled_by(logged.rows.size - 1, i => logged.rows[i + 1].time - logged.rows[i].time)
   steps.sort()
-  steps[(steps.size - 1) / 2] * 3 / 2
+  steps[(steps.size - 1) / 2]
 }
 
 fn is_complete(row: Row) -> Bool {
