@@ -58,6 +58,10 @@ spec fn Split.lacks_reading(self, reference: Lap, other: Lap) -> Bool {
     or gaps.lacks_reading(other, @other.entry, @other.exit)
 }
 
+spec fn Visit.touches_gap(self, logged: Lap, longest_step: Int) -> Bool {
+  gaps.touches_gap(logged, longest_step, @entry, @exit)
+}
+
 pub fn compare(reference: Lap, other: Lap, most_steps: StepLimit = grid.usual_steps) -> Comparison {
   claim if succeeds {
     result.splits.sum(split => split.gain()) == reference.duration() - other.duration()
@@ -81,6 +85,15 @@ pub fn compare(reference: Lap, other: Lap, most_steps: StepLimit = grid.usual_st
   claim if succeeds {
     every split in result.splits {
       if split.lacks_reading(reference, other) { split.is_uncertain }
+    }
+  }
+
+  // Dropped rows mark a section too, and nothing but a gap does.
+  claim if succeeds {
+    every split in result.splits {
+      split.is_uncertain
+        == (split.reference.touches_gap(reference, gaps.longest_step(reference))
+          or split.other.touches_gap(other, gaps.longest_step(other)))
     }
   }
 

@@ -9,6 +9,16 @@ const run_steps = 10
 // doubles the logger's step, so this is halfway to that. The median alone would take a lap that
 // lost most of its rows for one from a slower logger.
 pub fn longest_step(logged: Lap) -> Int {
+  // Once a logger has kept up a rate anywhere in the lap, losing even one row at that rate shows.
+  claim every end in 10..logged.rows.size, step: Int {
+    if keeps_rate(logged.rows, end, step) { result < 2 * step }
+  }
+
+  // A step that's at most half as long again as the shortest is never taken for a loss.
+  claim every step: Int {
+    if has_no_step_under(logged.rows, step) { result >= step * 3 / 2 }
+  }
+
   var longest = median_step(logged) * 3 / 2
   for end in run_steps..logged.rows.size {
     run = logged.rows[end - run_steps..end + 1]
@@ -19,6 +29,16 @@ pub fn longest_step(logged: Lap) -> Int {
   }
 
   longest
+}
+
+// Whether the ten steps up to the row `end` average `step` ms or less, and cross no timing line.
+spec fn keeps_rate(rows: [Row], end: Int, step: Int) -> Bool {
+  rows[end].time - rows[end - 10].time <= 10 * step
+    and every i in end - 10..end + 1 { rows[i].line is none }
+}
+
+spec fn has_no_step_under(rows: [Row], step: Int) -> Bool {
+  every i in 1..rows.size { rows[i].time - rows[i - 1].time >= step }
 }
 
 fn median_step(logged: Lap) -> Int {
@@ -39,20 +59,28 @@ fn is_gap(before: Row, after: Row, longest: Int) -> Bool {
 
 // Whether a row from `entry` to `exit` has an empty cell.
 pub spec fn lacks_reading(logged: Lap, entry: Int, exit: Int) -> Bool {
-  any row in logged.rows {
-    entry <= row.time <= exit
-      and (row.distance is none or row.steering is none or row.sideways is none)
+  any row in logged.rows { entry <= row.time <= exit and has_empty_cell(row) }
+}
+
+spec fn has_empty_cell(row: Row) -> Bool {
+  row.distance is none or row.steering is none or row.sideways is none
+}
+
+// Whether the time from `entry` to `exit` touches a step that's over `longest`, or that has an
+// empty cell at either end.
+pub spec fn touches_gap(logged: Lap, longest: Int, entry: Int, exit: Int) -> Bool {
+  any i in 1..logged.rows.size {
+    logged.rows[i - 1].time <= exit
+      and entry <= logged.rows[i].time
+      and (logged.rows[i].time - logged.rows[i - 1].time > longest
+        or has_empty_cell(logged.rows[i - 1])
+        or has_empty_cell(logged.rows[i]))
   }
 }
 
 // Whether a gap touches the time from `entry` to `exit`. `longest` is the lap's longest step.
 pub fn any_between(logged: Lap, longest: Int, entry: Int, exit: Int) -> Bool {
-  claim result == any i in 1..logged.rows.size {
-    logged.rows[i - 1].time <= exit
-      and entry <= logged.rows[i].time
-      and is_gap(logged.rows[i - 1], logged.rows[i], longest)
-  }
-
+  claim result == touches_gap(logged, longest, entry, exit)
   claim if lacks_reading(logged, entry, exit) { result }
 
   rows = logged.rows
