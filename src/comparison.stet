@@ -63,6 +63,7 @@ spec fn Visit.touches_gap(self, logged: Lap, longest_step: Int) -> Bool {
 }
 
 pub fn compare(reference: Lap, other: Lap, most_steps: StepLimit = grid.usual_steps) -> Comparison {
+  claim fails == timing_lines.cannot_coincide(reference, other)
   claim if succeeds {
     result.splits.sum(split => split.gain()) == reference.duration() - other.duration()
   }

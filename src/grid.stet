@@ -42,6 +42,7 @@ spec fn has_same_ends(points: [Sample], logged: Lap) -> Bool {
 }
 
 pub fn Grid.new(reference: Lap, other: Lap, most_steps: StepLimit = usual_steps) -> Grid {
+  claim fails == timing_lines.cannot_coincide(reference, other)
   claim if succeeds {
     has_same_ends(result.reference, reference) and has_same_ends(result.other, other)
   }

@@ -19,7 +19,7 @@ pub type Lap {
 }
   claim @rows.size >= 2
   claim every i in 0..@rows.size, j in i + 1..@rows.size { @rows[i].time < @rows[j].time }
-  claim every _, row in @lines { 0 < row < @rows.size - 1 }
+  claim every name, row in @lines { 0 < row < @rows.size - 1 and @rows[row].line == name }
   claim every row in 1..@rows.size - 1 {
     if @rows[row].line is some(name) { @lines.get(name) == row }
   }

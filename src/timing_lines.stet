@@ -32,8 +32,30 @@ pub spec fn is_same_line(one: Row, another: Row) -> Bool {
   one.line is not none and one.line == another.line
 }
 
+// Whether no forward alignment could pair the laps' ends, and each line that they share.
+pub spec fn cannot_coincide(reference: Lap, other: Lap) -> Bool {
+  ends_partway_round(reference, other)
+    or ends_partway_round(other, reference)
+    or any i in 1..reference.rows.size - 1, j in i + 1..reference.rows.size - 1 {
+      crossing(other, reference.rows[i]) is some(first)
+        and crossing(other, reference.rows[j]) is some(second)
+        and second <= first
+    }
+}
+
+spec fn ends_partway_round(one: Lap, another: Lap) -> Bool {
+  crossing(another, one.rows[0]) is not none
+    or crossing(another, one.rows[one.rows.size - 1]) is not none
+}
+
+// Where `logged` crosses the timing line that's on another lap's row.
+spec fn crossing(logged: Lap, row: Row) -> Size? {
+  if row.line is some(name) { logged.lines.get(name) } else { none }
+}
+
 // Returns the rows at which the laps are level. A line that only one lap crossed is passed over.
 pub fn anchors(reference: Lap, other: Lap) -> List<Anchor> {
+  claim fails == cannot_coincide(reference, other)
   claim if succeeds { span(result, reference.rows.size, other.rows.size) }
   claim if succeeds {
     every i in 1..reference.rows.size - 1, j in 1..other.rows.size - 1 {
