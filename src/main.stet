@@ -23,6 +23,14 @@ fn read_lap(file: cli.File) -> Lap {
 }
 
 fn run(options: Options) {
+  // All that's printed is the report on the comparison, unchanged and with its laps in the same
+  // order.
+  claim if succeeds {
+    any comparison.compare(ours, theirs, _) returned compared {
+      io.printed() == report.text(ours, theirs, compared).bytes
+    }
+  }
+
   reference = read_lap(options.reference)
   other = read_lap(options.other)
   found = comparison.compare(reference, other) catch conflict {
