@@ -1,4 +1,5 @@
 // These tests run the real main on a simulated machine.
+import random
 import server/scenarios { CommandResult, run_command, start_command, write_file }
 
 fn with_tool(scene: fn()) { scenarios.run(main, autostart: false, scene) }
@@ -104,5 +105,135 @@ test "a report that can't be written ends with 3" with scenarios {
     process = start_command("a a")
     process.close_output()
     expect process.wait_for_exit(1m) == 3
+  })
+}
+
+// The rest of this file checks the printed report against what was put in the files, without the
+// help of any of the program's code.
+
+// A made-up lap. Its times count from its start, though the file's don't.
+data Logged {
+  csv: Text = "",
+  duration: Int = 0,
+  gaps: List<(Int, Int)> = [],
+  crossings: Map<Text, Int> = Map(),
+}
+
+// Writes a row every 100 ms or so, and changes direction at every sixth. The first dozen rows show
+// the logger's rate. `damage` in 100 of the cells are empty, and as many of the later steps are
+// long.
+fn random_lap(edit rng: random.Rng, damage: Int) -> Logged {
+  var times: List<Int> = [0], logged = Logged {}
+  for row in 1..20 + rng.below(20) {
+    is_dropped = row > 12 and rng.below(100) < damage
+    step = if is_dropped {
+      [151, 200, 90_000][rng.below(3)]
+    } else if row > 12 {
+      100 + rng.below(51)
+    } else {
+      100
+    }
+
+    times.push(times[row - 1] + step)
+    if is_dropped { logged.gaps.push((times[row - 1], times[row])) }
+  }
+
+  start = rng.below(1_000_000)
+  var distance = 0, force = 0
+  for row, time in times {
+    if row % 6 == 0 { force = rng.below(3) - 1 }
+    logged.csv.add("{start + time},")
+    for reading in [distance, 60 * force, force] {
+      is_empty = rng.below(100) < damage
+      logged.csv.add(if is_empty { "," } else { "{reading}," })
+      if is_empty {
+        logged.gaps.push((times[max(row - 1, 0)], times[min(row + 1, times.size - 1)]))
+      }
+    }
+
+    if row > 12 and row % 4 == 0 and row < times.size - 1 and rng.below(3) > 0 {
+      logged.csv.add("S{row}")
+      logged.crossings["S{row}"] = time
+    }
+
+    logged.csv.add("\n")
+    logged.duration = time
+    distance += rng.below(9)
+  }
+
+  logged
+}
+
+data Printed { reference: Int, other: Int, gain: Int, old_gain: Int, is_marked: Bool }
+
+fn read_printed(line: Str) -> Printed {
+  numbers = line.words().filter_map(word => word.to_int())
+  [reference, other, gain, old_gain] = numbers.last_items(4) else panic("a row lacks a number")
+  Printed { reference, other, gain, old_gain, is_marked: line.ends_with("  uncertain") }
+}
+
+fn Logged.has_gap(self, entry: Int, duration: Int) -> Bool {
+  @gaps.any(((from, to)) => from <= entry + duration and entry <= to)
+}
+
+fn check_report(stdout: Str, reference: Logged, other: Logged) {
+  gain = reference.duration - other.duration
+  verdict = if gain == 0 {
+    "a tie"
+  } else {
+    "{gain.abs()} ms {if gain > 0 { "faster" } else { "slower" }}"
+  }
+
+  [headline, listing, anchored, ..] =
+    stdout.split_text("\n\n").list() else panic("a part is missing")
+  expect headline.ends_with(": {verdict}")
+
+  in_both = reference.crossings.keys().filter(name => other.crossings.has(name))
+  expect anchored.lines()[0] == "Anchored at: {(["start"] + in_both + ["finish"]).join(", ")}"
+
+  var rows = listing.lines()[1..].map(read_printed)
+  expect rows.pop() == Printed {
+    reference: reference.duration,
+    other: other.duration,
+    gain,
+    old_gain: gain,
+    is_marked: false,
+  }
+
+  expect rows.sum(row => row.gain) == gain and rows.sum(row => row.old_gain) == gain
+
+  var ours = 0, theirs = 0
+  for row in rows {
+    expect row.reference >= 0 and row.other >= 0 and row.gain == row.reference - row.other
+    expect row.is_marked
+      == (reference.has_gap(ours, row.reference) or other.has_gap(theirs, row.other))
+
+    ours += row.reference
+    theirs += row.other
+    for name in in_both {
+      expect (ours - reference.crossings[name]).sign() * (theirs - other.crossings[name]).sign()
+        >= 0
+    }
+  }
+
+  expect ours == reference.duration and theirs == other.duration
+}
+
+type Damage = Int where 0 <= it <= 4
+
+test "the printed gains add up, and just the sections with gaps are marked" (
+  damage: Damage,
+  seed: u64,
+) with scenarios {
+  set_time_limit(120s)
+  var rng = random.new(seed)
+  reference = random_lap(edit rng, damage)
+  other = random_lap(edit rng, damage)
+  with_tool(() => {
+    write_lap("a", reference.csv)
+    write_lap("b", other.csv)
+    ran = run_command("a b")
+    expect ran.exit_code == 0 and ran.stderr == ""
+    check_report(ran.stdout, reference, other)
   })
 }
