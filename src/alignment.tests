@@ -32,3 +32,33 @@ test "the new method follows the steering" {
 test "a timing line holds even if the steering says otherwise" {
   expect by_warping(Grid(flick(20, line_at: 22), flick(30, line_at: 10)))[22] == 10
 }
+
+// A step of 0 is a car that stands still between two timing lines.
+type Quarters = Int where 0 <= it <= 12
+type Steps = List<Quarters> where it.size <= 30
+
+// Returns the distance of each point. One more step, at `moves_at`, keeps the lap from being empty.
+fn distances(steps: Steps, moves_at: u8) -> List<F64> {
+  var all = copy steps[..], found: List<F64> = [0.0]
+  all.insert(Int(moves_at) % (steps.size + 1), 1)
+  for at, step in all { found.push(found[at] + 0.25 * F64(step)) }
+  found
+}
+
+test "the old stretch pairs each point with the nearest to the same share of the other lap" (
+  ours: Steps,
+  theirs: Steps,
+  moves_at: u8,
+) {
+  reference = distances(ours, moves_at)
+  other = distances(theirs, moves_at)
+  partners = Legacy.stretch(reference, other)
+  expect partners.size == reference.size and partners.is_sorted()
+  expect partners.first() == 0 and partners.last() == other.size - 1
+
+  scale = other[other.size - 1] / reference[reference.size - 1]
+  for at in 1..reference.size - 1 {
+    misses = other.map(meters => (meters - reference[at] * scale).abs())
+    expect misses.all(miss => misses[partners[at]] <= miss + 1e-9)
+  }
+}
