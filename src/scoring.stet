@@ -23,23 +23,50 @@ pub fn Scorer.against(self, point: Sample, from: Int, to: Int) -> List<u32> {
 // The mean mismatch that each method leaves, in points.
 pub data Mismatch { warped: F64, stretched: F64 }
 
-// So that neither method gains by pairing a point with a gap, this only counts the points at which
-// both have every reading. Returns none if there are no such points.
+// Returns none if there's no point at which both methods can be scored.
 pub fn mismatch_left(laps: Grid, warped: [Int], stretched: [Int]) -> Mismatch? {
-  scorer = Scorer(laps.other)
-  var warped_total = 0, stretched_total = 0, count = 0
-  for at, point in laps.reference {
-    if not [point, laps.other[warped[at]], laps.other[stretched[at]]].all(has_readings) { continue }
-    warped_total += scorer.against(point, warped[at], warped[at] + 1)[0]
-    stretched_total += scorer.against(point, stretched[at], stretched[at] + 1)[0]
-    count += 1
+  claim (result is none) == (scorable_points(laps, warped, stretched).size == 0)
+
+  // Each figure is its own method's, and the two come from one function on the same points.
+  claim before mean_mismatch(_, _, scored) { scored == scorable_points(laps, warped, stretched) }
+  claim if result is some(found) {
+    (any mean_mismatch(_, partners, _) returned mean {
+      partners == warped and identical(mean, found.warped)
+    })
+      and any mean_mismatch(_, partners, _) returned mean {
+        partners == stretched and identical(mean, found.stretched)
+      }
   }
 
-  if count == 0 { return none }
+  points = scorable_points(laps, warped, stretched)
+  if points.is_empty() { return none }
   Mismatch {
-    warped: F64(warped_total) / F64(100 * count),
-    stretched: F64(stretched_total) / F64(100 * count),
+    warped: mean_mismatch(laps, warped, points),
+    stretched: mean_mismatch(laps, stretched, points),
   }
+}
+
+// So that neither method gains by pairing a point with a gap, this only returns the reference lap's
+// points at which both have every reading.
+fn scorable_points(laps: Grid, warped: [Int], stretched: [Int]) -> List<Int> {
+  var points = List<Int>()
+  for at, point in laps.reference {
+    if [point, laps.other[warped[at]], laps.other[stretched[at]]].all(has_readings) {
+      points.push(at)
+    }
+  }
+
+  points
+}
+
+fn mean_mismatch(laps: Grid, partners: [Int], points: [Int]) -> F64 {
+  scorer = Scorer(laps.other)
+  var total = 0
+  for at in points {
+    total += scorer.against(laps.reference[at], partners[at], partners[at] + 1)[0]
+  }
+
+  F64(total) / F64(100 * points.size)
 }
 
 fn has_readings(point: Sample) -> Bool { point.steering is not none and point.sideways is not none }

@@ -1,3 +1,6 @@
+import random
+import ./alignment
+import ./comparison
 import ./lap { Lap, Row }
 
 fn point(steering: F64?, sideways: F64?) -> Sample {
@@ -31,4 +34,74 @@ test "a point that either method pairs with a gap counts for neither" {
 
 test "there's no score without readings" {
   expect mismatch_left(Grid(steered([0.0, 0.0]), steered([none, none])), [0, 1], [0, 1]) is none
+}
+
+// The model follows legacy/laptrace.h, and shares nothing with the C code. It doesn't round.
+fn plain_score(one: Sample, another: Sample) -> F64 {
+  degrees = distance_between(one.steering, another.steering)
+  force = distance_between(one.sideways, another.sideways)
+  (degrees else 5.0) + (force.map(g => g / 0.02) else 5.0)
+}
+
+fn distance_between(one: F64?, another: F64?) -> F64? { ((try one) - (try another)).abs() }
+
+// A score is rounded to the nearest hundredth.
+fn rounds_from(found: F64, exact: F64) -> Bool { (found - exact).abs() <= 0.005 + 1e-9 }
+
+type Percent = Int where 0 <= it <= 100
+
+fn random_reading(edit rng: random.Rng, limit: F64, missing: Percent) -> F64? {
+  if rng.below(100) < missing { none } else { limit * (2.0 * rng.float() - 1.0) }
+}
+
+test "scores agree with a plain model" (missing: Percent, seed: u64) {
+  var rng = random.new(seed)
+  points = List.filled_by(9, _ => {
+    point(random_reading(edit rng, 1440.0, missing), random_reading(edit rng, 20.0, missing))
+  })
+
+  from = rng.below(9)
+  for at, score in Scorer(points).against(points[0], from, 9) {
+    expect rounds_from(F64(score) / 100.0, plain_score(points[0], points[from + at]))
+  }
+}
+
+test "the most unlike readings that a file can hold have their score" {
+  expect Scorer([point(-1440.0, -20.0)]).against(point(1440.0, 20.0), 0, 1) == [488_000]
+}
+
+fn random_lap(edit rng: random.Rng, missing: Percent) -> Lap {
+  Lap(List.filled_by(2 + rng.below(20), i => Row {
+    time: 100 * i,
+    distance: F64(i) + 0.9 * rng.float(),
+    steering: random_reading(edit rng, 90.0, missing),
+    sideways: random_reading(edit rng, 2.0, missing),
+  }))
+}
+
+type Share = Percent where it <= 30
+
+test "a comparison scores both methods alike, on the same points" (missing: Share, seed: u64) {
+  var rng = random.new(seed)
+  reference = random_lap(edit rng, missing)
+  other = random_lap(edit rng, missing)
+  laps = Grid(reference, other)
+  warped = alignment.by_warping(laps)
+  stretched = alignment.by_stretching(laps)
+
+  var warped_total = 0.0, stretched_total = 0.0, count = 0
+  for at, ours in laps.reference {
+    three = [ours, laps.other[warped[at]], laps.other[stretched[at]]]
+    if three.any(sample => sample.steering is none or sample.sideways is none) { continue }
+    warped_total += plain_score(ours, three[1])
+    stretched_total += plain_score(ours, three[2])
+    count += 1
+  }
+
+  found = comparison.compare(reference, other).mismatch
+  expect (found is none) == (count == 0)
+  if found is some(mismatch) {
+    expect rounds_from(mismatch.warped, warped_total / F64(count))
+    expect rounds_from(mismatch.stretched, stretched_total / F64(count))
+  }
 }
