@@ -1,6 +1,7 @@
 # Notes
 
 ## Open questions
+- Rule 5 isn't met when the laps turn in at different places. To the steering and sideways force that SPEC.md aligns by, a late turn-in looks just like wheel spin, so time moves between the corner and the straight before it. Nor is it met when the wheels stop dead across turn-in. README.md has the sizes. Does the logger have a position that doesn't depend on the driver or the wheels, such as GPS?
 - The team's C module wasn't supplied. legacy/ is a stand-in, written from SPEC.md's one sentence about it. Does the real one clean and score in the same way?
 - SPEC.md gives no file format. A lap is read as a CSV file, which README.md describes. What does the team's logger write?
 - SPEC.md gives no track map, so corners are found from the sideways force, and run from turn-in to exit. Braking in a straight line counts toward the straight before the corner. Should it count toward the corner?

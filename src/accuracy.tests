@@ -1,0 +1,80 @@
+// Finds how near the gains are to the truth when two laps aren't driven or measured alike.
+// README.md quotes these limits.
+import ./comparison
+import ./driving { Drive, Lock }
+
+// Returns each section's gain, less what was really gained between the same places on the track.
+fn errors(reference: Drive, other: Drive) -> List<Int> {
+  ours = reference.positions()
+  theirs = other.positions()
+  found = comparison.compare(reference.lap(), other.lap())
+  expect found.splits.size == 7
+  found.splits.map(split => {
+    entry = time_at(theirs, ours[split.reference.entry])
+    exit = time_at(theirs, ours[split.reference.exit])
+    split.gain() - (split.reference.duration() - (exit - entry))
+  })
+}
+
+fn time_at(positions: [F64], place: F64) -> Int {
+  min(positions.partition_point(at => at < place), positions.size - 1)
+}
+
+fn worst(found: [Int]) -> Int {
+  found.map(error => error.abs()).max() else panic("a lap has a section")
+}
+
+const tidy = Drive { hairpin_radius: 18.0, noise_seed: 1 }
+const slow = Drive { ..tidy, slow_bend: 1, slowdown: 0.1, noise_seed: 2 }
+const spinning = Drive { ..slow, spin: 15.0, tire_error: 0.004 }
+
+// Tries each of the two as the reference.
+fn errors_against_tidy(drive: Drive) -> List<Int> {
+  if each(true, false) { errors(tidy, drive) } else { errors(drive, tidy) }
+}
+
+test "wheels that lock under braking don't move time, even if spin makes up the distance" {
+  set_time_limit(120s)
+  bend = Size(each(0..3))
+  turn_in = tidy.bends()[bend].from
+  (lock, spin) = each(
+    (Lock { from: turn_in - 30.0, to: turn_in - 10.0, slip: 1.0 }, 0.0),
+    (Lock { from: turn_in - 10.0, to: turn_in + 10.0, slip: 0.5 }, 10.0),
+  )
+  expect worst(errors_against_tidy(Drive { ..slow, lock, spin_bend: bend, spin })) <= 40
+}
+
+// The distance stands still, so the lap has no point at which to start the corner.
+test "wheels that stop dead across turn-in move time there, but no more than they stopped for" {
+  set_time_limit(120s)
+  sliding = Drive { ..slow, lock: Lock { from: 317.0, to: 327.0, slip: 1.0 } }
+  stopped_for = sliding.positions().count(at => 317.0 <= at <= 327.0)
+  found = errors_against_tidy(sliding)
+  expect worst(found[2..4]) <= stopped_for
+  expect worst(found[..2] + [found[2] + found[3]] + found[4..]) <= 40
+}
+
+test "small differences in driving and in the sensors don't move time" {
+  set_time_limit(120s)
+  base = each(slow, spinning)
+  drive = each(
+    Drive { ..base, late_turn_in: 0.5 },
+    Drive { ..base, extra_steering: 0.1 },
+    Drive { ..base, steering_error: 2.0 },
+    Drive { ..base, force_error: 0.05 },
+  )
+  expect worst(errors_against_tidy(drive)) <= 40
+}
+
+// This is a known limit, which NOTES.md asks about. The 40 ms only holds for the two together.
+test "a late turn-in only moves time between a corner and the straight before it" {
+  set_time_limit(120s)
+  late_turn_in = each(2.0, 5.0)
+  drive = Drive { ..each(slow, spinning), late_turn_in }
+  found = errors_against_tidy(drive)
+  for number, bend in drive.bends() {
+    (straight, corner) = (found[2 * number], found[2 * number + 1])
+    delay = drive.positions().count(at => bend.from <= at < bend.from + late_turn_in)
+    expect corner.abs() <= delay + 40 and (straight + corner).abs() <= 40
+  }
+}
