@@ -78,3 +78,9 @@ test "a late turn-in only moves time between a corner and the straight before it
     expect corner.abs() <= delay + 40 and (straight + corner).abs() <= 40
   }
 }
+
+test "a steering sensor that's off center doesn't move time" {
+  set_time_limit(120s)
+  drive = Drive { ..each(slow, spinning), steering_error: each(10.0, -30.0) }
+  expect worst(errors_against_tidy(drive)) <= 40
+}

@@ -1,5 +1,6 @@
 // Ways to line up two laps. An alignment is a list of *partners*: for each point of the reference
 // lap, the index of the other lap's point that's at the same place on the track.
+import ./cleaning { Sample }
 import ./grid { Grid }
 import ./legacy { Legacy }
 import ./scoring { Scorer }
@@ -12,6 +13,9 @@ const penalty = 1500
 
 // How far the drift may wander and come back within a sector, in points. That's 100 m or more.
 const slack = 400
+
+// With no more sideways force than this, in g, the car is taken to be running straight.
+const straight_g = 0.25
 
 // Whether the partners go from the other lap's start to its finish without ever running backward.
 pub spec fn runs_forward(partners: [Int], laps: Grid) -> Bool {
@@ -26,7 +30,7 @@ pub fn by_warping(laps: Grid) -> List<Int> {
   claim runs_forward(result, laps)
   claim every anchor in laps.anchors { result[anchor.reference] == anchor.other }
 
-  scorer = Scorer(laps.other)
+  scorer = Scorer(recentered(laps.other, laps.reference))
   var partners: List<Int> = [0]
   for k in 1..laps.anchors.size {
     invariant partners.size == laps.anchors[k - 1].reference + 1
@@ -49,6 +53,27 @@ pub fn by_warping(laps: Grid) -> List<Int> {
   }
 
   partners
+}
+
+// Shifts a lap's steering so that it reads as the reference's does on the straights. A sensor
+// that's off center reaches each angle too early or too late, which the warp would take for drift.
+fn recentered(points: [Sample], reference: [Sample]) -> List<Sample> {
+  ours = steering_center(reference) else return points
+  theirs = steering_center(points) else return points
+  points.map(point => Sample {
+    ..point,
+    steering: point.steering.map(angle => angle + (ours - theirs)),
+  })
+}
+
+// Returns the median steering where the car runs straight, or none if it never does.
+fn steering_center(points: [Sample]) -> F64? {
+  var angles = points.filter_map(point => {
+    if (try point.sideways).abs() <= straight_g { point.steering } else { none }
+  })
+
+  angles.sort_by(angle => angle)
+  angles.get(angles.size / 2)
 }
 
 // The old method, which ignores the readings and the timing lines.

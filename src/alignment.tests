@@ -33,6 +33,18 @@ test "a timing line holds even if the steering says otherwise" {
   expect by_warping(Grid(flick(20, line_at: 22), flick(30, line_at: 10)))[22] == 10
 }
 
+fn sample(steering: F64?, sideways: F64?) -> Sample {
+  Sample { time: 0, distance: 0.0, steering, sideways }
+}
+
+test "steering is recentered by the straights alone, and only if both laps have one" {
+  cornering = [sample(90.0, 1.0), sample(90.0, -1.0), sample(90.0, none), sample(none, 0.0)]
+  points = cornering[..] + [sample(12.0, 0.25)]
+  expect recentered(points, [sample(2.0, 0.0)]).map(point => point.steering)
+    == [80.0, 80.0, 80.0, none, 2.0]
+  expect recentered(points, cornering) == points and recentered(cornering, points) == cornering
+}
+
 // A step of 0 is a car that stands still between two timing lines.
 type Quarters = Int where 0 <= it <= 12
 type Steps = List<Quarters> where it.size <= 30
