@@ -99,6 +99,7 @@ fn add_sector(edit points: List<Sample>, sector: [Sample], spacing: F64, longest
 
   var next = ticks_per_step, from = 0
   for i in 1..sector.size {
+    // The points stay in time order, because none is later than the sample that has been reached.
     invariant points.size >= old points.size and is_in_time_order(points)
     invariant points[points.size - 1].time <= sector[i - 1].time
 
