@@ -37,9 +37,10 @@ test "wheels that lock under braking don't move time, even if spin makes up the 
   set_time_limit(120s)
   bend = Size(each(0..3))
   turn_in = tidy.bends()[bend].from
-  (lock, spin) = each(
-    (Lock { from: turn_in - 30.0, to: turn_in - 10.0, slip: 1.0 }, 0.0),
-    (Lock { from: turn_in - 10.0, to: turn_in + 10.0, slip: 0.5 }, 10.0),
+  spin = each(0.0, 10.0)
+  lock = each(
+    Lock { from: turn_in - 30.0, to: turn_in - 10.0, slip: 1.0 },
+    Lock { from: turn_in - 10.0, to: turn_in + 10.0, slip: 0.5 },
   )
   expect worst(errors_against_tidy(Drive { ..slow, lock, spin_bend: bend, spin })) <= 40
 }
