@@ -33,6 +33,12 @@ fn errors_against_tidy(drive: Drive) -> List<Int> {
   if each(true, false) { errors(tidy, drive) } else { errors(drive, tidy) }
 }
 
+test "a corner that's taken slowly from turn-in to exit keeps all the time that it lost" {
+  set_time_limit(120s)
+  drive = Drive { ..tidy, paces: [1.0, 1.0, each(0.8, 0.6)], noise_seed: 2 }
+  expect worst(errors_against_tidy(drive)) <= 40
+}
+
 test "wheels that lock under braking don't move time, even if spin makes up the distance" {
   set_time_limit(120s)
   bend = Size(each(0..3))

@@ -13,6 +13,8 @@ pub data Drive {
   every_ms: Int = 20,
   slow_bend: Size = 0,
   slowdown: F64 = 0.0,  // the share of its speed that the car gives up at that bend's apex
+  // The share of the car's best speed at which each bend is taken, from turn-in to exit.
+  paces: [F64; 3] = [1.0, 1.0, 1.0],
   spin_bend: Size = 0,
   spin: F64 = 0.0,        // the meters that wheel spin adds on the way out of that bend
   tire_error: F64 = 0.0,  // the share by which the wheels overstate all distances
@@ -50,9 +52,9 @@ fn Drive.curvature(self, at: F64) -> F64 {
 
 fn Drive.speed(self, at: F64) -> F64 {
   var speed = 50.0
-  for bend in @bends() {
+  for number, bend in @bends() {
     away = max(0.0, max(bend.from + 20.0 - at, at - bend.to + 20.0))
-    speed = min(speed, (15.0 * bend.radius.abs() + 16.0 * away).sqrt())
+    speed = min(speed, (15.0 * bend.radius.abs() * @paces[number].powi(2) + 16.0 * away).sqrt())
   }
 
   slow = @bends()[@slow_bend]
