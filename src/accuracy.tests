@@ -1,5 +1,7 @@
 // Finds how near the gains are to the truth when two laps aren't driven or measured alike.
 // README.md quotes these limits.
+import arrays
+import random
 import ./comparison
 import ./driving { Drive, Lock }
 
@@ -37,6 +39,29 @@ test "a corner that's taken slowly from turn-in to exit keeps all the time that 
   set_time_limit(120s)
   drive = Drive { ..tidy, paces: [1.0, 1.0, each(0.8, 0.6)], noise_seed: 2 }
   expect worst(errors_against_tidy(drive)) <= 40
+}
+
+// Each lap has its own pace in every bend, and its own wheel spin.
+fn random_drive(edit rng: random.Rng, track: Drive) -> Drive {
+  Drive {
+    ..track,
+    paces: arrays.map(track.paces, _ => 1.0 - 0.3 * rng.float()),
+    spin_bend: rng.below(3),
+    spin: 15.0 * rng.float(),
+    noise_seed: u64(rng.below(1000)),
+  }
+}
+
+test "the gains are right at whatever pace either lap takes each corner" {
+  set_time_limit(120s)
+  var rng = random.new(u64(each(0..16)))
+  track = Drive {
+    hairpin_radius: 18.0 + 30.0 * rng.float(),
+    sweeper_radius: 50.0 + 100.0 * rng.float(),
+  }
+
+  reference = random_drive(edit rng, track)
+  expect worst(errors(reference, random_drive(edit rng, track))) <= 40
 }
 
 test "wheels that lock under braking don't move time, even if spin makes up the distance" {

@@ -20,6 +20,7 @@ pub data Drive {
   tire_error: F64 = 0.0,  // the share by which the wheels overstate all distances
   noise_seed: u64? = none,
   hairpin_radius: F64 = 25.0,
+  sweeper_radius: F64 = 70.0,
   lock: Lock? = none,
   late_turn_in: F64 = 0.0,    // the meters by which the driver is late to steer into each bend
   extra_steering: F64 = 0.0,  // the share by which the wheel is turned further, as in understeer
@@ -34,7 +35,7 @@ pub fn Drive.bends(self) -> [Bend; 3] {
   [
     Bend { from: 100.0, to: 190.0, radius: 40.0 },
     Bend { from: 320.0, to: 400.0, radius: -@hairpin_radius },
-    Bend { from: 520.0, to: 640.0, radius: 70.0 },
+    Bend { from: 520.0, to: 640.0, radius: @sweeper_radius },
   ]
 }
 
