@@ -3,6 +3,7 @@
 import ./cleaning { Sample }
 import ./grid { Grid }
 import ./legacy { Legacy }
+import ./pace
 import ./scoring { Scorer }
 import ./warp
 
@@ -25,12 +26,24 @@ pub spec fn runs_forward(partners: [Int], laps: Grid) -> Bool {
     and every i in 0..partners.size, j in i..partners.size { partners[i] <= partners[j] }
 }
 
-// The new method. Each sector is warped by itself, so the timing lines can't come apart.
+// The new method. A rough warp shows which corner is which, and so how hard each lap took it. The
+// second warp allows for that.
 pub fn by_warping(laps: Grid) -> List<Int> {
   claim runs_forward(result, laps)
   claim every anchor in laps.anchors { result[anchor.reference] == anchor.other }
 
-  scorer = Scorer(recentered(laps.other, laps.reference))
+  theirs = recentered(laps.other, laps.reference)
+  rough = warp_sectors(laps, pace.capped(laps.reference), pace.capped(theirs))
+  warp_sectors(laps, pace.matched(laps.reference, rough.map(at => theirs[at])), theirs)
+}
+
+// `ours` and `theirs` are the readings to go by at the two laps' points. Each sector is warped by
+// itself, so the timing lines can't come apart.
+fn warp_sectors(laps: Grid, ours: [Sample], theirs: [Sample]) -> List<Int> {
+  claim runs_forward(result, laps)
+  claim every anchor in laps.anchors { result[anchor.reference] == anchor.other }
+
+  scorer = Scorer(theirs)
   var partners: List<Int> = [0]
   for k in 1..laps.anchors.size {
     invariant partners.size == laps.anchors[k - 1].reference + 1
@@ -46,7 +59,7 @@ pub fn by_warping(laps: Grid) -> List<Int> {
     }
 
     path = sector.cheapest_path((row, from, to) => {
-      scorer.against(laps.reference[start.reference + row], start.other + from, start.other + to)
+      scorer.against(ours[start.reference + row], start.other + from, start.other + to)
     })
 
     partners.append(path[1..].map(column => start.other + column))

@@ -20,7 +20,7 @@ static F64List legacy_fill_distances(IntSlice times, F64Slice meters) {
   return filled;
 }
 
-// lap_file.stet limits each reading, so a score is under 5,000 points.
+// lap_file.stet limits each reading, and pace.stet how far it's scaled, so a score fits in 32 bits.
 static U32List legacy_score(double steering, double sideways, F64Slice their_steering, F64Slice their_sideways) {
   uint32_t *scores = stet_allocate(their_steering.size * sizeof(uint32_t));
   for (size_t i = 0; i < their_steering.size; i++) {
