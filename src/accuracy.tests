@@ -116,3 +116,9 @@ test "a steering sensor that's off center doesn't move time" {
   drive = Drive { ..each(slow, spinning), steering_error: each(10.0, -30.0) }
   expect worst(errors_against_tidy(drive)) <= 40
 }
+
+test "a force sensor that's off center doesn't move time" {
+  set_time_limit(120s)
+  drive = Drive { ..each(slow, spinning), force_error: each(0.2, -0.2) }
+  expect worst(errors_against_tidy(drive)) <= 40
+}
