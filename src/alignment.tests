@@ -1,3 +1,5 @@
+import random
+import ./driving { Drive }
 import ./lap { Lap, Row }
 
 fn straight(meters: F64) -> Lap {
@@ -31,6 +33,28 @@ test "the new method follows the steering" {
 
 test "a timing line holds even if the steering says otherwise" {
   expect by_warping(Grid(flick(20, line_at: 22), flick(30, line_at: 10)))[22] == 10
+}
+
+test "where either sensor has its zero makes no difference to the alignment" {
+  set_time_limit(120s)
+  var rng = random.new(u64(each(0..4)))
+  reference = Drive { noise_seed: 1 }.lap()
+  other = Drive { spin_bend: rng.below(3), spin: 15.0 * rng.float(), noise_seed: 2 }
+  miscalibrated = Drive {
+    ..other,
+    steering_error: 60.0 * (rng.float() - 0.5),
+    force_error: 0.4 * (rng.float() - 0.5),
+  }
+
+  // Nothing pins the alignment on a straight, so only the ends of the bends are looked at.
+  laps = Grid(reference, other.lap())
+  expected = by_warping(laps)
+  found = by_warping(Grid(reference, miscalibrated.lap()))
+  for at, point in laps.reference {
+    if point.sideways is some(g) and 0.25 <= g.abs() <= 0.5 {
+      expect (found[at] - expected[at]).abs() <= 1
+    }
+  }
 }
 
 fn sample(steering: F64?, sideways: F64?) -> Sample {
