@@ -16,7 +16,7 @@
 6. Both methods' mismatch is scored by the same C code, on the same points.
 
 ## Other rules
-- A corner is at least 10 m with 0.25 g or more to one side, reaching 0.5 g. Corners are numbered as they're found in the reference lap, so the numbers may differ from the track's own. Where the reference lacks the force, the other lap's is used, and where both do, the section is listed as an uncertain straight.
+- A corner is at least 10 m with 0.25 g or more to one side, reaching 0.5 g, counted from the lap's median on the straights. Corners are numbered as they're found in the reference lap, so the numbers may differ from the track's own. Where the reference lacks the force, the other lap's is used, and where both do, the section is listed as an uncertain straight.
 - A straight of under 20 m joins the next corner, or the last one at the finish. Two corners to the same side that are that close are one.
 - Steering beyond 1,440 degrees or a force beyond 20 g counts as a missing reading.
 - Rows count as dropped where the time between two is over 1.5 times the logger's step. That step is the lap's median, or the mean of its quickest ten steps in a row away from a timing line, whichever is less.
@@ -26,6 +26,6 @@
 - A lap is refused if its distance never increases, or is over a million kilometers. Times run from 0 to 10^15 ms.
 - Laps are compared every 0.25 m, or at 40,000 points if the longer is over 10 km, so a gain is only as exact as the time between two points.
 - Between two timing lines, drift in one direction may be of any size. Drift that goes one way and comes back is followed for 400 points, which is 100 m or more.
-- Before warping, the second lap's steering is shifted so that the two laps have the same median where the force is within 0.25 g. If either has no such readings, it's left alone. The mismatch that's printed is of the unshifted readings, for both methods.
+- Before warping, the second lap's steering and force are each shifted so that the two laps have the same median where the force is within 0.25 g. If either has no such point with both readings, they're left alone. The mismatch that's printed is of the unshifted readings, for both methods.
 - The laps are warped twice. The first warp caps the force at 0.5 g. The second scales the reference's force to the other lap's, by their means within 15 m of each point. The mismatch that's printed is of neither the capped nor the scaled force.
 - The mismatch only counts the points where both methods have steering and force for both laps. The old stretch ignores timing lines, as it always did.

@@ -68,25 +68,35 @@ fn warp_sectors(laps: Grid, ours: [Sample], theirs: [Sample]) -> List<Int> {
   partners
 }
 
-// Shifts a lap's steering so that it reads as the reference's does on the straights. A sensor
-// that's off center reaches each angle too early or too late, which the warp would take for drift.
+// Shifts a lap's steering and force so that they read as the reference's do on the straights. A
+// sensor that's off center reaches each reading too early or too late, which the warp would take
+// for drift.
 fn recentered(points: [Sample], reference: [Sample]) -> List<Sample> {
-  ours = steering_center(reference) else return points
-  theirs = steering_center(points) else return points
+  ours = center(reference) else return points
+  theirs = center(points) else return points
   points.map(point => Sample {
     ..point,
-    steering: point.steering.map(angle => angle + (ours - theirs)),
+    steering: point.steering.map(angle => angle + (ours.steering - theirs.steering)),
+    sideways: point.sideways.map(g => g + (ours.sideways - theirs.sideways)),
   })
 }
 
-// Returns the median steering where the car runs straight, or none if it never does.
-fn steering_center(points: [Sample]) -> F64? {
-  var angles = points.filter_map(point => {
-    if (try point.sideways).abs() <= straight_g { point.steering } else { none }
-  })
+// What a lap's sensors read where the car runs straight.
+pub data Center { steering: F64, sideways: F64 }
 
-  angles.sort_by(angle => angle)
-  angles.get(angles.size / 2)
+// Returns the median readings on the straights, or none if no point there has both.
+pub fn center(points: [Sample]) -> Center? {
+  straight = points
+    .filter_map(point => Center { steering: try point.steering, sideways: try point.sideways })
+    .filter(readings => readings.sideways.abs() <= straight_g)
+  Center {
+    steering: try median(straight.map(readings => readings.steering)),
+    sideways: try median(straight.map(readings => readings.sideways)),
+  }
+}
+
+fn median(readings: [F64]) -> F64? {
+  readings.sorted_by(reading => reading).get(readings.size / 2)
 }
 
 // The old method, which ignores the readings and the timing lines.

@@ -69,6 +69,11 @@ test "steering is recentered by the straights alone, and only if both laps have 
   expect recentered(points, cornering) == points and recentered(cornering, points) == cornering
 }
 
+test "the force is recentered by the straights too" {
+  points = [sample(0.0, 0.25), sample(90.0, 1.0), sample(90.0, none)]
+  expect recentered(points, [sample(0.0, -0.25)]).map(point => point.sideways) == [-0.25, 0.5, none]
+}
+
 // A step of 0 is a car that stands still between two timing lines.
 type Quarters = Int where 0 <= it <= 12
 type Steps = List<Quarters> where it.size <= 30

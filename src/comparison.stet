@@ -140,11 +140,15 @@ spec fn gain_until(laps: Grid, partners: [Int], at: Int) -> Int {
     - (laps.other[partners[at]].time - laps.other[0].time)
 }
 
-// The other lap fills the reference's gaps, so that a corner isn't lost with its readings.
+// The other lap fills the reference's gaps, so that a corner isn't lost with its readings. Each
+// lap's force counts from what its sensor reads on the straights.
 fn track(laps: Grid, partners: [Int]) -> List<Spot> {
+  our_zero = alignment.center(laps.reference)?.sideways else 0.0
+  their_zero = alignment.center(laps.other)?.sideways else 0.0
   List.filled_by(laps.reference.size, at => Spot {
     distance: laps.reference[at].distance,
-    sideways: laps.reference[at].sideways else laps.other[partners[at]].sideways,
+    sideways: laps.reference[at].sideways.map(g => g - our_zero)
+      else laps.other[partners[at]].sideways.map(g => g - their_zero),
   })
 }
 

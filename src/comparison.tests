@@ -45,6 +45,14 @@ test "time lost lands in the right corner, wherever either car's wheels spin" {
   expect found.mismatch is some(mismatch) and mismatch.warped < mismatch.stretched
 }
 
+test "a force sensor that's off center doesn't move the corners" {
+  set_time_limit(120s)
+  level = Drive {}.lap()
+  tilted = Drive { force_error: each(0.2, -0.2) }.lap()
+  expect compare(tilted, level).splits.map(split => split.reference)
+    == compare(level, level).splits.map(split => split.reference)
+}
+
 test "loggers may run at different rates" {
   reference = Drive { every_ms: 5 }.lap()
   other = Drive { every_ms: 100, slow_bend: 1, slowdown: 0.2, spin: 8.0 }.lap()
