@@ -70,6 +70,18 @@ test "a faster lap, a tie, and laps without readings" with scenarios {
   })
 }
 
+test "a corner in which the distance sticks is still listed, and is marked" with scenarios {
+  with_tool(() => {
+    write_lap("steady", steady)
+    write_lap(
+      "stuck",
+      steady.replace(",60,", ",40,").replace(",80,", ",40,").replace(",100,", ",40,"),
+    )
+    corners = run_command("stuck steady").stdout.lines().filter(line => line.starts_with("T1"))
+    expect corners.size == 1 and corners[0].ends_with("uncertain")
+  })
+}
+
 test "timing lines that can't coincide are refused" with scenarios {
   with_tool(() => {
     write_lap("a", "0,0,0,0,\n1,1,0,0,S1\n2,2,0,0,S2\n3,3,0,0,")
