@@ -2,16 +2,20 @@
 // README.md quotes these limits.
 import arrays
 import random
-import ./comparison
-import ./driving { Drive, Lock }
+import ./comparison { Split }
+import ./driving { Drive, Lock, Stall }
 
-// Returns each section's gain, less what was really gained between the same places on the track.
 fn errors(reference: Drive, other: Drive) -> List<Int> {
-  ours = reference.positions()
-  theirs = other.positions()
   found = comparison.compare(reference.lap(), other.lap())
   expect found.splits.size == 7
-  found.splits.map(split => {
+  errors_in(found.splits, reference, other)
+}
+
+// Returns each section's gain, less what was really gained between the same places on the track.
+fn errors_in(splits: [Split], reference: Drive, other: Drive) -> List<Int> {
+  ours = reference.positions()
+  theirs = other.positions()
+  splits.map(split => {
     entry = time_at(theirs, ours[split.reference.entry])
     exit = time_at(theirs, ours[split.reference.exit])
     split.gain() - (split.reference.duration() - (exit - entry))
@@ -84,6 +88,24 @@ test "wheels that stop dead across turn-in move time there, but no more than the
   found = errors_against_tidy(sliding)
   expect worst(found[2..4]) <= stopped_for
   expect worst(found[..2] + [found[2] + found[3]] + found[4..]) <= 40
+}
+
+test "wherever the distance stands still, each section is either right or marked" {
+  set_time_limit(120s)
+  var rng = random.new(u64(each(0..16)))
+  from = 10.0 + 600.0 * rng.float()
+  to = from + 10.0 + 120.0 * rng.float()
+  stuck = if rng.below(2) == 0 {
+    Drive { ..slow, stall: Stall { from, to } }
+  } else {
+    Drive { ..slow, lock: Lock { from, to, slip: 1.0 } }
+  }
+
+  (reference, other) = if rng.below(2) == 0 { (tidy, stuck) } else { (stuck, tidy) }
+  splits = comparison.compare(reference.lap(), other.lap()).splits
+  for at, error in errors_in(splits, reference, other) {
+    expect splits[at].is_uncertain or error.abs() <= 40
+  }
 }
 
 test "small differences in driving and in the sensors don't move time" {

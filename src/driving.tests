@@ -2,6 +2,7 @@
 import math { pi }
 import random
 import ./lap { Lap, Row }
+import ./lap_file
 
 // Bends ease in and out over 20 m. A radius is negative for a right turn.
 pub data Bend { from: F64, to: F64, radius: F64 }
@@ -22,6 +23,7 @@ pub data Drive {
   hairpin_radius: F64 = 25.0,
   sweeper_radius: F64 = 70.0,
   lock: Lock? = none,
+  stall: Stall? = none,
   late_turn_in: F64 = 0.0,    // the meters by which the driver is late to steer into each bend
   extra_steering: F64 = 0.0,  // the share by which the wheel is turned further, as in understeer
   steering_error: F64 = 0.0,  // the degrees by which the sensor reads high
@@ -30,6 +32,9 @@ pub data Drive {
 
 // The wheels lock from `from` to `to` on the track, and miss `slip` of that distance.
 pub data Lock { from: F64, to: F64, slip: F64 }
+
+// The distance's sensor holds its reading from `from` to `to` on the track, and then catches up.
+pub data Stall { from: F64, to: F64 }
 
 pub fn Drive.bends(self) -> [Bend; 3] {
   [
@@ -74,6 +79,8 @@ pub fn Drive.positions(self) -> List<F64> {
 }
 
 fn Drive.measured_distance(self, at: F64) -> F64 {
+  if @stall is some(stall) and stall.from < at < stall.to { return @measured_distance(stall.from) }
+
   var rolled = at
   if @lock is some(lock) {
     rolled = min(at, lock.from)
@@ -107,4 +114,14 @@ pub fn Drive.rows(self) -> List<Row> {
   rows
 }
 
-pub fn Drive.lap(self) -> Lap { Lap(@rows()) }
+pub fn Drive.lap(self) -> Lap { lap_file.parse(as_csv(@rows())) }
+
+fn as_csv(rows: [Row]) -> Text {
+  var csv = "time_ms,distance_m,steering_deg,lateral_g,timing_line\n"
+  for row in rows {
+    cells = [row.distance, row.steering, row.sideways].map(cell => cell.map(x => "{x}") else "")
+    csv.add("{row.time},{cells.join(",")},{row.line else ""}\n")
+  }
+
+  csv
+}
