@@ -1,7 +1,7 @@
 # Notes
 
 ## Open questions
-- Rule 5 isn't met when the laps turn in at different places. To the steering and sideways force that SPEC.md aligns by, a late turn-in looks just like wheel spin, so time moves between the corner and the straight before it. Nor is it met when the wheels stop dead across turn-in. README.md has the sizes. Does the logger have a position that doesn't depend on the driver or the wheels, such as GPS?
+- Rule 5 isn't met when the laps turn in at different places. To the steering and sideways force that SPEC.md aligns by, a late turn-in looks just like wheel spin, so time moves between the corner and the straight before it. README.md has the sizes. Does the logger have a position that doesn't depend on the driver or the wheels, such as GPS?
 - The team's C module wasn't supplied. legacy/ is a stand-in, written from SPEC.md's one sentence about it. Does the real one clean and score in the same way?
 - SPEC.md gives no file format. A lap is read as a CSV file, which README.md describes. What does the team's logger write?
 - SPEC.md gives no track map, so corners are found from the sideways force, and run from turn-in to exit. Braking in a straight line counts toward the straight before the corner. Should it count toward the corner?
@@ -19,6 +19,7 @@
 - A corner is at least 10 m with 0.25 g or more to one side, reaching 0.5 g, counted from the lap's median on the straights. Corners are numbered as they're found in the reference lap, so the numbers may differ from the track's own. Where the reference lacks the force, the other lap's is used, and where both do, the section is listed as an uncertain straight.
 - A straight of under 20 m joins the next corner, or the last one at the finish. Two corners to the same side that are that close are one.
 - Steering beyond 1,440 degrees or a force beyond 20 g counts as a missing reading.
+- A distance that stands still for over 100 ms, with 0.25 g or more on any of those rows, counts as missing after the first of them. The car is taken to have done 10 m/s while it had that force, and for up to half a second more. If the distance doesn't catch up by that much, the later ones are raised, for both methods and in the report. A car that's parked on a steep bank is treated in the same way.
 - Rows count as dropped where the time between two is over 1.5 times the logger's step. That step is the lap's median, or the mean of its quickest ten steps in a row away from a timing line, whichever is less.
 - A gap runs from the last complete row to the next, and marks every section that it touches. Missing distances are estimated from the time, and count as a gap too.
 - Cleaning takes the median of three readings, and then the mean of those within 50 ms.

@@ -80,14 +80,10 @@ test "wheels that lock under braking don't move time, even if spin makes up the 
   expect worst(errors_against_tidy(Drive { ..slow, lock, spin_bend: bend, spin })) <= 40
 }
 
-// The distance stands still, so the lap has no point at which to start the corner.
-test "wheels that stop dead across turn-in move time there, but no more than they stopped for" {
+test "wheels that stop dead across turn-in don't move time" {
   set_time_limit(120s)
   sliding = Drive { ..slow, lock: Lock { from: 317.0, to: 327.0, slip: 1.0 } }
-  stopped_for = sliding.positions().count(at => 317.0 <= at <= 327.0)
-  found = errors_against_tidy(sliding)
-  expect worst(found[2..4]) <= stopped_for
-  expect worst(found[..2] + [found[2] + found[3]] + found[4..]) <= 40
+  expect worst(errors_against_tidy(sliding)) <= 40
 }
 
 test "wherever the distance stands still, each section is either right or marked" {

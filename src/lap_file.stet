@@ -1,6 +1,7 @@
 // Reads a lap from the text of a CSV file.
 import csv
 import ./lap { Fault, Lap, Millis, Row }
+import ./odometer
 
 pub data BadFile { message: Text }
 
@@ -14,7 +15,8 @@ const max_distance_meters = 1e9
 pub fn parse(text: Str) -> Lap {
   (rows, line_numbers) = read_rows(text) catch csv.ParseError(e) { fail BadFile { message: "{e}" } }
 
-  Lap.new(rows) catch fault { fail explain(fault, line_numbers) }
+  logged = Lap.new(rows) catch fault { fail explain(fault, line_numbers) }
+  odometer.unstuck(logged)
 }
 
 // Also returns the line of the file that each row is on.

@@ -151,12 +151,20 @@ fn random_lap(edit rng: random.Rng, damage: Int) -> Logged {
   }
 
   start = rng.below(1_000_000)
-  var distance = 0, force = 0
+  var distance = 0, force = 0, distances = List<Int?>(), forces = List<Int?>()
   for row, time in times {
     if row % 6 == 0 { force = rng.below(3) - 1 }
     logged.csv.add("{start + time},")
-    for reading in [distance, 60 * force, force] {
+    for column, reading in [distance, 60 * force, force] {
       is_empty = rng.below(100) < damage
+      if column == 0 {
+        distances.push(if is_empty { none } else { reading })
+      }
+
+      if column == 2 {
+        forces.push(if is_empty { none } else { reading })
+      }
+
       logged.csv.add(if is_empty { "," } else { "{reading}," })
       if is_empty {
         logged.gaps.push((times[max(row - 1, 0)], times[min(row + 1, times.size - 1)]))
@@ -173,7 +181,23 @@ fn random_lap(edit rng: random.Rng, damage: Int) -> Logged {
     distance += rng.below(9)
   }
 
+  logged.gaps.append(stuck_stretches(times, distances, forces))
   logged
+}
+
+// Finds each stretch of over 100 ms in which the distance stands still while the car corners.
+fn stuck_stretches(times: [Int], distances: [Int?], forces: [Int?]) -> List<(Int, Int)> {
+  var found = List<(Int, Int)>()
+  for first in 0..times.size {
+    for last in first + 1..times.size {
+      if distances[first] is none or distances[last] != distances[first] { break }
+      if times[last] - times[first] > 100 and forces[first..last + 1].any(g => g is some(1 | -1)) {
+        found.push((times[first], times[min(last + 1, times.size - 1)]))
+      }
+    }
+  }
+
+  found
 }
 
 data Printed { reference: Int, other: Int, gain: Int, old_gain: Int, is_marked: Bool }

@@ -1,0 +1,51 @@
+// Finds where the measured distance stood still though the car didn't, because the wheels stopped
+// dead or their sensor stuck. All those rows would fall between two points of the grid.
+import ./lap { Lap, Row }
+
+// A car with this much sideways force is moving. A pause that's no longer than this may just be a
+// coarse reading.
+const moving_g = 0.25
+const longest_pause_ms = 100
+
+// A car that corners is taken to do at least 10 m/s, and to be moving for half a second longer.
+const least_meters_per_ms = 0.01
+const margin_ms = 500
+
+// Makes the stuck distances missing, so that they're estimated and marked. If the distance doesn't
+// catch up afterward, the later ones are raised, to leave the warp room for what was driven.
+pub fn unstuck(logged: Lap) -> Lap {
+  var rows = List<Row>(), from = 0, added = 0.0
+  for to, last in logged.rows {
+    next = logged.rows.get(to + 1)?.distance
+    if next is not none and next == last.distance { continue }
+
+    pause = logged.rows[from..to + 1]
+    is_stuck = duration(pause) > longest_pause_ms and pause.any(is_cornering)
+    for at, row in pause {
+      distance = if is_stuck and at > 0 { none } else { row.distance.map(meters => meters + added) }
+      rows.push(Row { ..row, distance })
+    }
+
+    if is_stuck and next is some(after) and last.distance is some(before) {
+      added += max(0.0, least_travel(pause) - (after - before))
+    }
+
+    from = to + 1
+  }
+
+  Lap(rows) catch _ { panic("the distances still rise") }
+}
+
+fn duration(rows: [Row]) -> Int { rows[rows.size - 1].time - rows[0].time }
+
+fn is_cornering(row: Row) -> Bool { row.sideways is some(g) and g.abs() >= moving_g }
+
+// The car may also have been parked for some of the pause, as after a spin.
+fn least_travel(pause: [Row]) -> F64 {
+  var moving_ms = margin_ms
+  for i in 1..pause.size {
+    if is_cornering(pause[i]) { moving_ms += pause[i].time - pause[i - 1].time }
+  }
+
+  least_meters_per_ms * F64(min(moving_ms, duration(pause)))
+}

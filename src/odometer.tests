@@ -1,0 +1,24 @@
+// Each row is a time, a distance and a force.
+fn distances(readings: [(lap.Millis, F64, F64)]) -> List<F64?> {
+  rows =
+    readings.map(((time, distance, sideways)) => Row { time, distance, steering: 0.0, sideways })
+  unstuck(Lap(rows)).rows.map(row => row.distance)
+}
+
+test "a distance that stands still for over 100 ms while the car corners is missing" {
+  expect distances([(0, 0.0, 0.0), (50, 0.0, each(0.25, -0.25)), (101, 0.0, 0.0), (150, 5.0, 0.0)])
+    == [0.0, none, none, 5.0]
+  expect distances([(0, 0.0, 0.0), (50, 5.0, 1.0), (151, 5.0, 1.0)]) == [0.0, 5.0, none]
+}
+
+test "a coarse distance, or a car that's parked, keeps its readings" {
+  expect distances([(0, 0.0, 1.0), (100, 0.0, 1.0), (150, 5.0, 1.0)]) == [0.0, 0.0, 5.0]
+  expect distances([(0, 0.0, 0.24), (9000, 0.0, 0.0), (9500, 5.0, 1.0)]) == [0.0, 0.0, 5.0]
+}
+
+test "a distance that doesn't catch up is raised, but not for the time that the car was parked" {
+  expect distances([(0, 0.0, 1.0), (1000, 0.0, 1.0), (1100, 2.0, 1.0), (1200, 4.0, 1.0)])
+    == [0.0, none, 10.0, 12.0]
+  expect distances([(0, 0.0, 1.0), (1000, 0.0, 1.0), (60_000, 0.0, 0.0), (61_000, 2.0, 0.0)])
+    == [0.0, none, none, 15.0]
+}
