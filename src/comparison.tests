@@ -110,6 +110,15 @@ test "a lap that loses four rows in five for most of its length is marked from t
   expect uncertain_sections(found) == [1, 2, 3, 4, 5, 6]
 }
 
+test "a lap that kept only a row every few seconds is marked throughout" {
+  set_time_limit(120s)
+  rows = Drive { noise_seed: 2 }.rows()
+  finish = rows[rows.size - 1].time
+  every_ms = each(3000, 60_000)
+  sparse = Lap(rows.filter(row => row.time % every_ms == 0 or row.time == finish))
+  expect uncertain_sections(compare(Drive { noise_seed: 1 }.lap(), sparse)) == [0, 1, 2, 3, 4, 5, 6]
+}
+
 // Odd laps: a car that stands still or leaps ahead, a clock that stalls for years, and many gaps.
 table Wait | ms: Int {
   short    | 1
