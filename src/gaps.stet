@@ -14,9 +14,13 @@ pub fn longest_step(logged: Lap) -> Int {
     if keeps_rate(logged.rows, end, step) { result < 2 * step }
   }
 
-  // A step that's at most half as long again as the shortest is never taken for a loss.
+  // However few rows are left, a corner can't go by between two of them unnoticed.
+  claim result <= 1500
+
+  // With a row a second or more, a step that's at most half as long again as the shortest is never
+  // taken for a loss.
   claim every step: Int {
-    if has_no_step_under(logged.rows, step) { result >= step * 3 / 2 }
+    if step <= 1000 and has_no_step_under(logged.rows, step) { result >= step * 3 / 2 }
   }
 
   var longest = median_step(logged) * 3 / 2
