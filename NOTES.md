@@ -5,7 +5,7 @@
 - The team's C module wasn't supplied. legacy/ is a stand-in, written from SPEC.md's one sentence about it. Does the real one clean and score in the same way?
 - SPEC.md gives no file format. A lap is read as a CSV file, which README.md describes. What does the team's logger write?
 - SPEC.md gives no track map, so corners are found from the sideways force, and run from turn-in to exit. Braking in a straight line counts toward the straight before the corner. Should it count toward the corner?
-- A file doesn't give its logger's rate, so that's inferred from the rows. A lap that loses rows evenly from start to finish looks like one from a slower logger, and isn't marked. A logger that changes its rate on purpose, or stamps a burst of rows close together, has its slower stretches marked. Is the rate fixed, and known?
+- A file doesn't give its logger's rate, so that's inferred from the rows. A lap that loses rows evenly from start to finish looks like one from a slower logger, and isn't marked unless its rows are over 1.5 s apart. A logger that changes its rate on purpose, or stamps a burst of rows close together, has its slower stretches marked. Is the rate fixed, and known?
 
 ## Rules that must always hold
 1. The alignment never runs backward: a later point of one lap is never paired with an earlier point of the other.
@@ -20,7 +20,7 @@
 - A straight of under 20 m joins the next corner, or the last one at the finish. Two corners to the same side that are that close are one.
 - Steering beyond 1,440 degrees or a force beyond 20 g counts as a missing reading.
 - A distance that stands still for over 100 ms, with 0.25 g or more on any of those rows, counts as missing after the first of them. The car is taken to have done 10 m/s while it had that force, and for up to half a second more. If the distance doesn't catch up by that much, the later ones are raised, for both methods and in the report. A car that's parked on a steep bank is treated in the same way.
-- Rows count as dropped where the time between two is over 1.5 times the logger's step. That step is the lap's median, or the mean of its quickest ten steps in a row away from a timing line, whichever is less.
+- Rows count as dropped where the time between two is over 1.5 times the logger's step. That step is the lap's median, or the mean of its quickest ten steps in a row away from a timing line, or one second, whichever is least.
 - A gap runs from the last complete row to the next, and marks every section that it touches. Missing distances are estimated from the time, and count as a gap too.
 - Cleaning takes the median of three readings, and then the mean of those within 50 ms.
 - Timing lines are matched by name. One that only one lap crossed is listed and not used. Laps are refused if they cross lines in different orders, if one crosses a line twice between its ends, or if a line at one lap's end is partway round the other.

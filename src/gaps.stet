@@ -5,6 +5,9 @@ import ./lap { Lap, Row }
 // too much.
 const run_steps = 10
 
+// A lap that's sparser than this has lost rows, however evenly.
+const slowest_step_ms = 1000
+
 // Returns the longest time between two rows that doesn't mean that one was dropped. Dropping a row
 // doubles the logger's step, so this is halfway to that. The median alone would take a lap that
 // lost most of its rows for one from a slower logger.
@@ -23,7 +26,7 @@ pub fn longest_step(logged: Lap) -> Int {
     if step <= 1000 and has_no_step_under(logged.rows, step) { result >= step * 3 / 2 }
   }
 
-  var longest = median_step(logged) * 3 / 2
+  var longest = min(median_step(logged), slowest_step_ms) * 3 / 2
   for end in run_steps..logged.rows.size {
     run = logged.rows[end - run_steps..end + 1]
 
