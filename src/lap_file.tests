@@ -45,6 +45,11 @@ test "a bad row is refused with its line" {
   expect refusal("{start}20,6").contains("line 4")
 }
 
+test "a sensor that's silent on the first row doesn't add 10 km to the lap" {
+  expect refusal("{header}0,-9999,0,0,\n100,5,0,0,\n200,10,0,0,")
+    == "line 3: distance_m rises faster than a car can go"
+}
+
 test "a file that isn't a lap is refused" {
   expect refusal("") == "there's no column named time_ms"
   expect refusal("time_ms,distance_m\n0,0\n1,1") == "there's no column named steering_deg"
