@@ -50,6 +50,30 @@ test "a sensor that's silent on the first row doesn't add 10 km to the lap" {
     == "line 3: distance_m rises faster than a car can go"
 }
 
+type Period = Int where 1 <= it <= 1000
+type Speed = Int where 1 <= it <= 150  // in meters a second
+type RowNumber = Int where 0 <= it <= 9
+
+test "a lap is read unless some of its distances are a silent sensor's" (
+  period: Period,
+  speed: Speed,
+  one: RowNumber,
+  another: RowNumber,
+) {
+  var cells = List.filled_by(10, row => "{F64(row * period * speed) / 1000.0}")
+  expect refusal(with_distances(period, cells)) == "accepted"
+
+  silent = each("-9999", "9999", "65535")
+  for row in min(one, another)..=max(one, another) { cells[row] = silent }
+  expect refusal(with_distances(period, cells)).contains("distance_m")
+}
+
+fn with_distances(period: Int, cells: [Text]) -> Text {
+  var text = "{header}"
+  for row, distance in cells { text.add("{row * period},{distance},0,0,\n") }
+  text
+}
+
 test "a file that isn't a lap is refused" {
   expect refusal("") == "there's no column named time_ms"
   expect refusal("time_ms,distance_m\n0,0\n1,1") == "there's no column named steering_deg"
