@@ -16,6 +16,10 @@ pub fn parse(text: Str) -> Lap {
   (rows, line_numbers) = read_rows(text) catch csv.ParseError(e) { fail BadFile { message: "{e}" } }
 
   logged = Lap.new(rows) catch fault { fail explain(fault, line_numbers) }
+  if odometer.find_leap(logged) is some(row) {
+    fail bad_line(line_numbers[row], "distance_m rises faster than a car can go")
+  }
+
   odometer.unstuck(logged)
 }
 

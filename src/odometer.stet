@@ -1,6 +1,9 @@
-// Finds where the measured distance stood still though the car didn't, because the wheels stopped
-// dead or their sensor stuck. All those rows would fall between two points of the grid.
+// Finds where the measured distance can't be what the car did.
 import ./lap { Lap, Row }
+
+// No wheel does 300 m/s. The leeway, in meters, is for a distance that's only updated now and then.
+const most_meters_per_ms = 0.3
+const leeway = 100.0
 
 // A car with this much sideways force is moving. A pause that's no longer than this may just be a
 // coarse reading.
@@ -11,8 +14,26 @@ const longest_pause_ms = 100
 const least_meters_per_ms = 0.01
 const margin_ms = 500
 
-// Makes the stuck distances missing, so that they're estimated and marked. If the distance doesn't
-// catch up afterward, the later ones are raised, to leave the warp room for what was driven.
+// Returns the first row whose distance is further on than a car could get since it last changed.
+pub fn find_leap(logged: Lap) -> Size? {
+  var changed: (Int, F64)? = none
+  for at, row in logged.rows {
+    distance = row.distance else continue
+    if changed is some((time, before)) {
+      if distance == before { continue }
+      if distance - before > leeway + most_meters_per_ms * F64(row.time - time) { return at }
+    }
+
+    changed = (row.time, distance)
+  }
+
+  none
+}
+
+// If the wheels stop dead or their sensor sticks, all those rows fall between two points of the
+// grid. This makes their distances missing, so that they're estimated and marked. If the distance
+// doesn't catch up afterward, the later ones are raised, to leave the warp room for what was
+// driven.
 pub fn unstuck(logged: Lap) -> Lap {
   var rows = List<Row>(), from = 0, added = 0.0
   for to, last in logged.rows {

@@ -22,3 +22,12 @@ test "a distance that doesn't catch up is raised, but not for the time that the 
   expect distances([(0, 0.0, 1.0), (1000, 0.0, 1.0), (60_000, 0.0, 0.0), (61_000, 2.0, 0.0)])
     == [0.0, none, none, 15.0]
 }
+
+fn leap_to(meters: F64) -> Size? {
+  still = Row { time: 0, distance: 0.0, steering: 0.0, sideways: 0.0 }
+  find_leap(Lap([still, Row { ..still, time: 999 }, Row { ..still, time: 1000, distance: meters }]))
+}
+
+test "a distance may catch up on all the time that it stood still" {
+  expect leap_to(400.0) is none and leap_to(401.0) == 2
+}
