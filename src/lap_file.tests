@@ -23,6 +23,11 @@ test "an empty cell and NaN are missing readings" {
   expect parsed.rows[1] == Row { time: 10, distance: none, steering: none, sideways: none }
 }
 
+test "a NaN that C printed, or one in the timing line's column, is missing too" {
+  rows = parse("{header}0,0,0,0,NaN\n10,1,0,0,NaN\n20,2,0,0,NaN\n30,3,-nan,0,NaN").rows
+  expect rows.all(row => row.line is none) and rows[3].steering is none
+}
+
 test "a reading that no car could give is missing" {
   rows = parse("{header}0,0,-1440,20,\n10,1,-9999,20.1,").rows
   expect rows[0].steering == -1440.0 and rows[0].sideways == 20.0
