@@ -28,6 +28,13 @@ test "a NaN that C printed, or one in the timing line's column, is missing too" 
   expect rows.all(row => row.line is none) and rows[3].steering is none
 }
 
+test "any NaN, in any column, is read just as an empty cell is" {
+  nan = "{each("", "-", "+")}{each("nan", "NaN", "NAN")}"
+  row = each("10,?,2,1,S1", "10,1,?,1,S1", "10,1,2,?,S1", "10,1,2,1,?")
+  text = "{header}0,0,0,0,\n{row}\n20,2,0,0,"
+  expect parse(text.replace("?", nan)).rows == parse(text.replace("?", "")).rows
+}
+
 test "a reading that no car could give is missing" {
   rows = parse("{header}0,0,-1440,20,\n10,1,-9999,20.1,").rows
   expect rows[0].steering == -1440.0 and rows[0].sideways == 20.0
