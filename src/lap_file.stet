@@ -53,7 +53,7 @@ fn read_row(reader: csv.Reader) -> Row {
     distance,
     steering: if_plausible(reading(reader, "steering_deg"), max_steering_degrees),
     sideways: if_plausible(reading(reader, "lateral_g"), max_sideways_g),
-    line: if line.is_empty() { none } else { line },
+    line: if is_missing(line) { none } else { line },
   }
 }
 
@@ -61,11 +61,16 @@ fn cell(reader: csv.Reader, column: Str) -> Str {
   (reader.get(column) else panic("the header was checked")).trim()
 }
 
+// C's printf gives a NaN a sign.
+fn is_missing(text: Str) -> Bool {
+  text.is_empty() or ["nan", "-nan", "+nan"].any(nan => text.equals_no_case_ascii(nan))
+}
+
 fn parse_time(text: Str) -> Millis? { Millis.of(try text.to_int()) }
 
 fn reading(reader: csv.Reader, column: Str) -> F64? {
   text = cell(reader, column)
-  if text.is_empty() or text.equals_no_case_ascii("nan") { return none }
+  if is_missing(text) { return none }
   number = text.to_float() else fail bad_line(reader.line, "{column} isn't a number")
   number
 }
