@@ -30,3 +30,7 @@ test "lines that can't coincide are refused" {
   expect pairs(".A.", each("A..", "..A")) fails :at_an_end("A")
   expect pairs(each("A..", "..A"), ".A.") fails :at_an_end("A")
 }
+
+test "a run from A to B isn't lined up with one that starts at B" {
+  expect pairs("A..B", each("B..A", "B..C")) fails _
+}
