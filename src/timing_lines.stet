@@ -36,6 +36,8 @@ pub spec fn is_same_line(one: Row, another: Row) -> Bool {
 pub spec fn cannot_coincide(reference: Lap, other: Lap) -> Bool {
   ends_partway_round(reference, other)
     or ends_partway_round(other, reference)
+    or has_an_end_swapped(reference, other)
+    or has_an_end_swapped(other, reference)
     or any i in 1..reference.rows.size - 1, j in i + 1..reference.rows.size - 1 {
       crossing(other, reference.rows[i]) is some(first)
         and crossing(other, reference.rows[j]) is some(second)
@@ -46,6 +48,18 @@ pub spec fn cannot_coincide(reference: Lap, other: Lap) -> Bool {
 spec fn ends_partway_round(one: Lap, another: Lap) -> Bool {
   crossing(another, one.rows[0]) is not none
     or crossing(another, one.rows[one.rows.size - 1]) is not none
+}
+
+// Whether `one` runs between two different lines, and `another` has one of them only at the wrong
+// end. Unless a lap names two lines, its start and its finish are taken to be the same place.
+spec fn has_an_end_swapped(one: Lap, another: Lap) -> Bool {
+  (start, finish) = (one.rows[0], one.rows[one.rows.size - 1])
+  (their_start, their_finish) = (another.rows[0], another.rows[another.rows.size - 1])
+  start.line is not none
+    and finish.line is not none
+    and start.line != finish.line
+    and ((is_same_line(start, their_finish) and not is_same_line(start, their_start))
+      or (is_same_line(finish, their_start) and not is_same_line(finish, their_finish)))
 }
 
 // Where `logged` crosses the timing line that's on another lap's row.
