@@ -23,7 +23,7 @@
 - Rows count as dropped where the time between two is over 1.5 times the logger's step. That step is the lap's median, or the mean of its quickest ten steps in a row away from a timing line, or one second, whichever is least.
 - A gap runs from the last complete row to the next, and marks every section that it touches. Missing distances are estimated from the time, and count as a gap too.
 - Cleaning takes the median of three readings, and then the mean of those within 50 ms.
-- Timing lines are matched by name. One that only one lap crossed is listed and not used. Laps are refused if they cross lines in different orders, if one crosses a line twice between its ends, or if a line at one lap's end is partway round the other.
+- Timing lines are matched by name. One that only one lap crossed is listed and not used. Laps are refused if they cross lines in different orders, if one crosses a line twice between its ends, if a line at one lap's end is partway round the other, or if one runs between two different lines and the other has one of them only at the wrong end. So laps whose ends are numbered, as L1 to L2 and L2 to L3, are refused. Otherwise the names at the ends don't matter.
 - A lap is refused if its distance never increases, is over a million kilometers, or rises by more than 100 m plus 300 m/s since it last changed. Times run from 0 to 10^15 ms.
 - Laps are compared every 0.25 m, or at 40,000 points if the longer is over 10 km, so a gain is only as exact as the time between two points.
 - Between two timing lines, drift in one direction may be of any size. Drift that goes one way and comes back is followed for 400 points, which is 100 m or more.

@@ -5,13 +5,15 @@ import ./lap { Lap, Row }
 // The same place on the track, as an index into each lap.
 pub data Anchor { reference: Size, other: Size }
 
-pub type Conflict = out_of_order(line: Text) | at_an_end(line: Text)
+pub type Conflict = out_of_order(line: Text) | at_an_end(line: Text) | at_opposite_ends(line: Text)
 
 Conflict is Shown {
   fn text(self) -> Text {
     match self {
       :out_of_order(line) => "timing line {line} comes in a different order in the two laps"
       :at_an_end(line) => "timing line {line} is at an end of one lap, but partway round the other"
+      :at_opposite_ends(line) =>
+        "timing line {line} is the finish of one lap, but the other's start"
     }
   }
 }
@@ -81,6 +83,8 @@ pub fn anchors(reference: Lap, other: Lap) -> List<Anchor> {
 
   check_ends(reference, other)
   check_ends(other, reference)
+  check_follows(reference, other)
+  check_follows(other, reference)
 
   var found: List<Anchor> = [Anchor { reference: 0, other: 0 }]
   for row in 1..reference.rows.size - 1 {
@@ -101,6 +105,19 @@ fn check_ends(one: Lap, another: Lap) {
     if one.rows[row].line is some(name) and another.lines.has(name) {
       fail Conflict.at_an_end(name)
     }
+  }
+}
+
+// One lap may start where another finishes if that line is both start and finish, but not if either
+// lap has a different line at its other end.
+fn check_follows(first: Lap, second: Lap) {
+  line = first.rows[first.rows.size - 1].line else return
+  if second.rows[0].line != line { return }
+
+  start = first.rows[0].line
+  finish = second.rows[second.rows.size - 1].line
+  if start != line and finish != line and (start is not none or finish is not none) {
+    fail Conflict.at_opposite_ends(line)
   }
 }
 

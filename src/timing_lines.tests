@@ -32,5 +32,9 @@ test "lines that can't coincide are refused" {
 }
 
 test "a run from A to B isn't lined up with one that starts at B" {
-  expect pairs("A..B", each("B..A", "B..C")) fails _
+  expect pairs("A..B", each("B..A", "B..C")) fails :at_opposite_ends("B")
+}
+
+test "a lap may name the line at just its start, and the other at just its finish" {
+  expect pairs("S..", "...S") == [(0, 0), (2, 3)] and pairs("..S", "S...") == [(0, 0), (2, 3)]
 }
