@@ -140,3 +140,9 @@ test "a force sensor that's off center doesn't move time" {
   drive = Drive { ..each(slow, spinning), force_error: each(0.2, -0.2) }
   expect worst(errors_against_tidy(drive)) <= 40
 }
+
+// This is a known limit. The force alone has to do, against steering that's no help.
+test "a steering sensor that reads zero moves little time" {
+  set_time_limit(120s)
+  expect worst(errors_against_tidy(Drive { ..spinning, extra_steering: -1.0 })) <= 200
+}
