@@ -33,7 +33,8 @@ pub fn by_warping(laps: Grid) -> List<Int> {
   claim every anchor in laps.anchors { result[anchor.reference] == anchor.other }
 
   theirs = recentered(laps.other, laps.reference)
-  rough = warp_sectors(laps, pace.capped(laps.reference), pace.capped(theirs))
+  ahead = center(laps.reference)?.steering else 0.0
+  rough = warp_sectors(laps, pace.capped(laps.reference, ahead), pace.capped(theirs, ahead))
   warp_sectors(laps, pace.matched(laps.reference, rough.map(at => theirs[at])), theirs)
 }
 

@@ -3,8 +3,11 @@
 // for drift.
 import ./cleaning { Sample }
 
-// Even a slow lap reaches this force in a corner, in g.
+// Even a slow lap reaches this force in a corner.
 const cap_g = 0.5
+
+// With more steering than this between two laps, it'd cost less to skip a corner than to pair it.
+const cap_degrees = 50.0
 
 // Two laps' forces are compared over this many meters on each side of a point. Over much less, real
 // drift would be scaled away. Over much more, a slow apex would be taken for a slow turn-in.
@@ -13,9 +16,14 @@ const reach = 15.0
 // This is added to both laps' mean force, in g, so that nothing is scaled by a ratio of noise.
 const floor_g = 0.02
 
-// Limits the force, so that it shows where the corners are, but not how fast they were taken.
-pub fn capped(points: [Sample]) -> List<Sample> {
-  points.map(point => Sample { ..point, sideways: point.sideways.map(g => g.clamp(-cap_g, cap_g)) })
+// Limits the readings, so that they show where the corners are, but not how they were taken. The
+// steering reads `ahead` on the straights.
+pub fn capped(points: [Sample], ahead: F64) -> List<Sample> {
+  points.map(point => Sample {
+    ..point,
+    steering: point.steering.map(angle => (angle - ahead).clamp(-cap_degrees, cap_degrees)),
+    sideways: point.sideways.map(g => g.clamp(-cap_g, cap_g)),
+  })
 }
 
 // Scales each point's force to the pace of the other lap. `partners` has that lap's point at

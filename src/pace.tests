@@ -9,8 +9,10 @@ fn hundredths(points: [Sample]) -> List<Int?> {
   points.map(point => (100.0 * (try point.sideways)).round().to_int())
 }
 
-test "the force is capped on both sides" {
-  expect hundredths(capped(forces([2.0, 0.3, none, -2.0]))) == [50, 30, none, -50]
+test "the readings are capped on both sides" {
+  expect hundredths(capped(forces([2.0, 0.3, none, -2.0]), 0.0)) == [50, 30, none, -50]
+  expect [-90.0, 10.0, 90.0].map(ahead => capped(forces([0.0]), ahead)[0].steering)
+    == [50.0, -10.0, -50.0]
 }
 
 test "each corner is scaled by its own pace" {
