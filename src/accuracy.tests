@@ -146,3 +146,8 @@ test "a steering sensor that reads zero moves little time" {
   set_time_limit(120s)
   expect worst(errors_against_tidy(Drive { ..spinning, extra_steering: -1.0 })) <= 200
 }
+
+test "a driver who catches the wheel spin with opposite lock doesn't move time" {
+  set_time_limit(120s)
+  expect worst(errors_against_tidy(Drive { ..spinning, countersteer: 120.0 })) <= 70
+}

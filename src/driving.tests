@@ -17,8 +17,9 @@ pub data Drive {
   // The share of the car's best speed at which each bend is taken, from turn-in to exit.
   paces: [F64; 3] = [1.0, 1.0, 1.0],
   spin_bend: Size = 0,
-  spin: F64 = 0.0,        // the meters that wheel spin adds on the way out of that bend
-  tire_error: F64 = 0.0,  // the share by which the wheels overstate all distances
+  spin: F64 = 0.0,          // the meters that wheel spin adds on the way out of that bend
+  countersteer: F64 = 0.0,  // the degrees by which the driver steers the other way during that spin
+  tire_error: F64 = 0.0,    // the share by which the wheels overstate all distances
   noise_seed: u64? = none,
   hairpin_radius: F64 = 25.0,
   sweeper_radius: F64 = 70.0,
@@ -91,6 +92,12 @@ fn Drive.measured_distance(self, at: F64) -> F64 {
   rolled * (1.0 + @tire_error) + @spin * ease((at - @bends()[@spin_bend].to + 20.0) / 40.0)
 }
 
+fn Drive.correction(self, at: F64) -> F64 {
+  bend = @bends()[@spin_bend]
+  degrees = if bend.radius > 0.0 { @countersteer } else { -@countersteer }
+  degrees * ease(min(at - bend.to + 30.0, bend.to + 10.0 - at) / 8.0)
+}
+
 pub fn Drive.rows(self) -> List<Row> {
   var rng = random.new(@noise_seed else 0), rows = List<Row>()
   noise = if @noise_seed is none { 0.0 } else { 1.0 }
@@ -100,7 +107,7 @@ pub fn Drive.rows(self) -> List<Row> {
     if time % @every_ms != 0 and not is_at_line and at < track_length { continue }
 
     speed = @speed(at)
-    steering = 2400.0 * @curvature(at) * (1.0 + @extra_steering)
+    steering = 2400.0 * @curvature(at) * (1.0 + @extra_steering) - @correction(at)
     sideways = speed * speed * @curvature(at) / 9.81
     rows.push(Row {
       time,
