@@ -151,3 +151,11 @@ test "a driver who catches the wheel spin with opposite lock doesn't move time" 
   set_time_limit(120s)
   expect worst(errors_against_tidy(Drive { ..spinning, countersteer: 120.0 })) <= 70
 }
+
+test "the gains are right whatever the correction, in any corner" {
+  set_time_limit(120s)
+  var rng = random.new(u64(each(0..12)))
+  drive = Drive { ..random_drive(edit rng, tidy), countersteer: 200.0 * rng.float() }
+  (reference, other) = if rng.below(4) > 0 { (tidy, drive) } else { (drive, tidy) }
+  expect worst(errors(reference, other)) <= 70
+}
