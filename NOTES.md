@@ -28,5 +28,6 @@
 - Laps are compared every 0.25 m, or at 40,000 points if the longer is over 10 km, so a gain is only as exact as the time between two points.
 - Between two timing lines, drift in one direction may be of any size. Drift that goes one way and comes back is followed for 400 points, which is 100 m or more.
 - Before warping, the second lap's steering and force are each shifted so that the two laps have the same median where the force is within 0.25 g. If either has no such point with both readings, they're left alone. The mismatch that's printed is of the unshifted readings, for both methods.
+- Steering that's against a force of over 0.25 g is left out of the warp, but doesn't mark a section. Which way is against is taken from the rest of the lap.
 - The laps are warped twice. The first warp caps the force at 0.5 g and the steering at 50 degrees. The second scales the reference's force to the other lap's, by their means within 15 m of each point. The mismatch that's printed is of the readings as they were cleaned.
 - The mismatch only counts the points where both methods have steering and force for both laps. The old stretch ignores timing lines, as it always did.

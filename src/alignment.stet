@@ -32,10 +32,11 @@ pub fn by_warping(laps: Grid) -> List<Int> {
   claim runs_forward(result, laps)
   claim every anchor in laps.anchors { result[anchor.reference] == anchor.other }
 
-  theirs = recentered(laps.other, laps.reference)
-  ahead = center(laps.reference)?.steering else 0.0
-  rough = warp_sectors(laps, pace.capped(laps.reference, ahead), pace.capped(theirs, ahead))
-  warp_sectors(laps, pace.matched(laps.reference, rough.map(at => theirs[at])), theirs)
+  zero = center(laps.reference) else Center { steering: 0.0, sideways: 0.0 }
+  ours = without_opposite_lock(laps.reference, zero)
+  theirs = without_opposite_lock(recentered(laps.other, laps.reference), zero)
+  rough = warp_sectors(laps, pace.capped(ours, zero.steering), pace.capped(theirs, zero.steering))
+  warp_sectors(laps, pace.matched(ours, rough.map(at => theirs[at])), theirs)
 }
 
 // `ours` and `theirs` are the readings to go by at the two laps' points. Each sector is warped by
@@ -67,6 +68,23 @@ fn warp_sectors(laps: Grid, ours: [Sample], theirs: [Sample]) -> List<Int> {
   }
 
   partners
+}
+
+// Leaves out steering that's against the turn. It shows that the driver caught a slide, and not
+// where the car was.
+fn without_opposite_lock(points: [Sample], zero: Center) -> List<Sample> {
+  // A file may count steering either way, so this goes by what's usual in the lap.
+  usual = points.sum(point => agreement(point, zero) else 0.0)
+  points.map(point => {
+    is_opposite = agreement(point, zero) is some(here) and here * usual < 0.0
+    if is_opposite { Sample { ..point, steering: none } } else { point }
+  })
+}
+
+// Is positive if the steering has the sign of the force, and none if the car isn't turning.
+fn agreement(point: Sample, zero: Center) -> F64? {
+  g = (try point.sideways) - zero.sideways
+  if g.abs() <= straight_g { none } else { g * ((try point.steering) - zero.steering) }
 }
 
 // Shifts a lap's steering and force so that they read as the reference's do on the straights. A

@@ -74,6 +74,15 @@ test "the force is recentered by the straights too" {
   expect recentered(points, [sample(0.0, -0.25)]).map(point => point.sideways) == [-0.25, 0.5, none]
 }
 
+test "steering against the turn is left out, whichever way the file counts it" {
+  way = each(1.0, -1.0)
+  points = [(90.0, 1.0), (-90.0, -1.0), (-30.0, 1.0), (-30.0, 0.25)].map(
+    ((angle, g)) => sample(100.0 + way * angle, g)
+  )
+  kept = without_opposite_lock(points, Center { steering: 100.0, sideways: 0.0 })
+  expect kept.map(point => point.steering is not none) == [true, true, false, true]
+}
+
 // A step of 0 is a car that stands still between two timing lines.
 type Quarters = Int where 0 <= it <= 12
 type Steps = List<Quarters> where it.size <= 30
