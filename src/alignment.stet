@@ -5,6 +5,7 @@ import ./grid { Grid }
 import ./legacy { Legacy }
 import ./pace
 import ./scoring { Scorer }
+import ./sensors { Center }
 import ./warp
 
 // What it costs to repeat or skip a point, in hundredths of a mismatch point. If it's much lower,
@@ -14,9 +15,6 @@ const penalty = 1500
 
 // How far the drift may wander and come back within a sector, in points. That's 100 m or more.
 const slack = 400
-
-// With no more sideways force than this, in g, the car is taken to be running straight.
-const straight_g = 0.25
 
 // Whether the partners go from the other lap's start to its finish without ever running backward.
 pub spec fn runs_forward(partners: [Int], laps: Grid) -> Bool {
@@ -32,9 +30,9 @@ pub fn by_warping(laps: Grid) -> List<Int> {
   claim runs_forward(result, laps)
   claim every anchor in laps.anchors { result[anchor.reference] == anchor.other }
 
-  zero = center(laps.reference) else Center { steering: 0.0, sideways: 0.0 }
-  ours = without_opposite_lock(laps.reference, zero)
-  theirs = without_opposite_lock(recentered(laps.other, laps.reference), zero)
+  zero = sensors.center(laps.reference) else Center { steering: 0.0, sideways: 0.0 }
+  ours = sensors.without_opposite_lock(laps.reference, zero)
+  theirs = sensors.without_opposite_lock(sensors.recentered(laps.other, laps.reference), zero)
   rough = warp_sectors(laps, pace.capped(ours, zero.steering), pace.capped(theirs, zero.steering))
   warp_sectors(laps, pace.matched(ours, rough.map(at => theirs[at])), theirs)
 }
@@ -68,54 +66,6 @@ fn warp_sectors(laps: Grid, ours: [Sample], theirs: [Sample]) -> List<Int> {
   }
 
   partners
-}
-
-// Leaves out steering that's against the turn. It shows that the driver caught a slide, and not
-// where the car was.
-fn without_opposite_lock(points: [Sample], zero: Center) -> List<Sample> {
-  // A file may count steering either way, so this goes by what's usual in the lap.
-  usual = points.sum(point => agreement(point, zero) else 0.0)
-  points.map(point => {
-    is_opposite = agreement(point, zero) is some(here) and here * usual < 0.0
-    if is_opposite { Sample { ..point, steering: none } } else { point }
-  })
-}
-
-// Is positive if the steering has the sign of the force, and none if the car isn't turning.
-fn agreement(point: Sample, zero: Center) -> F64? {
-  g = (try point.sideways) - zero.sideways
-  if g.abs() <= straight_g { none } else { g * ((try point.steering) - zero.steering) }
-}
-
-// Shifts a lap's steering and force so that they read as the reference's do on the straights. A
-// sensor that's off center reaches each reading too early or too late, which the warp would take
-// for drift.
-fn recentered(points: [Sample], reference: [Sample]) -> List<Sample> {
-  ours = center(reference) else return points
-  theirs = center(points) else return points
-  points.map(point => Sample {
-    ..point,
-    steering: point.steering.map(angle => angle + (ours.steering - theirs.steering)),
-    sideways: point.sideways.map(g => g + (ours.sideways - theirs.sideways)),
-  })
-}
-
-// What a lap's sensors read where the car runs straight.
-pub data Center { steering: F64, sideways: F64 }
-
-// Returns the median readings on the straights, or none if no point there has both.
-pub fn center(points: [Sample]) -> Center? {
-  straight = points
-    .filter_map(point => Center { steering: try point.steering, sideways: try point.sideways })
-    .filter(readings => readings.sideways.abs() <= straight_g)
-  Center {
-    steering: try median(straight.map(readings => readings.steering)),
-    sideways: try median(straight.map(readings => readings.sideways)),
-  }
-}
-
-fn median(readings: [F64]) -> F64? {
-  readings.sorted_by(reading => reading).get(readings.size / 2)
 }
 
 // The old method, which ignores the readings and the timing lines.

@@ -5,6 +5,7 @@ import ./grid { Grid, StepLimit }
 import ./lap { Lap, Millis }
 import ./scoring { Mismatch }
 import ./sections { Section, Shape, Spot }
+import ./sensors
 import ./timing_lines
 
 // When a lap entered and left a section, by its own clock.
@@ -143,8 +144,8 @@ spec fn gain_until(laps: Grid, partners: [Int], at: Int) -> Int {
 // The other lap fills the reference's gaps, so that a corner isn't lost with its readings. Each
 // lap's force counts from what its sensor reads on the straights.
 fn track(laps: Grid, partners: [Int]) -> List<Spot> {
-  our_zero = alignment.center(laps.reference)?.sideways else 0.0
-  their_zero = alignment.center(laps.other)?.sideways else 0.0
+  our_zero = sensors.center(laps.reference)?.sideways else 0.0
+  their_zero = sensors.center(laps.other)?.sideways else 0.0
   List.filled_by(laps.reference.size, at => Spot {
     distance: laps.reference[at].distance,
     sideways: laps.reference[at].sideways.map(g => g - our_zero)
