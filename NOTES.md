@@ -2,10 +2,11 @@
 
 ## Open questions
 - Rule 5 isn't met when the laps turn in at different places. To the steering and sideways force that SPEC.md aligns by, a late turn-in looks just like wheel spin, so time moves between the corner and the straight before it. README.md has the sizes. Does the logger have a position that doesn't depend on the driver or the wheels, such as GPS?
+- A file's last row is taken for the finish. If the logger stops early, the rest of the lap is shown as time gained, and isn't marked, since a short lap can't be told from drift. Laps of different tracks aren't refused either. Does the logger always name the finish line, or how far may two laps' lengths differ?
 - The team's C module wasn't supplied. legacy/ is a stand-in, written from SPEC.md's one sentence about it. Does the real one clean and score in the same way?
 - SPEC.md gives no file format. A lap is read as a CSV file, which README.md describes. What does the team's logger write?
 - SPEC.md gives no track map, so corners are found from the sideways force, and run from turn-in to exit. Braking in a straight line counts toward the straight before the corner. Should it count toward the corner?
-- A file doesn't give its logger's rate, so that's inferred from the rows. A lap that loses rows evenly from start to finish looks like one from a slower logger, and isn't marked unless its rows are over 1.5 s apart. A logger that changes its rate on purpose, or stamps a burst of rows close together, has its slower stretches marked. Is the rate fixed, and known?
+- A file doesn't give its logger's rate, so that's inferred from the rows. A lap that loses rows evenly from start to finish looks like one from a slower logger, and isn't marked unless its rows are over 1.5 s apart. A logger that changes its rate on purpose, or stamps a burst of rows close together, has its slower stretches marked, and their readings aren't used. Is the rate fixed, and known?
 
 ## Rules that must always hold
 1. The alignment never runs backward: a later point of one lap is never paired with an earlier point of the other.
