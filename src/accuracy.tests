@@ -1,6 +1,5 @@
 // Finds how near the gains are to the truth when two laps aren't driven or measured alike.
 // README.md quotes these limits.
-import arrays
 import random
 import ./comparison { Split }
 import ./driving { Drive, Lock, Stall }
@@ -45,11 +44,13 @@ test "a corner that's taken slowly from turn-in to exit keeps all the time that 
   expect worst(errors_against_tidy(drive)) <= 40
 }
 
+fn random_pace(edit rng: random.Rng) -> F64 { 1.0 - 0.3 * rng.float() }
+
 // Each lap has its own pace in every bend, and its own wheel spin.
 fn random_drive(edit rng: random.Rng, track: Drive) -> Drive {
   Drive {
     ..track,
-    paces: arrays.map(track.paces, _ => 1.0 - 0.3 * rng.float()),
+    paces: [random_pace(edit rng), random_pace(edit rng), random_pace(edit rng)],
     spin_bend: rng.below(3),
     spin: 15.0 * rng.float(),
     noise_seed: u64(rng.below(1000)),
