@@ -1,6 +1,7 @@
 // These tests run the real main on a simulated machine.
 import random
 import server/scenarios { CommandResult, run_command, start_command, write_file }
+import ./sketch { rows_of }
 
 fn with_tool(scene: fn()) { scenarios.run(main, autostart: false, scene) }
 
@@ -88,6 +89,76 @@ test "timing lines that can't coincide are refused" with scenarios {
     write_lap("b", "0,0,0,0,\n1,1,0,0,S2\n2,2,0,0,S1\n3,3,0,0,")
     stderr = "lapalign: timing line S2 comes in a different order in the two laps\n"
     expect run_command("a b") == CommandResult { exit_code: 1, stderr }
+  })
+}
+
+fn run_on(reference: Str, other: Str) -> CommandResult {
+  write_lap("a", reference)
+  write_lap("b", other)
+  run_command("a b")
+}
+
+fn refusal(reason: Str) -> CommandResult {
+  CommandResult { exit_code: 1, stderr: "lapalign: {reason}\n" }
+}
+
+const into_second_turn = """
+  0,0,0,0,
+  20 to 4000,100,0,0,
+  2 to 4400,110,60,1.2,
+  8 to 6000,150,60,1.2,
+  2 to 6400,160,0,0,
+  28 to 12000,300,0,0,S1
+  20 to 16000,400,0,0,
+  2 to 16400,410,-60,-1.2,
+  """
+
+const two_turns = """
+  {into_second_turn}
+  8 to 18000,450,-60,-1.2,
+  2 to 18400,460,0,0,
+  28 to 24000,600,0,0,
+  """
+
+test "a log that stops early is refused" with scenarios {
+  with_tool(() => {
+    expect run_on(rows_of(two_turns), rows_of("{into_second_turn}\n7 to 17800,445,-60,-1.2,"))
+      == refusal("from S1 to finish the reference is 300 m long, but the lap is 145 m")
+  })
+}
+
+test "laps whose lengths differ by just the limit are compared" with scenarios {
+  with_tool(() => {
+    reference = rows_of("0,0,0,0,\n40 to 16000,400,0,0,")
+    expect run_on(reference, rows_of("0,0,0,0,\n33 to 16500,330,0,0,")) == CommandResult {
+      stdout: """
+        Lap 0:16.500 against reference 0:16.000: 500 ms slower
+
+        Section   From m  To m  Ref ms  Lap ms  Gain ms  Old gain ms
+        straight       0   400   16000   16500     -500         -500
+        Total                    16000   16500     -500         -500
+
+        Anchored at: start, finish
+
+        Mismatch left: 0.00 by warping, 0.00 by the old even stretch
+
+        """,
+    }
+  })
+}
+
+test "laps of the same length are refused at the first stretch that differs" with scenarios {
+  with_tool(() => {
+    reference = "0,0,0,0,\n40 to 16000,400,0,0,S1\n32 to 28800,720,0,0,\n1 to 29160,729,0,0,"
+    other = """
+      0,0,0,0,
+      1 to 400,9,0,0,
+      32 to 13200,329,0,0,S1
+      39 to 28800,719,0,0,
+      1 to 29160,729,0,0,
+      """
+    expect run_on(rows_of(reference), rows_of(other))
+      == refusal("from start to S1 the reference is 400 m long, but the lap is 329 m")
   })
 }
 
