@@ -200,6 +200,7 @@ data Logged {
   duration: Int = 0,
   gaps: List<(Int, Int)> = [],
   crossings: Map<Text, Int> = Map(),
+  meters: Map<Text, F64> = Map(),  // at the start, each timing line and the finish
 }
 
 // Writes a row every 100 ms or so, and changes direction at every sixth. The first dozen rows show
@@ -253,7 +254,74 @@ fn random_lap(edit rng: random.Rng, damage: Int) -> Logged {
   }
 
   logged.gaps.append(stuck_stretches(times, distances, forces))
+  known = usable_distances(times, distances, forces)
+  logged.meters["start"] = meters_at(known, 0)
+  logged.meters["finish"] = meters_at(known, logged.duration)
+  for name, time in logged.crossings { logged.meters[name] = meters_at(known, time) }
   logged
+}
+
+// Returns each time at which the distance is known, and that distance once it's raised.
+fn usable_distances(times: [Int], distances: [Int?], forces: [Int?]) -> List<(Int, F64)> {
+  var known = List<(Int, F64)>(), raised = 0.0
+  for first, reading in distances {
+    meters = reading else continue
+    if first > 0 and distances[first - 1] == meters { continue }
+
+    var last = first, cornering_ms = 0
+    while last + 1 < times.size and distances[last + 1] == meters {
+      last += 1
+      if forces[last] is some(1 | -1) { cornering_ms += times[last] - times[last - 1] }
+    }
+
+    held_ms = times[last] - times[first]
+    next = if last + 1 < times.size { distances[last + 1] } else { none }
+    known.push((times[first], F64(meters) + raised))
+    if held_ms > 100 and forces[first..last + 1].any(g => g is some(1 | -1)) {
+      if next is some(after) {
+        raised += max(0.0, F64(min(cornering_ms + 500, held_ms)) / 100.0 - F64(after - meters))
+      }
+    } else {
+      for row in first + 1..last + 1 { known.push((times[row], F64(meters) + raised)) }
+    }
+  }
+
+  known
+}
+
+// A missing distance is on the line through its known neighbors, or else through the outermost two.
+fn meters_at(known: [(Int, F64)], time: Int) -> F64 {
+  (from, to) = if known.find_where(((at, _)) => at >= time) is some(next) and time > known[0].0 {
+    (known[next - 1], known[next])
+  } else {
+    (known[0], known[known.size - 1])
+  }
+
+  from.1 + (to.1 - from.1) * F64(time - from.0) / F64(to.0 - from.0)
+}
+
+fn anchor_names(reference: Logged, other: Logged) -> List<Text> {
+  ["start"] + reference.crossings.keys().filter(name => other.crossings.has(name)) + ["finish"]
+}
+
+fn uneven(from: Str, to: Str, ours: F64, theirs: F64) -> CommandResult {
+  refusal(
+    "from {from} to {to} the reference is {ours.round()} m long, but the lap is {theirs.round()} m"
+  )
+}
+
+fn first_uneven_stretch(reference: Logged, other: Logged) -> CommandResult? {
+  names = anchor_names(reference, other)
+  for k in 1..names.size {
+    (from, to) = (names[k - 1], names[k])
+    ours = (reference.meters[to] - reference.meters[from]).round_to(6)
+    theirs = (other.meters[to] - other.meters[from]).round_to(6)
+    if ((ours - theirs).abs() - 0.05 * max(ours, theirs)).round_to(8) > 50.0 {
+      return uneven(from, to, ours, theirs)
+    }
+  }
+
+  none
 }
 
 // Finds each stretch of over 100 ms in which the distance stands still while the car corners.
@@ -296,7 +364,7 @@ fn check_report(stdout: Str, reference: Logged, other: Logged) {
   expect headline.ends_with(": {verdict}")
 
   in_both = reference.crossings.keys().filter(name => other.crossings.has(name))
-  expect anchored.lines()[0] == "Anchored at: {(["start"] + in_both + ["finish"]).join(", ")}"
+  expect anchored.lines()[0] == "Anchored at: {anchor_names(reference, other).join(", ")}"
 
   var rows = listing.lines()[1..].map(read_printed)
   expect rows.pop() == Printed {
@@ -337,10 +405,58 @@ test "the printed gains add up, and just the sections with gaps are marked" (
   reference = random_lap(edit rng, damage)
   other = random_lap(edit rng, damage)
   with_tool(() => {
-    write_lap("a", reference.csv)
-    write_lap("b", other.csv)
-    ran = run_command("a b")
-    expect ran.exit_code == 0 and ran.stderr == ""
-    check_report(ran.stdout, reference, other)
+    ran = run_on(reference.csv, other.csv)
+    if first_uneven_stretch(reference, other) is some(refused) {
+      expect ran == refused
+    } else {
+      expect ran.exit_code == 0 and ran.stderr == ""
+      check_report(ran.stdout, reference, other)
+    }
+  })
+}
+
+// Writes a straight lap whose stretches have these lengths, in centimeters. Its odometer doesn't
+// start at 0, and partway along its first stretch is a line that the other lap didn't cross.
+fn straight_lap(edit rng: random.Rng, stretches: [Int], own_line: Str) -> Text {
+  var at = rng.below(100_000_000)
+  var rows = "0,{F64(at) / 100.0},0,0,\n"
+  rows.add("500,{F64(at + rng.below(stretches[0])) / 100.0},0,0,{own_line}\n")
+  for k, length in stretches {
+    at += length
+    line = if k + 1 < stretches.size { "S{k + 1}" } else { "" }
+    rows.add("{1000 * (k + 1)},{F64(at) / 100.0},0,0,{line}\n")
+  }
+
+  rows
+}
+
+test "laps are refused just when a stretch differs by over 50 m plus 5%" (seed: u64)
+    with scenarios {
+  set_time_limit(120s)
+  var rng = random.new(seed), ours = List<Int>(), theirs = List<Int>()
+  var refusals = List<CommandResult>()
+  names = ["start", "S1", "S2"][..1 + rng.below(3)] + ["finish"]
+  for k in 1..names.size {
+    longer = 6000 + 20 * rng.below(400)
+    limit = 5000 + longer / 20
+    difference = [0, limit - 1, limit, limit, limit + 1, longer - 1][rng.below(6)]
+    shorter = longer - difference
+    (our, their) = if rng.below(2) == 0 { (longer, shorter) } else { (shorter, longer) }
+    ours.push(our)
+    theirs.push(their)
+    if difference > limit {
+      refusals.push(uneven(names[k - 1], names[k], F64(our) / 100.0, F64(their) / 100.0))
+    }
+  }
+
+  reference = straight_lap(edit rng, ours, "A")
+  other = straight_lap(edit rng, theirs, "B")
+  with_tool(() => {
+    ran = run_on(reference, other)
+    if refusals.first() is some(refused) {
+      expect ran == refused
+    } else {
+      expect ran.exit_code == 0
+    }
   })
 }
