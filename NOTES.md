@@ -2,7 +2,6 @@
 
 ## Open questions
 - Rule 5 isn't met when the laps turn in at different places. To the steering and sideways force that SPEC.md aligns by, a late turn-in looks just like wheel spin, so time moves between the corner and the straight before it. README.md has the sizes. Does the logger have a position that doesn't depend on the driver or the wheels, such as GPS?
-- A file's last row is taken for the finish. If the logger stops early, the rest of the lap is shown as time gained, and isn't marked, since a short lap can't be told from drift. Laps of different tracks aren't refused either. Does the logger always name the finish line, or how far may two laps' lengths differ?
 - The team's C module wasn't supplied. legacy/ is a stand-in, written from SPEC.md's one sentence about it. Does the real one clean and score in the same way?
 - SPEC.md gives no file format. A lap is read as a CSV file, which README.md describes. What does the team's logger write?
 - SPEC.md gives no track map, so corners are found from the sideways force, and run from turn-in to exit. Braking in a straight line counts toward the straight before the corner. Should it count toward the corner?
@@ -15,6 +14,7 @@
 4. A stretch in which either lap has missing readings is marked as uncertain.
 5. Time that I lost in a corner shows up in that corner, even when wheel spin has made the distance drift.
 6. Both methods' mismatch is scored by the same C code, on the same points.
+7. I never get gains for laps whose lengths between two anchors differ by more than 50 m plus 5% of the longer.
 
 ## Other rules
 - A corner is at least 10 m with 0.25 g or more to one side, reaching 0.5 g, counted from the lap's median on the straights. Corners are numbered as they're found in the reference lap, so the numbers may differ from the track's own. Where the reference lacks the force, the other lap's is used, and where both do, the section is listed as an uncertain straight.
@@ -27,7 +27,8 @@
 - Timing lines are matched by name. One that only one lap crossed is listed and not used. Laps are refused if they cross lines in different orders, if one crosses a line twice between its ends, if a line at one lap's end is partway round the other, or if one runs between two different lines and the other has one of them only at the wrong end. So laps whose ends are numbered, as L1 to L2 and L2 to L3, are refused. Otherwise the names at the ends don't matter.
 - A lap is refused if its distance never increases, is over a million kilometers, or rises by more than 100 m plus 300 m/s since it last changed. Times run from 0 to 10^15 ms.
 - Laps are compared every 0.25 m, or at 40,000 points if the longer is over 10 km, so a gain is only as exact as the time between two points.
-- Between two timing lines, drift in one direction may be of any size. Drift that goes one way and comes back is followed for 400 points, which is 100 m or more.
+- Lengths are compared to the micrometer, after distances are estimated and raised, and even where readings are missing or stuck. A refusal rounds them to the nearest meter, and calls the ends "start" and "finish" whatever the files call them.
+- Between two anchors, drift that goes one way and comes back is followed for 400 points, which is 100 m or more.
 - Before warping, the second lap's steering and force are each shifted so that the two laps have the same median where the force is within 0.25 g. If either has no such point with both readings, they're left alone. The mismatch that's printed is of the unshifted readings, for both methods.
 - Steering that's against a force of over 0.25 g is left out of the warp, but doesn't mark a section. Which way is against is taken from the rest of the lap.
 - The laps are warped twice. The first warp caps the force at 0.5 g and the steering at 50 degrees. The second scales the reference's force to the other lap's, by their means within 15 m of each point. The mismatch that's printed is of the readings as they were cleaned.

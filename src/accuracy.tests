@@ -3,6 +3,8 @@
 import random
 import ./comparison { Split }
 import ./driving { Drive, Lock, Stall }
+import ./lengths { Uneven }
+import ./models
 
 fn errors(reference: Drive, other: Drive) -> List<Int> {
   found = comparison.compare(reference.lap(), other.lap())
@@ -89,7 +91,7 @@ test "wheels that stop dead across turn-in don't move time" {
 
 test "wherever the distance stands still, each section is either right or marked" {
   set_time_limit(120s)
-  var rng = random.new(u64(each(0..16)))
+  var rng = random.new(u64(each(0..20)))
   from = 10.0 + 600.0 * rng.float()
   to = from + 10.0 + 120.0 * rng.float()
   stuck = if rng.below(2) == 0 {
@@ -99,7 +101,15 @@ test "wherever the distance stands still, each section is either right or marked
   }
 
   (reference, other) = if rng.below(2) == 0 { (tidy, stuck) } else { (stuck, tidy) }
-  splits = comparison.compare(reference.lap(), other.lap()).splits
+  (ours, theirs) = (reference.lap(), other.lap())
+
+  // Wheels that lock for long enough leave the lap too short to compare.
+  if models.differ_in_length(ours, theirs) {
+    expect comparison.compare(ours, theirs) fails Uneven { .. }
+    return
+  }
+
+  splits = comparison.compare(ours, theirs).splits
   for at, error in errors_in(splits, reference, other) {
     expect splits[at].is_uncertain or error.abs() <= 40
   }

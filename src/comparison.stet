@@ -3,6 +3,7 @@ import ./alignment
 import ./gaps
 import ./grid { Grid, StepLimit }
 import ./lap { Lap, Millis }
+import ./lengths
 import ./scoring { Mismatch }
 import ./sections { Section, Shape, Spot }
 import ./sensors
@@ -64,7 +65,14 @@ spec fn Visit.touches_gap(self, logged: Lap, longest_step: Int) -> Bool {
 }
 
 pub fn compare(reference: Lap, other: Lap, most_steps: StepLimit = grid.usual_steps) -> Comparison {
-  claim fails == timing_lines.cannot_coincide(reference, other)
+  // Laps are refused for these reasons and no others, and the first that applies is given.
+  claim (fails timing_lines.Conflict) == timing_lines.cannot_coincide(reference, other)
+  claim if not timing_lines.cannot_coincide(reference, other) {
+    any Grid.new(ours, theirs, _) returned laps {
+      identical(ours, reference) and identical(theirs, other) and fails == lengths.differ(laps)
+    }
+  }
+
   claim if succeeds {
     result.splits.sum(split => split.gain()) == reference.duration() - other.duration()
   }
@@ -100,6 +108,8 @@ pub fn compare(reference: Lap, other: Lap, most_steps: StepLimit = grid.usual_st
   }
 
   laps = Grid(reference, other, most_steps)
+  lengths.check(laps, timing_lines.anchor_names(reference, other))
+
   warped = alignment.by_warping(laps)
   stretched = alignment.by_stretching(laps)
 

@@ -1,5 +1,6 @@
 import ./driving { Drive }
 import ./lap { Row }
+import ./models
 
 fn gains(found: Comparison) -> List<Int> { found.splits.map(split => split.gain()) }
 
@@ -187,6 +188,11 @@ test "the rules hold on odd laps" (ours: Steps, theirs: Steps) {
   for name, row in reference.lines {
     other_row = other.lines.get(name) else continue
     expect pairs.has((reference.rows[row].time, other.rows[other_row].time))
+  }
+
+  if models.differ_in_length(reference, other) {
+    expect compare(reference, other, most_steps) fails lengths.Uneven { .. }
+    return
   }
 
   found = compare(reference, other, most_steps)

@@ -33,9 +33,7 @@ fn run(options: Options) {
 
   reference = read_lap(options.reference)
   other = read_lap(options.other)
-  found = comparison.compare(reference, other) catch conflict {
-    fail Failure.bad_laps("{conflict}")
-  }
+  found = comparison.compare(reference, other) catch refusal { fail Failure.bad_laps("{refusal}") }
 
   io.write_stdout(report.text(reference, other, found)) catch e {
     fail Failure.write_failed("the output is incomplete: {e}")

@@ -170,6 +170,15 @@ test "a timing line's name can't forge a line of the report" with scenarios {
   })
 }
 
+test "a timing line's name can't forge a line of a refusal" with scenarios {
+  with_tool(() => {
+    start = "0,0,0,0,\n1000,1,0,0,\"S1\u{1b}[2J\nTotal\""
+    stderr = run_on("{start}\n2000,2,0,0,", "{start}\n2000,99,0,0,").stderr
+    expect stderr.starts_with("lapalign: from S1") and stderr.count("\n") == 1
+    expect not stderr.has(0x1b)
+  })
+}
+
 test "a file that's missing or isn't a lap is named" with scenarios {
   with_tool(() => {
     write_lap("a", "0,0,0,0,\n1000,50,0,0,")

@@ -109,8 +109,7 @@ fn signed(ms: Int) -> Text {
 }
 
 fn lines_used(reference: Lap, other: Lap) -> Text {
-  var lines =
-    "Anchored at: {names(["start"] + timing_lines.in_both(reference, other) + ["finish"])}\n"
+  var lines = "Anchored at: {names(timing_lines.anchor_names(reference, other))}\n"
   unmatched = timing_lines.only_in(reference, other) + timing_lines.only_in(other, reference)
   if not unmatched.is_empty() {
     lines.add("Not used, as only one lap has it: {names(unmatched)}\n")

@@ -126,6 +126,7 @@ pub fn only_in(one: Lap, another: Lap) -> List<Text> {
   one.lines.keys().filter(name => not another.lines.has(name))
 }
 
-pub fn in_both(one: Lap, another: Lap) -> List<Text> {
-  one.lines.keys().filter(name => another.lines.has(name))
+// Returns what to call each of the two laps' anchors.
+pub fn anchor_names(reference: Lap, other: Lap) -> List<Text> {
+  ["start"] + reference.lines.keys().filter(name => other.lines.has(name)) + ["finish"]
 }

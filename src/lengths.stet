@@ -1,0 +1,48 @@
+// Refuses laps whose lengths differ by more than drift explains, as when a log stops early.
+import ./cleaning { Sample }
+import ./grid { Grid }
+
+// Lengths are in whole micrometers, so that the rounding of a file's decimals can't put a stretch
+// that's just at the limit over it.
+const meter = 1e6
+
+// Two stretches may differ by this much, and by a meter more for every 20 m of the longer.
+const leeway = 50.0 * meter
+const length_per_drift = 20.0
+
+// A stretch between two neighboring anchors, and its length in each lap.
+pub data Uneven { from: Text, to: Text, reference: F64, other: F64 }
+
+Uneven is Shown {
+  fn text(self) -> Text {
+    "from {@from} to {@to} the reference is {(@reference / meter).to_fixed(0)} m long, "
+      + "but the lap is {(@other / meter).to_fixed(0)} m"
+  }
+}
+
+// Whether the laps differ by more than 50 m plus 5% of the longer between two neighboring anchors.
+pub spec fn differ(laps: Grid) -> Bool {
+  any k in 1..laps.anchors.size {
+    (start, end) = (laps.anchors[k - 1], laps.anchors[k])
+    ours = length(laps.reference[start.reference], laps.reference[end.reference])
+    theirs = length(laps.other[start.other], laps.other[end.other])
+    (ours - theirs).abs() > 50.0 * meter + max(ours, theirs) / 20.0
+  }
+}
+
+// Fails at the first stretch that differs too much. `names` has a name for each anchor.
+pub fn check(laps: Grid, names: [Text]) {
+  require names.size == laps.anchors.size
+  claim fails == differ(laps)
+
+  for k in 1..laps.anchors.size {
+    (start, end) = (laps.anchors[k - 1], laps.anchors[k])
+    reference = length(laps.reference[start.reference], laps.reference[end.reference])
+    other = length(laps.other[start.other], laps.other[end.other])
+    if (reference - other).abs() > leeway + max(reference, other) / length_per_drift {
+      fail Uneven { from: names[k - 1], to: names[k], reference, other }
+    }
+  }
+}
+
+fn length(start: Sample, end: Sample) -> F64 { ((end.distance - start.distance) * meter).round() }
