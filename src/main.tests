@@ -162,6 +162,34 @@ test "laps of the same length are refused at the first stretch that differs" wit
   })
 }
 
+// This is two_turns with 10 m of wheel spin, and its steering counted the other way from 30.
+const steered_the_other_way = """
+  0,0,30,0,
+  20 to 4000,100,30,0,
+  2 to 4400,110,-30,1.2,
+  8 to 6000,150,-30,1.2,
+  2 to 6400,160,30,0,
+  28 to 12000,300,30,0,S1
+  8 to 13600,340,30,0,
+  1 to 13800,347,30,0,
+  1 to 14000,355,30,0,
+  1 to 14200,362,30,0,
+  1 to 14400,370,30,0,
+  8 to 16000,410,30,0,
+  2 to 16400,420,90,-1.2,
+  8 to 18000,460,90,-1.2,
+  2 to 18400,470,30,0,
+  28 to 24000,610,30,0,
+  """
+
+const opposite = "the two files count steering_deg or lateral_g in opposite directions"
+
+test "laps whose steering is counted in opposite directions are refused" with scenarios {
+  with_tool(() => {
+    expect run_on(rows_of(two_turns), rows_of(steered_the_other_way)) == refusal(opposite)
+  })
+}
+
 test "a timing line's name can't forge a line of the report" with scenarios {
   with_tool(() => {
     write_lap("a", "0,0,0,0,\n1,1,0,0,\"S1\u{1b}[2J\nTotal\"\n2,2,0,0,")
