@@ -497,3 +497,49 @@ test "laps are refused just when a stretch differs by over 50 m plus 5%" (seed: 
     }
   })
 }
+
+// Writes 60 m with two corners, which are to either side. The sensors are noisy and off center, the
+// driver may use opposite lock on one cornering row in five, and a few cells are empty.
+fn winding_lap(edit rng: random.Rng, steering_sign: F64, force_sign: F64) -> Text {
+  (center, tilt) = (200.0 * (rng.float() - 0.5), 0.3 * (rng.float() - 0.5))
+  sides = [[1.0, -1.0][rng.below(2)], [1.0, -1.0][rng.below(2)]]
+  (degrees, g) = (10.0 + 200.0 * rng.float(), 0.8 + 2.0 * rng.float())
+  catches_slides = rng.below(2) == 0
+  var rows = ""
+  for row in 0..60 {
+    turn = if row % 30 >= 10 { sides[row / 30] } else { 0.0 }
+    wheel = if catches_slides and row % 5 == 0 { -turn } else { turn }
+    steering = steering_sign * (center + wheel * degrees + 4.0 * (rng.float() - 0.5))
+    force = force_sign * (tilt + turn * g + 0.1 * (rng.float() - 0.5))
+    cells = if row == 11 {
+      ",{force}"
+    } else if row == 12 {
+      "{steering},"
+    } else {
+      "{steering},{force}"
+    }
+
+    rows.add("{100 * row},{row},{cells},\n")
+  }
+
+  rows
+}
+
+test "laps are refused just when one file's steering or force is counted the other way" (
+  reversed: [Bool; 4],
+  seed: u64,
+) with scenarios {
+  set_time_limit(120s)
+  var rng = random.new(seed)
+  signs = reversed.map(is_reversed => if is_reversed { -1.0 } else { 1.0 })
+  reference = winding_lap(edit rng, signs[0], signs[1])
+  other = winding_lap(edit rng, signs[2], signs[3])
+  with_tool(() => {
+    ran = run_on(reference, other)
+    if signs[0] * signs[1] == signs[2] * signs[3] {
+      expect ran.exit_code == 0
+    } else {
+      expect ran == refusal(opposite)
+    }
+  })
+}
