@@ -15,6 +15,7 @@
 5. Time that I lost in a corner shows up in that corner, even when wheel spin has made the distance drift.
 6. Both methods' mismatch is scored by the same C code, on the same points.
 7. I never get gains for laps whose lengths between two anchors differ by more than 50 m plus 5% of the longer.
+8. Laps within that limit, whose steering and force are counted alike, are refused only for a fault in a file or in their timing lines.
 
 ## Other rules
 - A corner is at least 10 m with 0.25 g or more to one side, reaching 0.5 g, counted from the lap's median on the straights. Corners are numbered as they're found in the reference lap, so the numbers may differ from the track's own. Where the reference lacks the force, the other lap's is used, and where both do, the section is listed as an uncertain straight.
@@ -28,6 +29,8 @@
 - A lap is refused if its distance never increases, is over a million kilometers, or rises by more than 100 m plus 300 m/s since it last changed. Times run from 0 to 10^15 ms.
 - Laps are compared every 0.25 m, or at 40,000 points if the longer is over 10 km, so a gain is only as exact as the time between two points.
 - Lengths are compared to the micrometer, after distances are estimated and raised, and even where readings are missing or stuck. A refusal rounds them to the nearest meter, and calls the ends "start" and "finish" whatever the files call them.
+- Laps are refused if one steers with its force and the other against. That goes by the rows that have both readings, before cleaning. Straight ahead is their median steering within 0.25 g (the mean of the middle two, for an even count), or zero if there's none. A lap steers with its force if, on over three quarters of the rows with 0.5 g or more either way, the steering is at least 5 degrees from straight ahead and has the force's sign. It steers against if that holds with the opposite sign.
+- Only one refusal is given. A fault in a file comes first, then the timing lines, then the lengths, and then the direction.
 - Between two anchors, drift that goes one way and comes back is followed for 400 points, which is 100 m or more.
 - Before warping, the second lap's steering and force are each shifted so that the two laps have the same median where the force is within 0.25 g. If either has no such point with both readings, they're left alone. The mismatch that's printed is of the unshifted readings, for both methods.
 - Steering that's against a force of over 0.25 g is left out of the warp, but doesn't mark a section. Which way is against is taken from the rest of the lap.

@@ -1,5 +1,6 @@
 // Works out where one lap gained and lost time on another.
 import ./alignment
+import ./direction
 import ./gaps
 import ./grid { Grid, StepLimit }
 import ./lap { Lap, Millis }
@@ -69,7 +70,10 @@ pub fn compare(reference: Lap, other: Lap, most_steps: StepLimit = grid.usual_st
   claim (fails timing_lines.Conflict) == timing_lines.cannot_coincide(reference, other)
   claim if not timing_lines.cannot_coincide(reference, other) {
     any Grid.new(ours, theirs, _) returned laps {
-      identical(ours, reference) and identical(theirs, other) and fails == lengths.differ(laps)
+      identical(ours, reference)
+        and identical(theirs, other)
+        and (fails lengths.Uneven) == lengths.differ(laps)
+        and fails == (lengths.differ(laps) or direction.are_opposite(reference, other))
     }
   }
 
@@ -109,6 +113,7 @@ pub fn compare(reference: Lap, other: Lap, most_steps: StepLimit = grid.usual_st
 
   laps = Grid(reference, other, most_steps)
   lengths.check(laps, timing_lines.anchor_names(reference, other))
+  if direction.are_opposite(reference, other) { fail direction.Opposite {} }
 
   warped = alignment.by_warping(laps)
   stretched = alignment.by_stretching(laps)

@@ -190,6 +190,17 @@ test "laps whose steering is counted in opposite directions are refused" with sc
   })
 }
 
+test "timing lines are checked first, then lengths, and then directions" with scenarios {
+  with_tool(() => {
+    reference = "0,0,90,1,\n1000,10,90,1,S1\n2000,20,90,1,"
+    expect run_on(reference, "0,0,-90,1,\n2000,200,-90,1,S1")
+      == refusal("timing line S1 is at an end of one lap, but partway round the other")
+    expect run_on(reference, "0,0,-90,1,A\n2000,200,-90,1,B")
+      == refusal("from start to finish the reference is 20 m long, but the lap is 200 m")
+    expect run_on(reference, "0,0,-90,1,\n2000,20,-90,1,") == refusal(opposite)
+  })
+}
+
 test "a timing line's name can't forge a line of the report" with scenarios {
   with_tool(() => {
     write_lap("a", "0,0,0,0,\n1,1,0,0,\"S1\u{1b}[2J\nTotal\"\n2,2,0,0,")

@@ -1,7 +1,9 @@
 import random
 import ./alignment
 import ./comparison
+import ./direction
 import ./lap { Lap, Row }
+import ./models
 
 fn point(steering: F64?, sideways: F64?) -> Sample {
   Sample { time: 0, distance: 0.0, steering, sideways }
@@ -98,7 +100,14 @@ test "a comparison scores both methods alike, on the same points" (missing: Shar
     count += 1
   }
 
-  found = comparison.compare(reference, other).mismatch
+  // Random readings may steer opposite ways by chance. Such laps are refused, but can be scored.
+  found = if models.steer_opposite_ways(reference, other) {
+    expect comparison.compare(reference, other) fails direction.Opposite {}
+    mismatch_left(laps, warped, stretched)
+  } else {
+    comparison.compare(reference, other).mismatch
+  }
+
   expect (found is none) == (count == 0)
   if found is some(mismatch) {
     expect rounds_from(mismatch.warped, warped_total / F64(count))
