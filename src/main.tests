@@ -201,6 +201,47 @@ test "timing lines are checked first, then lengths, and then directions" with sc
   })
 }
 
+const one_turn = """
+  0,0,0,0,
+  62 to 1240,62,0,0,
+  10 to 1440,72,60,1.2,
+  51 to 2460,123,60,1.2,
+  10 to 2660,133,0,0,
+  67 to 4000,200,0,0,
+  """
+
+// Repeats each distance on the next four rows.
+fn updated_every_fifth(rows: Str) -> Text {
+  cells = rows.lines().map(row => row.split(',').list())
+  var held = ""
+  for at, row in cells {
+    held.add("{row[0]},{cells[at - at % 5][1]},{row[2..].join(",")}\n")
+  }
+
+  held
+}
+
+test "a distance that's updated every 100 ms moves no time" with scenarios {
+  with_tool(() => {
+    expect run_on(rows_of(one_turn), updated_every_fifth(rows_of(one_turn))) == CommandResult {
+      stdout: """
+        Lap 0:04.000 against reference 0:04.000: a tie
+
+        Section   From m  To m  Ref ms  Lap ms  Gain ms  Old gain ms
+        straight       0    64    1285    1285        0            0
+        T1 left       64   131    1330    1330        0            0
+        straight     131   200    1385    1385        0            0
+        Total                     4000    4000        0            0
+
+        Anchored at: start, finish
+
+        Mismatch left: 0.00 by warping, 0.00 by the old even stretch
+
+        """,
+    }
+  })
+}
+
 test "a timing line's name can't forge a line of the report" with scenarios {
   with_tool(() => {
     write_lap("a", "0,0,0,0,\n1,1,0,0,\"S1\u{1b}[2J\nTotal\"\n2,2,0,0,")
