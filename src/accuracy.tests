@@ -2,7 +2,7 @@
 // README.md quotes these limits.
 import random
 import ./comparison { Split }
-import ./driving { Drive, Lock, Stall }
+import ./driving { Drive, Lock, Stall, Updates }
 import ./lengths { Uneven }
 import ./models
 
@@ -69,6 +69,30 @@ test "the gains are right at whatever pace either lap takes each corner" {
 
   reference = random_drive(edit rng, track)
   expect worst(errors(reference, random_drive(edit rng, track))) <= 40
+}
+
+// The distance's updates needn't be on the rows' beat.
+fn with_held_distance(edit rng: random.Rng, drive: Drive) -> Drive {
+  every_ms = [100, 100, 100, 50][rng.below(4)]
+  Drive {
+    ..drive,
+    every_ms: [5, 10, 20, 20, 40, 50][rng.below(6)],
+    updates: Updates { every_ms, age_ms: rng.below(every_ms) },
+  }
+}
+
+test "the gains are right, and unmarked, if the distance is updated ten times a second or more" {
+  set_time_limit(120s)
+  var rng = random.new(u64(each(0..16)))
+  ours = random_drive(edit rng, tidy)
+  theirs = random_drive(edit rng, tidy)
+  kind = rng.below(4)
+  reference = if kind == 0 { ours } else { with_held_distance(edit rng, ours) }
+  other = if kind == 1 { theirs } else { with_held_distance(edit rng, theirs) }
+
+  splits = comparison.compare(reference.lap(), other.lap()).splits
+  expect splits.size == 7 and not splits.any(split => split.is_uncertain)
+  expect worst(errors_in(splits, reference, other)) <= 40
 }
 
 test "wheels that lock under braking don't move time, even if spin makes up the distance" {

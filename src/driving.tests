@@ -25,6 +25,7 @@ pub data Drive {
   sweeper_radius: F64 = 70.0,
   lock: Lock? = none,
   stall: Stall? = none,
+  updates: Updates = Updates { every_ms: 1, age_ms: 0 },
   late_turn_in: F64 = 0.0,    // the meters by which the driver is late to steer into each bend
   extra_steering: F64 = 0.0,  // the share by which the wheel is turned further, as in understeer
   steering_error: F64 = 0.0,  // the degrees by which the sensor reads high
@@ -36,6 +37,9 @@ pub data Lock { from: F64, to: F64, slip: F64 }
 
 // The distance's sensor holds its reading from `from` to `to` on the track, and then catches up.
 pub data Stall { from: F64, to: F64 }
+
+// How often the distance is updated, and how old its reading is at the start line.
+pub data Updates { every_ms: Int, age_ms: Int }
 
 pub fn Drive.bends(self) -> [Bend; 3] {
   [
@@ -109,9 +113,11 @@ pub fn Drive.rows(self) -> List<Row> {
     speed = @speed(at)
     steering = 2400.0 * @curvature(at) * (1.0 + @extra_steering) - @correction(at)
     sideways = speed * speed * @curvature(at) / 9.81
+    updated = time - (time + @updates.age_ms) % @updates.every_ms
+    updated_at = if updated < 0 { F64(updated) * positions[1] } else { positions[updated] }
     rows.push(Row {
       time,
-      distance: @measured_distance(at),
+      distance: @measured_distance(updated_at),
       steering: steering + @steering_error + noise * 4.0 * (rng.float() - 0.5),
       sideways: sideways + @force_error + noise * 0.2 * (rng.float() - 0.5),
       line: if is_at_line { "S1" } else { none },
