@@ -16,19 +16,21 @@
 6. Both methods' mismatch is scored by the same C code, on the same points.
 7. I never get gains for laps whose lengths between two anchors differ by more than 50 m plus 5% of the longer.
 8. Laps within that limit, whose steering and force are counted alike, are refused only for a fault in a file or in their timing lines.
+9. With the distance updated ten times a second, time lost lands in its corner within README.md's 40 ms.
 
 ## Other rules
 - A corner is at least 10 m with 0.25 g or more to one side, reaching 0.5 g, counted from the lap's median on the straights. Corners are numbered as they're found in the reference lap, so the numbers may differ from the track's own. Where the reference lacks the force, the other lap's is used, and where both do, the section is listed as an uncertain straight.
 - A straight of under 20 m joins the next corner, or the last one at the finish. Two corners to the same side that are that close are one.
 - Steering beyond 1,440 degrees or a force beyond 20 g counts as a missing reading.
 - A distance that stands still for over 100 ms, with 0.25 g or more on any of those rows, counts as missing after the first of them. The car is taken to have done 10 m/s while it had that force, and for up to half a second more. If the distance doesn't catch up by that much, the later ones are raised, for both methods and in the report. A car that's parked on a steep bank is treated in the same way.
+- Where consecutive rows repeat a distance for 100 ms or less, first to last, and the next row has a greater one, the repeats are placed by time on a straight line from the first to that next row. Both methods use those distances, and it marks nothing. Repeats at the finish, or just before a missing distance, stay as they are.
 - Rows count as dropped where the time between two is over 1.5 times the logger's step. That step is the lap's median, or the mean of its quickest ten steps in a row away from a timing line, or one second, whichever is least.
 - A gap runs from the last complete row to the next, and marks every section that it touches. Missing distances are estimated from the time, and count as a gap too.
 - Cleaning takes the median of three readings, and then the mean of those within 50 ms.
 - Timing lines are matched by name. One that only one lap crossed is listed and not used. Laps are refused if they cross lines in different orders, if one crosses a line twice between its ends, if a line at one lap's end is partway round the other, or if one runs between two different lines and the other has one of them only at the wrong end. So laps whose ends are numbered, as L1 to L2 and L2 to L3, are refused. Otherwise the names at the ends don't matter.
 - A lap is refused if its distance never increases, is over a million kilometers, or rises by more than 100 m plus 300 m/s since it last changed. Times run from 0 to 10^15 ms.
 - Laps are compared every 0.25 m, or at 40,000 points if the longer is over 10 km, so a gain is only as exact as the time between two points.
-- Lengths are compared to the micrometer, after distances are estimated and raised, and even where readings are missing or stuck. A refusal rounds them to the nearest meter, and calls the ends "start" and "finish" whatever the files call them.
+- Lengths are compared to the micrometer, after distances are placed, estimated and raised, and even where readings are missing or stuck. A refusal rounds them to the nearest meter, and calls the ends "start" and "finish" whatever the files call them.
 - Laps are refused if one steers with its force and the other against. That goes by the rows that have both readings, before cleaning. Straight ahead is their median steering within 0.25 g (the mean of the middle two, for an even count), or zero if there's none. A lap steers with its force if, on over three quarters of the rows with 0.5 g or more either way, the steering is at least 5 degrees from straight ahead and has the force's sign. It steers against if that holds with the opposite sign.
 - Only one refusal is given. A fault in a file comes first, then the timing lines, then the lengths, and then the direction.
 - Between two anchors, drift that goes one way and comes back is followed for 400 points, which is 100 m or more.

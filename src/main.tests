@@ -350,7 +350,7 @@ fn random_lap(edit rng: random.Rng, damage: Int) -> Logged {
   logged
 }
 
-// Returns each time at which the distance is known, and that distance once it's raised.
+// Returns each time at which the distance is known, and that distance once it's raised or placed.
 fn usable_distances(times: [Int], distances: [Int?], forces: [Int?]) -> List<(Int, F64)> {
   var known = List<(Int, F64)>(), raised = 0.0
   for first, reading in distances {
@@ -371,7 +371,15 @@ fn usable_distances(times: [Int], distances: [Int?], forces: [Int?]) -> List<(In
         raised += max(0.0, F64(min(cornering_ms + 500, held_ms)) / 100.0 - F64(after - meters))
       }
     } else {
-      for row in first + 1..last + 1 { known.push((times[row], F64(meters) + raised)) }
+      speed = if held_ms <= 100 and next is some(after) {
+        F64(after - meters) / F64(times[last + 1] - times[first])
+      } else {
+        0.0
+      }
+
+      for row in first + 1..last + 1 {
+        known.push((times[row], F64(meters) + raised + speed * F64(times[row] - times[first])))
+      }
     }
   }
 

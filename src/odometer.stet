@@ -33,7 +33,7 @@ pub fn find_leap(logged: Lap) -> Size? {
 // If the wheels stop dead or their sensor sticks, all those rows fall between two points of the
 // grid. This makes their distances missing, so that they're estimated and marked. If the distance
 // doesn't catch up afterward, the later ones are raised, to leave the warp room for what was
-// driven.
+// driven. A brief pause is only a wait for the next update, so its rows are placed by their time.
 pub fn unstuck(logged: Lap) -> Lap {
   var rows = List<Row>(), from = 0, added = 0.0
   for to, last in logged.rows {
@@ -41,10 +41,18 @@ pub fn unstuck(logged: Lap) -> Lap {
     if next is not none and next == last.distance { continue }
 
     pause = logged.rows[from..to + 1]
-    is_stuck = duration(pause) > longest_pause_ms and pause.any(is_cornering)
+    is_brief = duration(pause) <= longest_pause_ms
+    is_stuck = not is_brief and pause.any(is_cornering)
     for at, row in pause {
-      distance = if is_stuck and at > 0 { none } else { row.distance.map(meters => meters + added) }
-      rows.push(Row { ..row, distance })
+      distance = if is_stuck and at > 0 {
+        none
+      } else if is_brief and next is not none {
+        distance_between(pause[0], logged.rows[to + 1], row.time)
+      } else {
+        row.distance
+      }
+
+      rows.push(Row { ..row, distance: distance.map(meters => meters + added) })
     }
 
     if is_stuck and next is some(after) and last.distance is some(before) {
@@ -58,6 +66,11 @@ pub fn unstuck(logged: Lap) -> Lap {
 }
 
 fn duration(rows: [Row]) -> Int { rows[rows.size - 1].time - rows[0].time }
+
+fn distance_between(before: Row, after: Row, time: Int) -> F64? {
+  start = try before.distance
+  start + ((try after.distance) - start) * F64(time - before.time) / F64(after.time - before.time)
+}
 
 fn is_cornering(row: Row) -> Bool { row.sideways is some(g) and g.abs() >= moving_g }
 

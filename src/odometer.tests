@@ -1,5 +1,5 @@
 // Each row is a time, a distance and a force.
-fn distances(readings: [(lap.Millis, F64, F64)]) -> List<F64?> {
+fn distances(readings: [(lap.Millis, F64?, F64)]) -> List<F64?> {
   rows =
     readings.map(((time, distance, sideways)) => Row { time, distance, steering: 0.0, sideways })
   unstuck(Lap(rows)).rows.map(row => row.distance)
@@ -11,8 +11,24 @@ test "a distance that stands still for over 100 ms while the car corners is miss
   expect distances([(0, 0.0, 0.0), (50, 5.0, 1.0), (151, 5.0, 1.0)]) == [0.0, 5.0, none]
 }
 
-test "a coarse distance, or a car that's parked, keeps its readings" {
-  expect distances([(0, 0.0, 1.0), (100, 0.0, 1.0), (150, 5.0, 1.0)]) == [0.0, 0.0, 5.0]
+test "a distance that's held for up to 100 ms is placed by time, in a corner or not" {
+  g = each(0.0, 1.0)
+  expect distances([(0, 2.0, g), (25, 2.0, g), (100, 2.0, g), (150, 8.0, g)])
+    == [2.0, 3.0, 6.0, 8.0]
+}
+
+test "a held distance is kept if the next row has none, or there's no next row" {
+  expect distances([
+    (0, 0.0, 1.0),
+    (50, 0.0, 1.0),
+    (100, none, 1.0),
+    (150, 5.0, 1.0),
+    (200, 5.0, 1.0),
+  ]) == [0.0, 0.0, none, 5.0, 5.0]
+}
+
+test "a car that's parked keeps its readings" {
+  expect distances([(0, 0.0, 0.0), (101, 0.0, 0.0), (150, 5.0, 0.0)]) == [0.0, 0.0, 5.0]
   expect distances([(0, 0.0, 0.24), (9000, 0.0, 0.0), (9500, 5.0, 1.0)]) == [0.0, 0.0, 5.0]
 }
 
