@@ -1,6 +1,7 @@
 // These tests run the real main on a simulated machine.
 import random
 import server/scenarios { CommandResult, run_command, start_command, write_file }
+import ./models
 import ./sketch { rows_of }
 
 fn with_tool(scene: fn()) { scenarios.run(main, autostart: false, scene) }
@@ -242,6 +243,57 @@ test "a distance that's updated every 100 ms moves no time" with scenarios {
   })
 }
 
+test "a distance that sticks twice is marked twice, and moves no time" with scenarios {
+  with_tool(() => {
+    reference = """
+      0,0,0,0,
+      25 to 2500,50,0,0,
+      5 to 3000,60,60,1.2,
+      30 to 6000,120,60,1.2,
+      5 to 6500,130,0,0,
+      35 to 10000,200,0,0,
+      5 to 10500,210,-60,-1.2,
+      30 to 13500,270,-60,-1.2,
+      5 to 14000,280,0,0,
+      35 to 17500,350,0,0,
+      """
+    other = """
+      0,0,0,0,
+      25 to 2500,50,0,0,
+      5 to 3000,60,60,1.2,
+      5 to 3500,70,60,1.2,
+      20 to 5500,70,60,1.2,
+      5 to 6000,80,60,1.2,
+      5 to 6500,90,0,0,
+      35 to 10000,160,0,0,
+      5 to 10500,170,-60,-1.2,
+      10 to 11500,190,-60,-1.2,
+      5 to 12000,190,-60,-1.2,
+      15 to 13500,220,-60,-1.2,
+      5 to 14000,230,0,0,
+      35 to 17500,300,0,0,
+      """
+    expect run_on(rows_of(reference), rows_of(other)) == CommandResult {
+      stdout: """
+        Lap 0:17.500 against reference 0:17.500: a tie
+
+        Section   From m  To m  Ref ms  Lap ms  Gain ms  Old gain ms
+        straight       0    52    2613    2613        0         +213
+        T1 left       52   128    3775    3775        0         -788  uncertain
+        straight     128   202    3725    3725        0         +313
+        T2 right     202   278    3775    3775        0          -38  uncertain
+        straight     278   350    3612    3612        0         +300
+        Total                    17500   17500        0            0
+
+        Anchored at: start, finish
+
+        Mismatch left: 0.96 by warping, 10.24 by the old even stretch
+
+        """,
+    }
+  })
+}
+
 test "a timing line's name can't forge a line of the report" with scenarios {
   with_tool(() => {
     write_lap("a", "0,0,0,0,\n1,1,0,0,\"S1\u{1b}[2J\nTotal\"\n2,2,0,0,")
@@ -343,47 +395,11 @@ fn random_lap(edit rng: random.Rng, damage: Int) -> Logged {
   }
 
   logged.gaps.append(stuck_stretches(times, distances, forces))
-  known = usable_distances(times, distances, forces)
+  known = models.usable_distances(times, distances, forces)
   logged.meters["start"] = meters_at(known, 0)
   logged.meters["finish"] = meters_at(known, logged.duration)
   for name, time in logged.crossings { logged.meters[name] = meters_at(known, time) }
   logged
-}
-
-// Returns each time at which the distance is known, and that distance once it's raised or placed.
-fn usable_distances(times: [Int], distances: [Int?], forces: [Int?]) -> List<(Int, F64)> {
-  var known = List<(Int, F64)>(), raised = 0.0
-  for first, reading in distances {
-    meters = reading else continue
-    if first > 0 and distances[first - 1] == meters { continue }
-
-    var last = first, cornering_ms = 0
-    while last + 1 < times.size and distances[last + 1] == meters {
-      last += 1
-      if forces[last] is some(1 | -1) { cornering_ms += times[last] - times[last - 1] }
-    }
-
-    held_ms = times[last] - times[first]
-    next = if last + 1 < times.size { distances[last + 1] } else { none }
-    known.push((times[first], F64(meters) + raised))
-    if held_ms > 100 and forces[first..last + 1].any(g => g is some(1 | -1)) {
-      if next is some(after) {
-        raised += max(0.0, F64(min(cornering_ms + 500, held_ms)) / 100.0 - F64(after - meters))
-      }
-    } else {
-      speed = if held_ms <= 100 and next is some(after) {
-        F64(after - meters) / F64(times[last + 1] - times[first])
-      } else {
-        0.0
-      }
-
-      for row in first + 1..last + 1 {
-        known.push((times[row], F64(meters) + raised + speed * F64(times[row] - times[first])))
-      }
-    }
-  }
-
-  known
 }
 
 // A missing distance is on the line through its known neighbors, or else through the outermost two.

@@ -52,3 +52,40 @@ fn steers(logged: Lap, sign: F64) -> Bool {
 
   F64(agreeing) > 0.75 * F64(cornering)
 }
+
+// Returns each time at which the distance is known, and that distance once it's raised or placed.
+// Each force is -1, 0 or 1.
+pub fn usable_distances(times: [Int], distances: [Int?], forces: [Int?]) -> List<(Int, F64)> {
+  var known = List<(Int, F64)>(), raised = 0.0
+  for first, reading in distances {
+    meters = reading else continue
+    if first > 0 and distances[first - 1] == meters { continue }
+
+    var last = first, cornering_ms = 0
+    while last + 1 < times.size and distances[last + 1] == meters {
+      last += 1
+      if forces[last] is some(1 | -1) { cornering_ms += times[last] - times[last - 1] }
+    }
+
+    held_ms = times[last] - times[first]
+    next = if last + 1 < times.size { distances[last + 1] } else { none }
+    known.push((times[first], F64(meters) + raised))
+    if held_ms > 100 and forces[first..last + 1].any(g => g is some(1 | -1)) {
+      if next is some(after) {
+        raised += max(0.0, F64(min(cornering_ms + 500, held_ms)) / 100.0 - F64(after - meters))
+      }
+    } else {
+      speed = if held_ms <= 100 and next is some(after) {
+        F64(after - meters) / F64(times[last + 1] - times[first])
+      } else {
+        0.0
+      }
+
+      for row in first + 1..last + 1 {
+        known.push((times[row], F64(meters) + raised + speed * F64(times[row] - times[first])))
+      }
+    }
+  }
+
+  known
+}

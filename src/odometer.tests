@@ -1,3 +1,6 @@
+import random
+import ./models
+
 // Each row is a time, a distance and a force.
 fn distances(readings: [(lap.Millis, F64?, F64)]) -> List<F64?> {
   rows =
@@ -37,6 +40,46 @@ test "a distance that doesn't catch up is raised, but not for the time that the 
     == [0.0, none, 10.0, 12.0]
   expect distances([(0, 0.0, 1.0), (1000, 0.0, 1.0), (60_000, 0.0, 0.0), (61_000, 2.0, 0.0)])
     == [0.0, none, none, 15.0]
+}
+
+test "each distance that sticks raises all the later ones" {
+  readings: List<(lap.Millis, F64?, F64)> = [
+    (0, 0.0, 1.0),
+    (1000, 0.0, 1.0),
+    (1100, 2.0, 1.0),
+    (1600, 2.0, 1.0),
+    (1700, 3.0, 1.0),
+    (1750, 3.0, 1.0),
+    (1800, 5.0, 1.0),
+  ]
+  expect distances(readings) == [0.0, none, 10.0, none, 15.0, 16.0, 17.0]
+}
+
+// Half of the rows repeat a distance, so a lap has many pauses of every kind.
+test "the distances agree with a plain model, however often they pause" (seed: u64) {
+  var rng = random.new(seed), times: List<Int> = [0], meters: List<Int?> = [-1], at = 0
+  for row in 1..40 {
+    times.push(times[row - 1] + [1, 20, 50, 100, 101, 700][rng.below(6)])
+    meters.push(if row > 1 and rng.below(10) == 0 { none } else { at })
+    at += [0, 0, 0, 1, 2, 30][rng.below(6)]
+  }
+
+  forces: List<Int?> = times.map(_ => if rng.below(10) == 0 { none } else { rng.below(3) - 1 })
+  rows = List.filled_by(times.size, i => Row {
+    time: times[i],
+    distance: meters[i].map(distance => F64(distance)),
+    steering: F64(i),
+    sideways: forces[i].map(g => F64(g)),
+  })
+
+  repaired = unstuck(Lap(rows)).rows
+  expect repaired.map(row => Row { ..row, distance: none })
+    == rows.map(row => Row { ..row, distance: none })
+
+  found = repaired.filter_map(row => (Int(row.time), try row.distance))
+  expected = models.usable_distances(times, meters, forces)
+  expect found.map(known => known.0) == expected.map(known => known.0)
+  for k, known in found { expect (known.1 - expected[k].1).abs() <= 1e-9 }
 }
 
 fn leap_to(meters: F64) -> Size? {
