@@ -35,6 +35,21 @@ test "a timing line holds even if the steering says otherwise" {
   expect by_warping(Grid(flick(20, line_at: 22), flick(30, line_at: 10)))[22] == 10
 }
 
+// Makes a straight lap that's `length` meters long, but for a 60 m corner at `turn_in`.
+fn one_corner(turn_in: Int, length: Int) -> Lap {
+  Lap(List.filled_by(length + 1, at => {
+    turn = if turn_in <= at <= turn_in + 60 { 1.0 } else { 0.0 }
+    Row { time: 50 * at, distance: F64(at), steering: 60.0 * turn, sideways: 1.2 * turn }
+  }))
+}
+
+test "drift that comes back is followed for 100 m, either way, on top of any that stays" {
+  set_time_limit(120s)
+  (drift, stays) = each((100, 0), (-100, 0), (140, 40), (-100, 40), (100, -40), (-140, -40))
+  partners = by_warping(Grid(one_corner(160, 400), one_corner(160 + drift, 400 + stays)))
+  for at in 4 * 160..=4 * 220 { expect partners[at] == at + 4 * drift }
+}
+
 test "where either sensor has its zero makes no difference to the alignment" {
   set_time_limit(120s)
   var rng = random.new(u64(each(0..4)))

@@ -294,6 +294,69 @@ test "a distance that sticks twice is marked twice, and moves no time" with scen
   })
 }
 
+test "45 m of drift that comes back moves no time" with scenarios {
+  with_tool(() => {
+    reference = """
+      0,0,0,0,
+      25 to 2500,50,0,0,
+      5 to 3000,60,60,1.2,
+      20 to 5000,100,60,1.2,
+      5 to 5500,110,0,0,
+      45 to 10000,200,0,0,
+      5 to 10500,210,-60,-1.2,
+      15 to 12000,240,-60,-1.2,
+      5 to 12500,250,0,0,
+      45 to 17000,340,0,0,
+      5 to 17500,350,60,1.2,
+      20 to 19500,390,60,1.2,
+      5 to 20000,400,0,0,
+      25 to 22500,450,0,0,
+      """
+    other = """
+      0,0,0,0,
+      25 to 2500,50,0,0,
+      5 to 3000,60,60,1.2,
+      20 to 5000,100,60,1.2,
+      5 to 5500,110,0,0,
+      5 to 6000,120,0,0,
+      30 to 9000,225,0,0,
+      10 to 10000,245,0,0,
+      5 to 10500,255,-60,-1.2,
+      2 to 10700,259,-60,-1.2,
+      10 to 11900,279,-60,-1.2,
+      3 to 12200,285,-60,-1.2,
+      5 to 12700,295,0,0,
+      5 to 13200,305,0,0,
+      30 to 16200,320,0,0,
+      10 to 17200,340,0,0,
+      5 to 17700,350,60,1.2,
+      20 to 19700,390,60,1.2,
+      5 to 20200,400,0,0,
+      25 to 22700,450,0,0,
+      """
+    expect run_on(rows_of(reference), rows_of(other)) == CommandResult {
+      stdout: """
+        Lap 0:22.700 against reference 0:22.500: 200 ms slower
+
+        Section   From m  To m  Ref ms  Lap ms  Gain ms  Old gain ms
+        straight       0    52    2613    2613        0            0
+        T1 left       52   108    2775    2775        0            0
+        straight     108   202    4725    4725        0        +1763
+        T2 right     202   248    2275    2475     -200         +487
+        straight     248   342    4725    4725        0        -2450
+        T3 left      342   398    2775    2775        0            0
+        straight     398   450    2612    2612        0            0
+        Total                    22500   22700     -200         -200
+
+        Anchored at: start, finish
+
+        Mismatch left: 0.00 by warping, 20.99 by the old even stretch
+
+        """,
+    }
+  })
+}
+
 test "a timing line's name can't forge a line of the report" with scenarios {
   with_tool(() => {
     write_lap("a", "0,0,0,0,\n1,1,0,0,\"S1\u{1b}[2J\nTotal\"\n2,2,0,0,")
