@@ -101,6 +101,19 @@ test "a corner that one lap lost is still listed, and the others are still right
   expect worst_error(certain, 2, gains(found).sum()) <= 40
 }
 
+test "a corner that the reference lost keeps its ends, wherever either force sensor has its zero" {
+  set_time_limit(120s)
+  (our_error, their_error) = each((0.0, 0.2), (0.0, -0.2), (0.2, 0.0), (-0.1, 0.2))
+  patchy = with_outage(Drive { force_error: our_error }, :sideways, 300.0, 430.0)
+  found = compare(patchy, Drive { force_error: their_error, spin: 8.0 }.lap()).splits
+  level = Drive {}.lap()
+  expected = compare(level, level).splits
+  expect found.map(split => split.shape) == expected.map(split => split.shape)
+
+  // The wheel spin puts the other lap's points between the reference's, so an end may move by one.
+  for at, split in found { expect (split.to - expected[at].to).abs() <= 0.25 + 1e-3 }
+}
+
 test "a lap that loses four rows in five for most of its length is marked from there on" {
   set_time_limit(120s)
   whole = Drive { noise_seed: 1 }.lap()

@@ -357,6 +357,57 @@ test "45 m of drift that comes back moves no time" with scenarios {
   })
 }
 
+test "a corner's ends aren't moved by the off-center force that fills its gap" with scenarios {
+  with_tool(() => {
+    reference = """
+      0,0,0,0,
+      25 to 2500,50,0,0,
+      5 to 3000,60,60,1.2,
+      20 to 5000,100,60,1.2,
+      5 to 5500,110,0,0,
+      34 to 8900,178,0,0,
+      1 to 9000,180,0,,
+      10 to 10000,200,0,,
+      5 to 10500,210,-60,,
+      20 to 12500,250,-60,,
+      5 to 13000,260,0,,
+      10 to 14000,280,0,,
+      1 to 14100,282,0,0,
+      19 to 16000,320,0,0,
+      """
+    other = """
+      0,0,0,0.2,
+      25 to 2500,50,0,0.2,
+      5 to 3000,60,60,1.4,
+      20 to 5000,100,60,1.4,
+      5 to 5500,110,0,0.2,
+      45 to 10000,200,0,0.2,
+      5 to 10500,210,-60,-1,
+      20 to 12500,250,-60,-1,
+      5 to 13000,260,0,0.2,
+      30 to 16000,320,0,0.2,
+      """
+    expect run_on(rows_of(reference), rows_of(other)) == CommandResult {
+      stdout: """
+        Lap 0:16.000 against reference 0:16.000: a tie
+
+        Section   From m  To m  Ref ms  Lap ms  Gain ms  Old gain ms
+        straight       0    52    2613    2613        0            0
+        T1 left       52   108    2775    2775        0            0
+        straight     108   202    4725    4725        0            0  uncertain
+        T2 right     202   258    2775    2775        0            0  uncertain
+        straight     258   320    3112    3112        0            0  uncertain
+        Total                    16000   16000        0            0
+
+        Anchored at: start, finish
+
+        Mismatch left: 10.00 by warping, 10.00 by the old even stretch
+
+        """,
+    }
+  })
+}
+
 test "a timing line's name can't forge a line of the report" with scenarios {
   with_tool(() => {
     write_lap("a", "0,0,0,0,\n1,1,0,0,\"S1\u{1b}[2J\nTotal\"\n2,2,0,0,")
