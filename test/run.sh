@@ -30,3 +30,17 @@ make_long_lap -v slow=30 -v spin=10 -v seed=2 > lap.csv
 "$PROGRAM" reference.csv lap.csv > report
 expect_loss_in T30 reference.csv lap.csv
 test "$(grep -c '^T[0-9]' report)" = 50
+
+# The same lap, with its distance updated ten times a second.
+awk -F, -v OFS=, 'NR > 1 { if ($1 % 100 == 0) held = $2; $2 = held } 1' lap.csv > held.csv
+"$PROGRAM" reference.csv held.csv > report
+expect_loss_in T30 reference.csv held.csv
+test "$(grep -c uncertain report)" = 0
+
+# The same lap, with a log that stops halfway.
+head -n 300000 lap.csv > short.csv
+status=0
+"$PROGRAM" reference.csv short.csv > report 2> refusal || status=$?
+test "$status" = 1
+test ! -s report
+grep -q '^lapalign: from start to finish the reference is 25000 m long' refusal
