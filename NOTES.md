@@ -1,18 +1,15 @@
 # Notes
 
 ## Open questions
-- Rule 5 isn't met when the laps turn in at different places. To the steering and sideways force that SPEC.md aligns by, a late turn-in looks just like wheel spin, so time moves between the corner and the straight before it. README.md has the sizes. Does the logger have a position that doesn't depend on the driver or the wheels, such as GPS?
-- The team's C module wasn't supplied. legacy/ is a stand-in, written from SPEC.md's one sentence about it. Does the real one clean and score in the same way?
-- SPEC.md gives no file format. A lap is read as a CSV file, which README.md describes. What does the team's logger write?
-- SPEC.md gives no track map, so corners are found from the sideways force, and run from turn-in to exit. Braking in a straight line counts toward the straight before the corner. Should it count toward the corner?
-- A file doesn't give its logger's rate, so that's inferred from the rows. A lap that loses rows evenly from start to finish looks like one from a slower logger, and isn't marked unless its rows are over 1.5 s apart. A logger that changes its rate on purpose, or stamps a burst of rows close together, has its slower stretches marked, and their readings aren't used. Is the rate fixed, and known?
+- Rule 9 isn't always met with fewer than 40 rows a second. A held distance is taken to date from the first row that shows it, which may be most of a row late, and by a different amount each time. README.md has the sizes. Does any logger write so few rows, and if so, can it stamp the distance's updates?
+- Rule 8 can only go by what the files show. A lap that's counted like the other is still refused if its rows look reversed, as when its steering was only logged during opposite lock. Should a lap need some least amount of cornering to show a direction?
 
 ## Rules that must always hold
 1. The alignment never runs backward: a later point of one lap is never paired with an earlier point of the other.
 2. A timing line that both laps crossed is paired with itself, and so are the start and the finish.
 3. The gains and losses add up exactly to the difference in lap times, in milliseconds.
 4. A stretch in which either lap has missing readings is marked as uncertain.
-5. Time that I lost in a corner shows up in that corner, even when wheel spin has made the distance drift.
+5. Time that I lost in a corner shows up in that corner, even when wheel spin has made the distance drift, within the limits that README.md gives.
 6. Both methods' mismatch is scored by the same C code, on the same points.
 7. I never get gains for laps whose lengths between two anchors differ by more than 50 m plus 5% of the longer.
 8. Laps within that limit, whose steering and force are counted alike, are refused only for a fault in a file or in their timing lines.

@@ -151,7 +151,7 @@ test "small differences in driving and in the sensors don't move time" {
   expect worst(errors_against_tidy(drive)) <= 40
 }
 
-// This is a known limit, which NOTES.md asks about. The 40 ms only holds for the two together.
+// This is a known limit, which README.md gives. The 40 ms only holds for the two together.
 test "a late turn-in only moves time between a corner and the straight before it" {
   set_time_limit(120s)
   late_turn_in = each(2.0, 5.0)
