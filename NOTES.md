@@ -1,7 +1,7 @@
 # Notes
 
 ## Open questions
-- Rule 9 isn't always met with fewer than 40 rows a second. A held distance is taken to date from the first row that shows it, which may be most of a row late, and by a different amount each time. README.md has the sizes. Does any logger write so few rows, and if so, can it stamp the distance's updates?
+- Rule 9 isn't always met with fewer than 40 rows a second, or if the rows don't divide 100 ms evenly. A held distance is taken to date from the first row that shows it, which may be most of a row late, and by a different amount each time. README.md has the sizes. Does any logger write such rows, and if so, can it stamp the distance's updates?
 - Rule 8 can only go by what the files show. A lap that's counted like the other is still refused if its rows look reversed, as when its steering was only logged during opposite lock. Should a lap need some least amount of cornering to show a direction?
 
 ## Rules that must always hold
