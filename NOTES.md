@@ -1,8 +1,7 @@
 # Notes
 
 ## Open questions
-- Rule 9 isn't always met with fewer than 40 rows a second, or if the rows don't divide 100 ms evenly. A held distance is taken to date from the first row that shows it, which may be most of a row late, and by a different amount each time. README.md has the sizes. Does any logger write such rows, and if so, can it stamp the distance's updates?
-- Rule 8 can only go by what the files show. A lap that's counted like the other is still refused if its rows look reversed, as when its steering was only logged during opposite lock. Should a lap need some least amount of cornering to show a direction?
+- A reference may cross a line named `finish` partway round, as when its log runs on past the flag. The map's finish is still pinned at the last row, as the laps' finish is, and that crossing pins nothing. Should such a reference be refused?
 
 ## Rules that must always hold
 1. The alignment never runs backward: a later point of one lap is never paired with an earlier point of the other.
@@ -12,11 +11,15 @@
 5. Time that I lost in a corner shows up in that corner, even when wheel spin has made the distance drift, within the limits that README.md gives.
 6. Both methods' mismatch is scored by the same C code, on the same points.
 7. I never get gains for laps whose lengths between two anchors differ by more than 50 m plus 5% of the longer.
-8. Laps within that limit, whose steering and force are counted alike, are refused only for a fault in a file or in their timing lines.
-9. With the distance updated ten times a second, time lost lands in its corner within README.md's 40 ms.
+8. Laps within that limit, whose rows show their steering and force counted alike, are refused only for a fault in a file or in their timing lines, or for a map that doesn't fit the reference.
+9. With the distance updated ten times a second, at the row rates that README.md lists, time lost lands in its corner within 40 ms.
+10. With one map and reference, each row's Ref ms is the same whichever lap I compare, and a lap gains 0 everywhere on itself.
+11. Entry, Turn and Exit add up exactly to their row's gain, and the rows to the difference in lap times. Marks never run backward, and no time crosses an anchor.
+12. With a map, time that I lose braking early for a corner, or leaving it slowly, lands on that corner despite wheel spin, within README.md's limits.
+13. The map never changes the headline, the anchors or the mismatch.
 
 ## Other rules
-- A corner is at least 10 m with 0.25 g or more to one side, reaching 0.5 g, counted from the lap's median on the straights. Corners are numbered as they're found in the reference lap, so the numbers may differ from the track's own. Where the reference lacks the force, the other lap's is used, and where both do, the section is listed as an uncertain straight.
+- Without a map, a corner is at least 10 m with 0.25 g or more to one side, reaching 0.5 g, counted from the lap's median on the straights. Corners are numbered as they're found in the reference lap, so the numbers may differ from the track's own. Where the reference lacks the force, the other lap's is used, and where both do, the section is listed as an uncertain straight.
 - A straight of under 20 m joins the next corner, or the last one at the finish. Two corners to the same side that are that close are one.
 - Steering beyond 1,440 degrees or a force beyond 20 g counts as a missing reading.
 - A distance that stands still for over 100 ms, with 0.25 g or more on any of those rows, counts as missing after the first of them. The car is taken to have done 10 m/s while it had that force, and for up to half a second more. If the distance doesn't catch up by that much, the later ones are raised, for both methods and in the report. A car that's parked on a steep bank is treated in the same way.
@@ -29,9 +32,14 @@
 - Laps are compared every 0.25 m, or at 40,000 points if the longer is over 10 km, so a gain is only as exact as the time between two points.
 - Lengths are compared to the micrometer, after distances are placed, estimated and raised, and even where readings are missing or stuck. A refusal rounds them to the nearest meter, and calls the ends "start" and "finish" whatever the files call them.
 - Laps are refused if one steers with its force and the other against. That goes by the rows that have both readings, before cleaning. Straight ahead is their median steering within 0.25 g (the mean of the middle two, for an even count), or zero if there's none. A lap steers with its force if, on over three quarters of the rows with 0.5 g or more either way, the steering is at least 5 degrees from straight ahead and has the force's sign. It steers against if that holds with the opposite sign.
-- Only one refusal is given. A fault in a file comes first, then the timing lines, then the lengths, and then the direction.
+- Only one refusal is given. A fault in a file comes first (the reference, the lap, and then the map), then the timing lines, the lengths, the direction, the order of the map's pins, and the lengths between them.
 - Between two anchors, drift that goes one way and comes back is followed for 400 points, which is 100 m or more.
 - Before warping, the second lap's steering and force are each shifted so that the two laps have the same median where the force is within 0.25 g. If either has no such point with both readings, they're left alone. The mismatch that's printed is of the unshifted readings, for both methods.
 - Steering that's against a force of over 0.25 g is left out of the warp, but doesn't mark a section. Which way is against is taken from the rest of the lap.
 - The laps are warped twice. The first warp caps the force at 0.5 g and the steering at 50 degrees. The second scales the reference's force to the other lap's, by their means within 15 m of each point. The mismatch that's printed is of the readings as they were cleaned.
 - The mismatch only counts the points where both methods have steering and force for both laps. The old stretch ignores timing lines, as it always did.
+- A map's cells are trimmed, and its other columns are ignored. A distance of `NaN` is an empty cell, as in a lap's file. Names are matched exactly, so `Start` and `total` are allowed.
+- A map's distances are shown to the nearest meter, and marks are placed to the micrometer. Half a meter or half a millisecond rounds up.
+- A mark that's off the pins is never before the pin that precedes it, even if the reference stood still from one pin to the next.
+- A mark between two of the points that are compared is paired with the place that's as far between their partners. It takes the time when the other lap first got there.
+- A mark that the reference passed in the same millisecond as an anchor is at that anchor in the other lap, even if the map lacks that line. For "Old gain", it's only at the anchor if the stretch puts it at the anchor's distance.
