@@ -1,9 +1,8 @@
 // Reads a lap from the text of a CSV file.
 import csv
+import ./cells { BadFile, bad_line, cell, is_missing, reading }
 import ./lap { Fault, Lap, Millis, Row }
 import ./odometer
-
-pub data BadFile { message: Text }
 
 // Loggers write numbers such as -9999 when a sensor is silent. Nothing on a car reads beyond these.
 const max_steering_degrees = 1440.0
@@ -25,11 +24,8 @@ pub fn parse(text: Str) -> Lap {
 
 // Also returns the line of the file that each row is on.
 fn read_rows(text: Str) -> (List<Row>, List<Size>) {
-  var reader = csv.named_reader(text, ',')
-  for column in ["time_ms", "distance_m", "steering_deg", "lateral_g", "timing_line"] {
-    if not reader.names.has(column) { fail BadFile { message: "there's no column named {column}" } }
-  }
-
+  var reader =
+    cells.open(text, ["time_ms", "distance_m", "steering_deg", "lateral_g", "timing_line"])
   var rows = List<Row>(), line_numbers = List<Size>()
   while reader.next() {
     rows.push(read_row(reader))
@@ -57,23 +53,7 @@ fn read_row(reader: csv.Reader) -> Row {
   }
 }
 
-fn cell(reader: csv.Reader, column: Str) -> Str {
-  (reader.get(column) else panic("the header was checked")).trim()
-}
-
-// C's printf gives a NaN a sign.
-fn is_missing(text: Str) -> Bool {
-  text.is_empty() or ["nan", "-nan", "+nan"].any(nan => text.equals_no_case_ascii(nan))
-}
-
 fn parse_time(text: Str) -> Millis? { Millis.of(try text.to_int()) }
-
-fn reading(reader: csv.Reader, column: Str) -> F64? {
-  text = cell(reader, column)
-  if is_missing(text) { return none }
-  number = text.to_float() else fail bad_line(reader.line, "{column} isn't a number")
-  number
-}
 
 fn if_plausible(value: F64?, limit: F64) -> F64? {
   if value is some(number) and number.abs() <= limit { number } else { none }
@@ -87,8 +67,4 @@ fn explain(fault: Fault, line_numbers: [Size]) -> BadFile {
     :never_moves => BadFile { message: "distance_m never increases" }
     :line_repeats(row) => bad_line(line_numbers[row], "this timing line was already crossed")
   }
-}
-
-fn bad_line(line_number: Size, problem: Str) -> BadFile {
-  BadFile { message: "line {line_number}: {problem}" }
 }
