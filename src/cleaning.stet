@@ -10,13 +10,24 @@ pub fn clean(raw: Lap) -> List<Sample> {
   claim every i in 0..result.size { result[i].time == raw.rows[i].time }
 
   times = raw.rows.map(row => Int(row.time))
-  distances = Legacy.fill_distances(times, raw.rows.map(row => legacy.to_c(row.distance)))
+  meters = distances(raw)
   steering = Legacy.clean(times, raw.rows.map(row => legacy.to_c(row.steering)))
   sideways = Legacy.clean(times, raw.rows.map(row => legacy.to_c(row.sideways)))
   List.filled_by(raw.rows.size, i => Sample {
     time: raw.rows[i].time,
-    distance: distances[i] - distances[0],
+    distance: meters[i],
     steering: legacy.from_c(steering[i]),
     sideways: legacy.from_c(sideways[i]),
   })
+}
+
+// Returns each row's distance, known or estimated, counted from the start line.
+pub fn distances(raw: Lap) -> List<F64> {
+  claim result.size == raw.rows.size
+
+  filled = Legacy.fill_distances(
+    raw.rows.map(row => Int(row.time)),
+    raw.rows.map(row => legacy.to_c(row.distance)),
+  )
+  filled.map(meters => meters - filled[0])
 }

@@ -15,8 +15,8 @@ pub data Uneven { from: Text, to: Text, reference: F64, other: F64 }
 
 Uneven is Shown {
   fn text(self) -> Text {
-    "from {@from} to {@to} the reference is {(@reference / meter).to_fixed(0)} m long, "
-      + "but the lap is {(@other / meter).to_fixed(0)} m"
+    "from {@from} to {@to} the reference is {whole_meters(@reference)} m long, "
+      + "but the lap is {whole_meters(@other)} m"
   }
 }
 
@@ -39,10 +39,19 @@ pub fn check(laps: Grid, names: [Text]) {
     (start, end) = (laps.anchors[k - 1], laps.anchors[k])
     reference = length(laps.reference[start.reference], laps.reference[end.reference])
     other = length(laps.other[start.other], laps.other[end.other])
-    if (reference - other).abs() > leeway + max(reference, other) / length_per_drift {
+    if are_uneven(reference, other) {
       fail Uneven { from: names[k - 1], to: names[k], reference, other }
     }
   }
 }
 
-fn length(start: Sample, end: Sample) -> F64 { ((end.distance - start.distance) * meter).round() }
+// Whether two lengths of one stretch, in micrometers, differ by more than the limit.
+pub fn are_uneven(one: F64, another: F64) -> Bool {
+  (one - another).abs() > leeway + max(one, another) / length_per_drift
+}
+
+fn length(start: Sample, end: Sample) -> F64 { micrometers(end.distance - start.distance) }
+
+pub fn micrometers(meters: F64) -> F64 { (meters * meter).round() }
+
+pub fn whole_meters(distance: F64) -> Text { (distance / meter).to_fixed(0) }

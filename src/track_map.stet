@@ -1,6 +1,7 @@
 // The circuit's own corners and timing lines. Its distances are in meters from the start line.
 import csv
 import ./cells { BadFile, bad_line, cell, reading }
+import ./lengths
 
 pub data Corner { name: Text, brake: F64, turn_in: F64, exit: F64 }
 
@@ -59,7 +60,10 @@ fn read_rows(text: Str) -> (List<Corner>, List<Line>) {
 // Lengths are compared in micrometers, so a distance mustn't overflow as one.
 fn meters(reader: csv.Reader, column: Str) -> F64? {
   distance = try reading(reader, column)
-  if not (distance * 1e6).is_finite() { fail bad_line(reader.line, "{column} is too large") }
+  if not lengths.micrometers(distance).is_finite() {
+    fail bad_line(reader.line, "{column} is too large")
+  }
+
   distance
 }
 

@@ -1,0 +1,63 @@
+// Lays the map on the reference lap. The other lap has no say in this, so the reference's times are
+// the same whichever lap it's compared with.
+import ./lap { Lap }
+import ./lengths
+import ./progress { Mark }
+import ./track_map { TrackMap }
+
+// A place that's known both on the map, in meters, and as a row of the reference.
+data Pin { name: Text, at: F64, row: Size }
+
+// Why a map doesn't fit the reference. The lengths are in micrometers.
+pub type Misfit = out_of_order(line: Text) | uneven(from: Text, to: Text, map: F64, reference: F64)
+
+Misfit is Shown {
+  fn text(self) -> Text {
+    match self {
+      :out_of_order(line) =>
+        "timing line {line} comes in a different order in the map and the reference"
+      :uneven(from, to, map, reference) =>
+        "from {from} to {to} the map is {lengths.whole_meters(map)} m long, "
+          + "but the reference is {lengths.whole_meters(reference)} m"
+    }
+  }
+}
+
+pub type Pinned { pins: List<Pin>, pub readonly rows: List<Mark> }
+
+// Pins the map at the start, the finish, and each of its lines that the reference crossed.
+pub fn Pinned.new(track: TrackMap, reference: Lap) -> Pinned {
+  var pins: List<Pin> = [Pin { name: "start", at: 0.0, row: 0 }]
+  for line in track.lines {
+    row = reference.lines.get(line.name) else continue
+    if row <= pins[pins.size - 1].row { fail Misfit.out_of_order(line.name) }
+    pins.push(Pin { name: line.name, at: line.at, row })
+  }
+
+  pins.push(Pin { name: "finish", at: track.length, row: reference.rows.size - 1 })
+  rows = progress.of(reference)
+  for k in 1..pins.size {
+    (from, to) = (pins[k - 1], pins[k])
+    mapped = lengths.micrometers(to.at - from.at)
+    measured = rows[to.row].distance - rows[from.row].distance
+    if lengths.are_uneven(mapped, measured) {
+      fail Misfit.uneven(from.name, to.name, mapped, measured)
+    }
+  }
+
+  Pinned { pins, rows }
+}
+
+pub fn Pinned.names(self) -> List<Text> { @pins.map(pin => pin.name) }
+
+// Returns where and when the reference passed a place that's `at` meters round the map.
+pub fn Pinned.mark(self, at: F64) -> Mark {
+  next = @pins.partition_point(pin => pin.at < at)
+  to = @pins[next]
+  if to.at == at { return @rows[to.row] }
+
+  from = @pins[next - 1]
+  (start, end) = (@rows[from.row].distance, @rows[to.row].distance)
+  distance = start + ((at - from.at) / (to.at - from.at) * (end - start)).round()
+  Mark { time: progress.arrival(@rows[from.row..to.row + 1], distance), distance }
+}

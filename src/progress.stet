@@ -1,0 +1,35 @@
+// How far a lap had got at each of its rows, and so when it reached any distance.
+import ./cleaning
+import ./lap { Lap, Millis }
+import ./lengths
+
+// A moment in one lap. Its distance is in whole micrometers from the start line, so that rounding
+// can't put a mark just beyond a car that's standing on it.
+pub data Mark { time: Millis, distance: F64 }
+
+// Returns a mark for each row.
+pub fn of(logged: Lap) -> List<Mark> {
+  claim result.size == logged.rows.size
+  claim every i in 0..result.size { result[i].time == logged.rows[i].time }
+
+  meters = cleaning.distances(logged)
+  List.filled_by(logged.rows.size, i => Mark {
+    time: logged.rows[i].time,
+    distance: lengths.micrometers(meters[i]),
+  })
+}
+
+// Returns when these rows first got to a distance, to the nearest millisecond. One that's outside
+// them takes the time of the nearer end.
+pub fn arrival(rows: [Mark], distance: F64) -> Millis {
+  require rows.size >= 1
+
+  next = rows.partition_point(row => row.distance < distance)
+  if next == 0 { return rows[0].time }
+  if next == rows.size { return rows[next - 1].time }
+
+  (before, after) = (rows[next - 1], rows[next])
+  step = after.time - before.time
+  elapsed = (distance - before.distance) * F64(step) / (after.distance - before.distance)
+  Millis(before.time + (elapsed.round().to_int(0, step) else panic("a part is within the whole")))
+}
