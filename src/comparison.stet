@@ -31,7 +31,13 @@ pub fn Split.gain(self) -> Int { @reference.duration() - @other.duration() }
 
 pub fn Split.stretched_gain(self) -> Int { @reference.duration() - @stretched.duration() }
 
-pub data Comparison { splits: List<Split>, mismatch: Mismatch? }
+pub data Comparison {
+  splits: List<Split>,
+  mismatch: Mismatch?,
+  laps: Grid,
+  warped: List<Int>,     // the partners of the reference's points
+  stretched: List<Int>,  // and those according to the old method
+}
 
 // Whether the splits take each lap from its start to its finish, with no hole, overlap or step
 // back.
@@ -142,7 +148,8 @@ pub fn compare(reference: Lap, other: Lap, most_steps: StepLimit = grid.usual_st
     splits.push(Split { ..split, is_uncertain })
   }
 
-  Comparison { splits, mismatch: scoring.mismatch_left(laps, warped, stretched) }
+  mismatch = scoring.mismatch_left(laps, warped, stretched)
+  Comparison { splits, mismatch, laps, warped, stretched }
 }
 
 spec fn end_of(parts: [Section]) -> Int {

@@ -1,0 +1,94 @@
+// Gives each of a map's corners all the time that was gained or lost from its braking point to the
+// next.
+import ./comparison { Comparison }
+import ./gaps
+import ./grid { StepLimit }
+import ./lap { Lap }
+import ./pairing { Pairing, Passing }
+import ./pins { Pinned }
+import ./progress
+import ./track_map { Corner, TrackMap }
+
+// How the laps did in one corner, or on the run to the first.
+pub data Cost {
+  name: Text,
+  from: F64,  // in meters on the map
+  to: F64,
+  brake: Passing,
+  turn_in: Passing,
+  exit: Passing,
+  end: Passing,        // the next braking point, or the finish
+  is_uncertain: Bool,  // either lap has readings missing here
+}
+
+// The milliseconds that the other lap gained from one place to another. A loss is negative.
+fn gain_between(from: Passing, to: Passing) -> Int {
+  (to.reference - from.reference) - (to.other - from.other)
+}
+
+pub fn Cost.entry_gain(self) -> Int { gain_between(@brake, @turn_in) }
+
+pub fn Cost.turn_gain(self) -> Int { gain_between(@turn_in, @exit) }
+
+pub fn Cost.exit_gain(self) -> Int { gain_between(@exit, @end) }
+
+pub fn Cost.gain(self) -> Int { gain_between(@brake, @end) }
+
+pub fn Cost.stretched_gain(self) -> Int {
+  (@end.reference - @brake.reference) - (@end.stretched - @brake.stretched)
+}
+
+// `whole` is the comparison that's made without a map, and `pins` has the pins' names.
+pub data Breakdown { whole: Comparison, costs: List<Cost>, pins: List<Text> }
+
+pub fn compare(
+  track: TrackMap,
+  reference: Lap,
+  other: Lap,
+  most_steps: StepLimit = grid.usual_steps,
+) -> Breakdown {
+  whole = comparison.compare(reference, other, most_steps)
+  pinned = Pinned(track, reference)
+  rows = progress.of(other)
+  paired = Pairing { whole, rows }
+
+  our_step = gaps.longest_step(reference)
+  their_step = gaps.longest_step(other)
+  corners = from_start(track)
+  var costs = List<Cost>(), brake = level(reference.rows[0], other.rows[0])
+  for k, corner in corners {
+    turn_in = paired.aligned(pinned.mark(corner.turn_in), brake)
+    exit = paired.aligned(pinned.mark(corner.exit), turn_in)
+    end = match corners.get(k + 1) {
+      none => level(reference.rows[reference.rows.size - 1], other.rows[other.rows.size - 1])
+      some(next) if next.brake == corner.exit => exit
+      some(next) => paired.braking(pinned.mark(next.brake), pinned.mark(next.turn_in), exit)
+    }
+
+    costs.push(Cost {
+      name: corner.name,
+      from: corner.brake,
+      to: corners.get(k + 1)?.brake else track.length,
+      brake,
+      turn_in,
+      exit,
+      end,
+      is_uncertain: gaps.any_between(reference, our_step, brake.reference, end.reference)
+        or gaps.any_between(other, their_step, brake.other, end.other),
+    })
+
+    brake = end
+  }
+
+  Breakdown { whole, costs, pins: pinned.names() }
+}
+
+// Any run to the first braking point counts as the way out of a corner that ends at the start line.
+fn from_start(track: TrackMap) -> List<Corner> {
+  if track.corners[0].brake == 0.0 { return track.corners }
+  [Corner { name: "start", brake: 0.0, turn_in: 0.0, exit: 0.0 }] + track.corners
+}
+
+fn level(ours: lap.Row, theirs: lap.Row) -> Passing {
+  Passing { reference: ours.time, other: theirs.time, stretched: theirs.time }
+}

@@ -1,0 +1,88 @@
+import ./lap_file
+import ./sketch { rows_of }
+
+fn lap_of(sketch: Str) -> Lap {
+  lap_file.parse("time_ms,distance_m,steering_deg,lateral_g,timing_line\n{rows_of(sketch)}")
+}
+
+fn costs(map: Str, reference: Str, other: Str) -> List<Cost> {
+  track = track_map.parse("name,brake_m,turn_in_m,exit_m,line_m\nfinish,,,,200\n{map}")
+  compare(track, lap_of(reference), lap_of(other)).costs
+}
+
+// Returns when the other lap braked, turned in and left the last corner.
+fn last_marks(map: Str, reference: Str, other: Str) -> List<Int> {
+  cost = costs(map, reference, other).last() else panic("a map has a corner")
+  [cost.brake.other, cost.turn_in.other, cost.exit.other]
+}
+
+// Two turns at 25 m/s, with `straight` from 70 m to 130 m. It adds `drift` meters.
+fn two_turns(straight: Str, drift: Int = 0) -> Text {
+  """
+    0,0,0,0,
+    10 to 800,20,0,0,
+    5 to 1200,30,60,1.2,
+    15 to 2400,60,60,1.2,
+    5 to 2800,70,0,0,
+    {straight}
+    5 to 5600,{140 + drift},-60,-1.2,
+    15 to 6800,{170 + drift},-60,-1.2,
+    5 to 7200,{180 + drift},0,0,
+    10 to 8000,{200 + drift},0,0,
+    """
+}
+
+fn steady() -> Text { two_turns("30 to 5200,130,0,0,") }
+
+fn with_line() -> Text { two_turns("15 to 4000,100,0,0,S1\n15 to 5200,130,0,0,") }
+
+test "marks between two points of the grid are paired exactly" {
+  spinning = two_turns("5 to 3200,90,0,0,\n25 to 5200,140,0,0,", drift: 10)
+  expect last_marks("T2,100.1,140.2,169.9,", steady(), spinning) == [4004, 5608, 6796]
+}
+
+test "a braking point counts back from an anchor before turn-in, even one that the map lacks" {
+  // The wheels spin for 10 m on each side of the line.
+  straight = "5 to 3200,90,0,0,\n10 to 4000,110,0,0,S1\n15 to 5200,150,0,0,"
+  map = "T2,90,140,170,{each("", "\nS1,,,,100")}"
+  expect last_marks(map, with_line(), two_turns(straight, drift: 20)) == [3600, 5600, 6800]
+}
+
+test "a line that only one lap crossed doesn't stop the count back from turn-in" {
+  spinning = two_turns("20 to 4400,110,0,0,\n10 to 5200,140,0,0,", drift: 10)
+  expect last_marks("T2,90,140,170,\nS1,,,,100", with_line(), spinning)[0] == 4000
+  expect last_marks("T2,100,140,170,\nS1,,,,100", with_line(), spinning)[0] == 4400
+}
+
+test "a braking point is never before the exit that precedes it" {
+  locked = two_turns("30 to 5200,110,0,0,", drift: -20)
+  expect last_marks("T1,10,30,60,\nT2,70,140,170,", steady(), locked)[0] == 2400
+}
+
+test "a braking point is never before the anchor that precedes it" {
+  locked = two_turns("15 to 4000,100,0,0,S1\n15 to 5200,110,0,0,", drift: -20)
+  expect last_marks("T2,105,140,170,", with_line(), locked)[0] == 4000
+}
+
+test "a braking point that the map puts on an exit, an anchor or the start is that same moment" {
+  spinning = two_turns("15 to 4000,100,0,0,S1\n15 to 5200,140,0,0,", drift: 10)
+  expect last_marks("T2,100,140,170,\nS1,,,,100", with_line(), spinning)[0] == 4000
+  expect last_marks("T1,10,30,60,\nT2,60,140,170,", steady(), spinning)[0] == 2400
+  expect last_marks("T2,0,140,170,", steady(), spinning)[0] == 0
+}
+
+test "a mark on an anchor takes its time, though the cars stood there" {
+  waiting = "15 to 4000,100,0,0,\n5 to 4400,100,0,0,S1\n5 to 4800,100,0,0,\n5 to 5200,130,0,0,"
+  map = "{each("T2,100,140,170,", "T2,90,100,170,", "T2,10,20,100,")}\nS1,,,,100"
+  expect last_marks(map, with_line(), two_turns(waiting)).has(4400)
+  for cost in costs(map, two_turns(waiting), two_turns(waiting)) {
+    expect cost.entry_gain() == 0 and cost.turn_gain() == 0 and cost.exit_gain() == 0
+    expect cost.stretched_gain() == 0
+  }
+}
+
+test "a row for the start covers any run to the first braking point" {
+  expect costs("T1,0,30,200,", steady(), steady()).map(cost => cost.name) == ["T1"]
+  [start, _] = costs("T1,0.1,30,200,", steady(), steady()) else panic("there are two rows")
+  expect start.name == "start" and start.exit == start.brake and start.end.reference == 4
+}

@@ -1,0 +1,89 @@
+// Finds when the other lap passed the places that the map marks in the reference.
+import ./cleaning { Sample }
+import ./comparison { Comparison }
+import ./grid { Grid }
+import ./lap { Millis }
+import ./lengths
+import ./progress { Mark }
+import ./timing_lines { Anchor }
+
+// When each lap passed one place, by its own clock.
+pub data Passing {
+  reference: Millis,
+  other: Millis,
+  stretched: Millis,  // the other lap's time, according to the old method
+}
+
+// `rows` is the other lap's progress.
+pub data Pairing { whole: read Comparison, rows: [Mark] }
+
+// A turn-in or an exit is where the alignment pairs it.
+pub fn Pairing.aligned(self, mark: Mark, previous: Passing) -> Passing {
+  @passing(mark, partner(@whole.laps, @whole.warped, mark.distance), previous)
+}
+
+// A straight can't show where its drift happened, and wheels spin out of corners. So a braking
+// point has the same drift as its turn-in, or as an anchor that comes sooner.
+pub fn Pairing.braking(self, brake: Mark, turn_in: Mark, previous: Passing) -> Passing {
+  laps = @whole.laps
+  (_, next) = anchors_around(laps, brake.time)
+  drift = if laps.reference[next.reference].time <= turn_in.time {
+    distance_of(laps.other[next.other]) - distance_of(laps.reference[next.reference])
+  } else {
+    partner(laps, @whole.warped, turn_in.distance) - turn_in.distance
+  }
+
+  @passing(brake, brake.distance + drift, previous)
+}
+
+// The other lap passes a mark when it first gets to `distance`, but never before the previous mark,
+// nor on the other side of an anchor.
+fn Pairing.passing(self, mark: Mark, distance: F64, previous: Passing) -> Passing {
+  require previous.reference <= mark.time
+
+  laps = @whole.laps
+  (from, to) = anchors_around(laps, mark.time)
+  arrival = progress.arrival(@rows, distance)
+  Passing {
+    reference: mark.time,
+    other: max(
+      previous.other,
+      arrival.clamp(laps.other[from.other].time, laps.other[to.other].time),
+    ),
+    stretched: max(previous.stretched, @by_stretching(mark)),
+  }
+}
+
+// The old method ignores the anchors. But if it happens to pair one with itself, then that says
+// which moment is meant, where the car stood still on the line.
+fn Pairing.by_stretching(self, mark: Mark) -> Millis {
+  laps = @whole.laps
+  distance = partner(laps, @whole.stretched, mark.distance)
+  (from, to) = anchors_around(laps, mark.time)
+  if from == to and distance == distance_of(laps.other[to.other]) {
+    return laps.other[to.other].time
+  }
+
+  progress.arrival(@rows, distance)
+}
+
+// Returns the anchors on each side of a time in the reference. At an anchor, that one is both.
+fn anchors_around(laps: Grid, time: Int) -> (Anchor, Anchor) {
+  next = laps.anchors.partition_point(anchor => laps.reference[anchor.reference].time < time)
+  to = laps.anchors[next]
+  (if laps.reference[to.reference].time == time { to } else { laps.anchors[next - 1] }, to)
+}
+
+// Returns the other lap's distance that's paired with one of the reference's. A place between two
+// points is as far between their partners.
+fn partner(laps: Grid, partners: [Int], distance: F64) -> F64 {
+  next = laps.reference.partition_point(point => distance_of(point) < distance)
+  (to, their_to) = (distance_of(laps.reference[next]), distance_of(laps.other[partners[next]]))
+  if to == distance { return their_to }
+
+  from = distance_of(laps.reference[next - 1])
+  their_from = distance_of(laps.other[partners[next - 1]])
+  their_from + ((distance - from) * ((their_to - their_from) / (to - from))).round()
+}
+
+fn distance_of(point: Sample) -> F64 { lengths.micrometers(point.distance) }
