@@ -26,6 +26,10 @@ fn gain_between(from: Passing, to: Passing) -> Int {
   (to.reference - from.reference) - (to.other - from.other)
 }
 
+pub fn Cost.reference_ms(self) -> Int { @end.reference - @brake.reference }
+
+pub fn Cost.other_ms(self) -> Int { @end.other - @brake.other }
+
 pub fn Cost.entry_gain(self) -> Int { gain_between(@brake, @turn_in) }
 
 pub fn Cost.turn_gain(self) -> Int { gain_between(@turn_in, @exit) }
@@ -34,9 +38,7 @@ pub fn Cost.exit_gain(self) -> Int { gain_between(@exit, @end) }
 
 pub fn Cost.gain(self) -> Int { gain_between(@brake, @end) }
 
-pub fn Cost.stretched_gain(self) -> Int {
-  (@end.reference - @brake.reference) - (@end.stretched - @brake.stretched)
-}
+pub fn Cost.stretched_gain(self) -> Int { @reference_ms() - (@end.stretched - @brake.stretched) }
 
 // `whole` is the comparison that's made without a map, and `pins` has the pins' names.
 pub data Breakdown { whole: Comparison, costs: List<Cost>, pins: List<Text> }

@@ -2,6 +2,7 @@
 import printf
 import unicode
 import ./comparison { Comparison, Split }
+import ./corners { Breakdown, Cost }
 import ./lap { Lap }
 import ./scoring { Mismatch }
 import ./timing_lines
@@ -12,6 +13,17 @@ pub fn text(reference: Lap, other: Lap, found: Comparison) -> Text {
     splits_table(found.splits),
     lines_used(reference, other),
     mismatch_left(found.mismatch),
+  ].join("\n")
+}
+
+// The report for a comparison with a map.
+pub fn by_corner(reference: Lap, other: Lap, found: Breakdown) -> Text {
+  [
+    headline(reference.duration(), other.duration()),
+    costs_table(found.costs),
+    most_lost(found.costs),
+    lines_used(reference, other) + "Map pinned at: {names(found.pins)}\n",
+    mismatch_left(found.whole.mismatch),
   ].join("\n")
 }
 
@@ -100,6 +112,76 @@ fn split_row(split: Split, corner: Int) -> List<Text> {
   ]
   if split.is_uncertain { row.push("uncertain") }
   row
+}
+
+fn costs_table(costs: [Cost]) -> Text {
+  unicode.format_table(cost_rows(costs), [
+    :left,
+    :right,
+    :right,
+    :right,
+    :right,
+    :right,
+    :right,
+    :right,
+    :right,
+    :right,
+  ])
+}
+
+// Returns the headings, a row for each cost, and the totals.
+fn cost_rows(costs: [Cost]) -> List<List<Text>> {
+  var rows: List<List<Text>> = [
+    [
+      "Corner", "From m", "To m", "Ref ms", "Lap ms", "Entry", "Turn", "Exit", "Gain ms",
+      "Old gain ms",
+    ],
+  ]
+  for cost in costs { rows.push(cost_row(cost)) }
+
+  rows.push([
+    "Total",
+    "",
+    "",
+    "{costs.sum(cost => cost.reference_ms())}",
+    "{costs.sum(cost => cost.other_ms())}",
+    signed(costs.sum(cost => cost.entry_gain())),
+    signed(costs.sum(cost => cost.turn_gain())),
+    signed(costs.sum(cost => cost.exit_gain())),
+    signed(costs.sum(cost => cost.gain())),
+    signed(costs.sum(cost => cost.stretched_gain())),
+  ])
+  rows
+}
+
+fn cost_row(cost: Cost) -> List<Text> {
+  var row: List<Text> = [
+    cost.name,
+    cost.from.to_fixed(0),
+    cost.to.to_fixed(0),
+    "{cost.reference_ms()}",
+    "{cost.other_ms()}",
+    signed(cost.entry_gain()),
+    signed(cost.turn_gain()),
+    signed(cost.exit_gain()),
+    signed(cost.gain()),
+    signed(cost.stretched_gain()),
+  ]
+  if cost.is_uncertain { row.push("uncertain") }
+  row
+}
+
+fn most_lost(costs: [Cost]) -> Text {
+  // The sort is stable, so ties stay in track order.
+  losses =
+    costs.filter(cost => cost.name != "start" and cost.gain() < 0).sorted_by(cost => cost.gain())
+  if losses.is_empty() { return "Most lost: none\n" }
+
+  worst = losses.first_items(3).map(cost => {
+    "{cost.name} {-cost.gain()} ms{if cost.is_uncertain { " (uncertain)" } else { "" }}"
+  })
+
+  "Most lost: {names(worst)}\n"
 }
 
 fn signed(ms: Int) -> Text {

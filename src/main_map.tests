@@ -1,0 +1,392 @@
+// These tests run the real main with a map, on a simulated machine.
+import server/scenarios { CommandResult, run_command, write_file }
+import ./main
+import ./sketch { rows_of }
+
+fn with_tool(scene: fn()) { scenarios.run(main.main, autostart: false, scene) }
+
+// The laps are sketches.
+fn run_on(map: Str, reference: Str, other: Str) -> CommandResult {
+  header = "time_ms,distance_m,steering_deg,lateral_g,timing_line\n"
+  write_file("map.csv", map)
+  write_file("reference.csv", header + rows_of(reference))
+  write_file("lap.csv", header + rows_of(other))
+  run_command("--map map.csv reference.csv lap.csv")
+}
+
+fn refusal(reason: Str) -> CommandResult {
+  CommandResult { exit_code: 1, stderr: "lapalign: {reason}\n" }
+}
+
+const two_turns = """
+  0,0,0,0,
+  40 to 3200,80,0,0,
+  5 to 3600,90,60,1.2,
+  20 to 5200,130,60,1.2,
+  5 to 5600,140,0,0,
+  30 to 8000,200,0,0,S1
+  40 to 11200,280,0,0,
+  5 to 11600,290,-60,-1.2,
+  20 to 13200,330,-60,-1.2,
+  5 to 13600,340,0,0,
+  30 to 16000,400,0,0,
+  """
+
+test "each corner has its entry, its turn and its exit, up to the next braking point"
+    with scenarios {
+  with_tool(() => {
+    map = """
+      line_m,name,exit_m,brake_m,turn_in_m
+      400,finish,,,
+      ,Mill Bend,330,240,290
+      200,S1,,,
+      ,Hairpin,130,40,90
+      """
+    other = """
+      0,0,0,0,
+      5 to 400,10,0,0,
+      5 to 780,20,0,0,
+      15 to 1980,50,0,0,
+      15 to 3480,80,0,0,
+      5 to 3880,90,60,1.2,
+      5 to 4280,100,60,1.2,
+      10 to 5100,120,60,1.2,
+      5 to 5500,130,60,1.2,
+      5 to 5900,140,0,0,
+      30 to 8300,200,0,0,S1
+      40 to 11500,280,0,0,
+      5 to 11900,290,-60,-1.2,
+      5 to 12300,300,-60,-1.2,
+      10 to 13070,320,-60,-1.2,
+      5 to 13470,330,-60,-1.2,
+      5 to 13870,340,0,0,
+      20 to 15590,380,0,0,
+      10 to 16390,400,0,0,
+      """
+    expect run_on(map, two_turns, other) == CommandResult {
+      stdout: """
+        Lap 0:16.390 against reference 0:16.000: 390 ms slower
+
+        Corner     From m  To m  Ref ms  Lap ms  Entry  Turn  Exit  Gain ms  Old gain ms
+        start           0    40    1600    1580      0     0   +20      +20          +20
+        Hairpin        40   240    8000    8320   -300   -20     0     -320         -320
+        Mill Bend     240   400    6400    6490      0   +30  -120      -90          -90
+        Total                     16000   16390   -300   +10  -100     -390         -390
+
+        Most lost: Hairpin 320 ms, Mill Bend 90 ms
+
+        Anchored at: start, S1, finish
+        Map pinned at: start, S1, finish
+
+        Mismatch left: 0.00 by warping, 0.00 by the old even stretch
+
+        """,
+    }
+  })
+}
+
+test "braking early lands on its corner, though the wheels spun on the straight before it"
+    with scenarios {
+  with_tool(() => {
+    map = """
+      name,brake_m,turn_in_m,exit_m,line_m
+      Hairpin,40,90,130,
+      Mill Bend,240,290,330,
+      finish,,,,400
+      """
+    other = """
+      0,0,0,0,
+      40 to 3200,80,0,0,
+      5 to 3600,90,60,1.2,
+      20 to 5200,130,60,1.2,
+      5 to 5600,140,0,0,
+      10 to 6400,170,0,0,
+      45 to 10000,260,0,0,
+      10 to 10920,280,0,0,
+      5 to 11320,290,0,0,
+      5 to 11720,300,-60,-1.2,
+      20 to 13320,340,-60,-1.2,
+      5 to 13720,350,0,0,
+      30 to 16120,410,0,0,
+      """
+    expect run_on(map, two_turns.replace("S1", ""), other) == CommandResult {
+      stdout: """
+        Lap 0:16.120 against reference 0:16.000: 120 ms slower
+
+        Corner     From m  To m  Ref ms  Lap ms  Entry  Turn  Exit  Gain ms  Old gain ms
+        start           0    40    1600    1600      0     0     0        0          -40
+        Hairpin        40   240    8000    8000      0     0     0        0         +200
+        Mill Bend     240   400    6400    6520   -120     0     0     -120         -280
+        Total                     16000   16120   -120     0     0     -120         -120
+
+        Most lost: Mill Bend 120 ms
+
+        Anchored at: start, finish
+        Map pinned at: start, finish
+
+        Mismatch left: 0.00 by warping, 2.92 by the old even stretch
+
+        """,
+    }
+  })
+}
+
+test "the map is scaled between the lines that the reference crossed" with scenarios {
+  with_tool(() => {
+    map = """
+      name,brake_m,turn_in_m,exit_m,line_m
+      Hairpin,0,108,156,
+      Mill Bend,272,312,344,
+      S1,,,,240
+      S2,,,,300
+      finish,,,,400
+      """
+    other = """
+      0,0,0,0,
+      20 to 1560,40,0,0,
+      20 to 3160,80,0,0,
+      5 to 3560,90,60,1.2,
+      20 to 5160,130,60,1.2,
+      5 to 5560,140,0,0,
+      40 to 8760,220,0,0,
+      20 to 10260,260,0,0,
+      10 to 11060,280,0,0,
+      5 to 11460,290,-60,-1.2,
+      20 to 13060,330,-60,-1.2,
+      5 to 13460,340,0,0,
+      30 to 15860,400,0,0,
+      """
+    expect run_on(map, two_turns, other) == CommandResult {
+      stdout: """
+        Lap 0:15.860 against reference 0:16.000: 140 ms faster
+
+        Corner     From m  To m  Ref ms  Lap ms  Entry  Turn  Exit  Gain ms  Old gain ms
+        Hairpin         0   272    9600    9510    +40     0   +50      +90          +90
+        Mill Bend     272   400    6400    6350    +50     0     0      +50          +50
+        Total                     16000   15860    +90     0   +50     +140         +140
+
+        Most lost: none
+
+        Anchored at: start, finish
+        Not used, as only one lap has it: S1
+        Map pinned at: start, S1, finish
+
+        Mismatch left: 0.00 by warping, 0.00 by the old even stretch
+
+        """,
+    }
+  })
+}
+
+test "the three corners that lost most are listed, with ties in track order" with scenarios {
+  with_tool(() => {
+    map = """
+      name,brake_m,turn_in_m,exit_m,line_m
+      T1,20,50,70,
+      T2,100,130,150,
+      T3,180,210,230,
+      T4,260,290,310,
+      finish,,,,360
+      """
+    reference = """
+      0,0,0,0,
+      20 to 1600,40,0,0,
+      5 to 2000,50,60,1.2,
+      10 to 2800,70,60,1.2,
+      5 to 3200,80,0,0,
+      20 to 4800,120,0,0,
+      5 to 5200,130,-60,-1.2,
+      10 to 6000,150,-60,-1.2,
+      5 to 6400,160,0,0,
+      20 to 8000,200,0,0,
+      5 to 8400,210,60,1.2,
+      10 to 9200,230,60,1.2,
+      5 to 9600,240,0,0,
+      20 to 11200,280,0,0,
+      5 to 11600,290,-60,-1.2,
+      10 to 12400,310,-60,-1.2,
+      5 to 12800,320,0,0,
+      20 to 14400,360,0,0,
+      """
+    other = """
+      0,0,0,0,
+      10 to 1100,20,0,0,
+      10 to 1900,40,0,0,
+      5 to 2300,50,60,1.2,
+      2 to 2460,54,60,1.2,
+      5 to 2910,64,60,1.2,
+      3 to 3150,70,60,1.2,
+      5 to 3550,80,0,0,
+      13 to 4590,106,0,0,
+      5 to 5090,116,0,0,
+      2 to 5250,120,0,0,
+      5 to 5650,130,-60,-1.2,
+      10 to 6450,150,-60,-1.2,
+      5 to 6850,160,0,0,
+      20 to 8450,200,0,0,
+      5 to 8850,210,60,1.2,
+      10 to 9650,230,60,1.2,
+      3 to 9890,236,24,0.48,
+      2 to 10090,240,0,0,
+      2 to 10290,244,0,0,
+      1 to 10390,246,,0,
+      3 to 10630,252,0,0,
+      14 to 11750,280,0,0,
+      5 to 12150,290,-60,-1.2,
+      2 to 12310,294,-60,-1.2,
+      5 to 12860,304,-60,-1.2,
+      3 to 13100,310,-60,-1.2,
+      5 to 13500,320,0,0,
+      20 to 15100,360,0,0,
+      """
+    expect run_on(map, reference, other) == CommandResult {
+      stdout: """
+        Lap 0:15.100 against reference 0:14.400: 700 ms slower
+
+        Corner  From m  To m  Ref ms  Lap ms  Entry  Turn  Exit  Gain ms  Old gain ms
+        start        0    20     800    1100      0     0  -300     -300         -300
+        T1          20   100    3200    3250      0   -50     0      -50          -50
+        T2         100   180    3200    3300   -100     0     0     -100         -100
+        T3         180   260    3200    3300      0     0  -100     -100         -100  uncertain
+        T4         260   360    4000    4150      0  -150     0     -150         -150
+        Total                  14400   15100   -100  -200  -400     -700         -700
+
+        Most lost: T4 150 ms, T2 100 ms, T3 100 ms (uncertain)
+
+        Anchored at: start, finish
+        Map pinned at: start, finish
+
+        Mismatch left: 0.00 by warping, 0.00 by the old even stretch
+
+        """,
+    }
+  })
+}
+
+// This is a known limit, which README.md gives.
+test "a lock-up under braking moves time to the corner before" with scenarios {
+  with_tool(() => {
+    map = """
+      name,brake_m,turn_in_m,exit_m,line_m
+      T1,40,90,130,
+      T2,140,190,230,
+      T3,280,330,370,
+      S1,,,,300
+      finish,,,,400
+      """
+    reference = """
+      0,0,0,0,
+      40 to 3200,80,0,0,
+      5 to 3600,90,60,1.2,
+      20 to 5200,130,60,1.2,
+      5 to 5600,140,0,0,
+      20 to 7200,180,0,0,
+      5 to 7600,190,-60,-1.2,
+      20 to 9200,230,-60,-1.2,
+      5 to 9600,240,0,0,
+      30 to 12000,300,0,0,S1
+      10 to 12800,320,0,0,
+      5 to 13200,330,60,1.2,
+      20 to 14800,370,60,1.2,
+      5 to 15200,380,0,0,
+      10 to 16000,400,0,0,
+      """
+    other = """
+      0,0,0,0,
+      40 to 3200,80,0,0,
+      5 to 3600,90,60,1.2,
+      20 to 5200,130,60,1.2,
+      5 to 5600,140,0,0,
+      2 to 5760,144,0,0,
+      16 to 7040,160,0,0,
+      2 to 7200,164,0,0,
+      5 to 7600,174,-60,-1.2,
+      20 to 9200,214,-60,-1.2,
+      5 to 9600,224,0,0,
+      30 to 12000,284,0,0,S1
+      1 to 12080,286,0,0,
+      8 to 12720,308,0,0,
+      1 to 12800,310,0,0,
+      5 to 13200,320,60,1.2,
+      20 to 14800,360,60,1.2,
+      5 to 15200,370,0,0,
+      10 to 16000,390,0,0,
+      """
+    expect run_on(map, reference, other) == CommandResult {
+      stdout: """
+        Lap 0:16.000 against reference 0:16.000: a tie
+
+        Corner  From m  To m  Ref ms  Lap ms  Entry  Turn  Exit  Gain ms  Old gain ms
+        start        0    40    1600    1600      0     0     0        0          +40
+        T1          40   140    4000    3600      0     0  +400     +400         +100
+        T2         140   280    5600    6000   -400     0     0     -400         -500
+        T3         280   400    4800    4800      0     0     0        0         +360
+        Total                  16000   16000   -400     0  +400        0            0
+
+        Most lost: T2 400 ms
+
+        Anchored at: start, S1, finish
+        Map pinned at: start, S1, finish
+
+        Mismatch left: 0.00 by warping, 9.07 by the old even stretch
+
+        """,
+    }
+  })
+}
+
+const one_turn = """
+  0,0,0,0,
+  20 to 1600,40,0,0,S1
+  20 to 3200,80,0,0,
+  5 to 3600,90,60,1.2,
+  20 to 5200,130,60,1.2,
+  5 to 5600,140,0,0,
+  10 to 6400,160,0,0,S2
+  20 to 8000,200,0,0,
+  """
+
+const hairpin = "name,brake_m,turn_in_m,exit_m,line_m\nHairpin,50,90,130,\n"
+
+test "a map that doesn't fit the reference is refused" with scenarios {
+  with_tool(() => {
+    expect run_on("{hairpin}S1,,,,40\nfinish,,,,300\n", one_turn, one_turn)
+      == refusal("from S1 to finish the map is 260 m long, but the reference is 160 m")
+    expect run_on("{hairpin}S2,,,,90\nS1,,,,100\nfinish,,,,200\n", one_turn, one_turn)
+      == refusal("timing line S1 comes in a different order in the map and the reference")
+  })
+}
+
+test "a map that's faulty or missing is named" with scenarios {
+  with_tool(() => {
+    expect run_on("{hairpin}Kink,129,150,170,\nfinish,,,,200\n", one_turn, one_turn)
+      == refusal("map.csv: Hairpin's exit_m is after Kink's brake_m")
+    expect run_command("reference.csv lap.csv --map x")
+      == CommandResult { exit_code: 2, stderr: "lapalign: x: no such file or folder\n" }
+  })
+}
+
+test "the laps are refused before the map's pins are, but after a fault in its file"
+    with scenarios {
+  with_tool(() => {
+    misfit = "{hairpin}S2,,,,90\nS1,,,,100\nfinish,,,,900\n"
+    short = "0,0,0,0,\n10 to 800,20,0,0,"
+    expect run_on(hairpin, one_turn, short) == refusal("map.csv: a map needs a line named finish")
+    expect run_on(misfit, one_turn, short)
+      == refusal("from start to finish the reference is 200 m long, but the lap is 20 m")
+    expect run_on(misfit, one_turn, one_turn.replace(",60,", ",-60,"))
+      == refusal("the two files count steering_deg or lateral_g in opposite directions")
+  })
+}
+
+test "a corner's name can't forge a line of the report or of a refusal" with scenarios {
+  with_tool(() => {
+    map = "{hairpin}finish,,,,200\n\"Kink\u{1b}[2J\nTotal\",140,150,"
+    stdout = run_on("{map}170,", one_turn, one_turn.replace("8000,", "8100,")).stdout
+    expect stdout.contains("Most lost: Kink") and not stdout.has(0x1b)
+    expect stdout.lines().count(line => line.starts_with("Total")) == 1
+
+    stderr = run_on("{map}201,", one_turn, one_turn).stderr
+    expect stderr.count("\n") == 1 and not stderr.has(0x1b)
+  })
+}
