@@ -1,6 +1,9 @@
+import ./cleaning
+import ./corners
 import ./driving { Drive }
 import ./lap { Row }
 import ./models
+import ./track_map { TrackMap }
 
 fn gains(found: Comparison) -> List<Int> { found.splits.map(split => split.gain()) }
 
@@ -215,4 +218,43 @@ test "the rules hold on odd laps" (ours: Steps, theirs: Steps) {
       expect split.is_uncertain
     }
   }
+}
+
+// The map has the lap's lines, a meter further apart. A corner begins at each, and ends at the
+// next.
+fn odd_map(logged: Lap, has_every_line: Bool) -> TrackMap {
+  meters = cleaning.distances(logged)
+  var map = "name,brake_m,turn_in_m,exit_m,line_m\n", from = 0.0
+  for k, (name, row) in logged.lines.map((name, row) => (name, row))
+      + [("finish", meters.size - 1)] {
+    to = meters[row] + F64(k + 1)
+    if has_every_line or name != "S1" { map.add("{name},,,,{to}\n") }
+    (brake, turn_in, exit) = [(0.0, 0.0, 0.5), (0.2, 0.4, 1.0), (0.0, 0.7, 0.9)][k % 3]
+    marks = [brake, turn_in, exit].map(share => "{min(to, from + share * (to - from))}")
+    map.add("T{k},{marks.join(",")},\n")
+    from = to
+  }
+
+  track_map.parse(map)
+}
+
+test "the map's rules hold on odd laps" (ours: Steps, theirs: Steps, has_every_line: Bool) {
+  set_time_limit(120s)
+  reference = odd_lap(ours)
+  track = odd_map(reference, has_every_line)
+  itself = corners.compare(track, reference, reference, most_steps: 300).costs
+  for cost in itself {
+    for mark in [cost.brake, cost.turn_in, cost.exit, cost.end] {
+      expect mark.other == mark.reference and mark.stretched == mark.reference
+    }
+  }
+
+  other = odd_lap(theirs)
+  if models.differ_in_length(reference, other) { return }
+  costs = corners.compare(track, reference, other, most_steps: 300).costs
+  expect costs.map(cost => cost.reference_ms()) == itself.map(cost => cost.reference_ms())
+  expect costs.sum(cost => cost.gain()) == reference.duration() - other.duration()
+
+  marks = costs.flat_map(cost => copy [cost.brake, cost.turn_in, cost.exit, cost.end][..])
+  expect marks.map(mark => mark.other).is_sorted() and marks.map(mark => mark.stretched).is_sorted()
 }

@@ -1,3 +1,5 @@
+import random
+import ./lap { Row }
 import ./lap_file
 import ./sketch { rows_of }
 
@@ -85,4 +87,72 @@ test "a row for the start covers any run to the first braking point" {
   expect costs("T1,0,30,200,", steady(), steady()).map(cost => cost.name) == ["T1"]
   [start, _] = costs("T1,0.1,30,200,", steady(), steady()) else panic("there are two rows")
   expect start.name == "start" and start.exit == start.brake and start.end.reference == 4
+}
+
+// The rest of this file checks the marks against a track whose corners can't be mistaken. It has a
+// row every meter, and these corners, as (turn-in, exit).
+const bends = [(40, 60), (100, 120), (160, 180)]
+
+// Each meter takes its own time. On each straight, the wheels count some of its middle meters twice
+// or miss half of each. `lines` has the meters at which there's a timing line.
+fn square_lap(edit rng: random.Rng, drifts: Bool, lines: [Int]) -> Lap {
+  slips = List.filled_by(4, _ => if drifts { [1.0, 0.0, -0.5][rng.below(3)] } else { 0.0 })
+  var rows = List<Row>(), time = rng.below(1000), distance = 0.0
+  for at in 0..=200 {
+    turn = if bends.any(bend => bend.0 - 2 <= at <= bend.1 + 2) { 1.0 } else { 0.0 }
+    side = if 80 < at < 140 { -turn } else { turn }
+    line = if lines.has(at) { "S{at}" } else { none }
+    rows.push(Row { time, distance, steering: 90.0 * side, sideways: 1.5 * side, line })
+    time += 2 * (30 + rng.below(10))
+    distance += 1.0 + if 14 <= at % 60 < 26 { slips[at / 60] } else { 0.0 }
+  }
+
+  Lap(rows)
+}
+
+fn meters(logged: Lap, row: Int) -> F64 {
+  logged.rows[row].distance else panic("no distance is missing")
+}
+
+// When the other lap braked for a corner, in the ticket's words. The reference doesn't drift.
+fn braked(other: Lap, lines: [Int], exit: Int, brake: Int, turn_in: Int) -> Int {
+  after = (lines.filter(line => line <= brake) + [exit]).max() else exit
+  before = (lines.filter(line => line > brake) + [turn_in]).min() else turn_in
+  target = meters(other, before) - F64(before - brake)
+  if brake == after or target <= meters(other, after) { return other.rows[after].time }
+
+  row = other.rows.count(row => row.distance is some(at) and at < target)
+  (from, to) = (other.rows[row - 1].time, other.rows[row].time)
+  share = (target - meters(other, row - 1)) / (meters(other, row) - meters(other, row - 1))
+  from + ((share * F64(to - from)).to_int() else panic("a step is short"))
+}
+
+test "each mark is where the ticket says, wherever the wheels spin or lock" (seed: u64) {
+  set_time_limit(120s)
+  var rng = random.new(seed)
+  lines = [10 + rng.below(20), 130 + rng.below(20)].filter(_ => rng.below(2) == 0)
+  reference = square_lap(edit rng, drifts: false, lines)
+  other = square_lap(edit rng, drifts: true, lines)
+
+  var map = "name,brake_m,turn_in_m,exit_m,line_m\nfinish,,,,200\n", previous = 0
+  var expected = List<List<Int>>()
+  for line in lines {
+    if rng.below(2) == 0 { map.add("S{line},,,,{line}\n") }
+  }
+
+  for (turn_in, exit) in bends {
+    brake = (turn_in + 4 - rng.below(49)).clamp(previous, turn_in)
+    map.add("T{exit},{brake},{turn_in},{exit},\n")
+    expected.push([
+      braked(other, lines, previous, brake, turn_in),
+      other.rows[turn_in].time,
+      other.rows[exit].time,
+    ])
+    previous = exit
+  }
+
+  found = compare(track_map.parse(map), reference, other).costs.last_items(3)
+  for k, cost in found {
+    expect [Int(cost.brake.other), cost.turn_in.other, cost.exit.other] == expected[k]
+  }
 }

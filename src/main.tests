@@ -455,7 +455,8 @@ data Logged {
   duration: Int = 0,
   gaps: List<(Int, Int)> = [],
   crossings: Map<Text, Int> = Map(),
-  meters: Map<Text, F64> = Map(),  // at the start, each timing line and the finish
+  meters: Map<Text, F64> = Map(),   // at the start, each timing line and the finish
+  progress: List<(Int, F64)> = [],  // each row's time and distance
 }
 
 // Writes a row every 100 ms or so, and changes direction at every sixth. The first dozen rows show
@@ -510,6 +511,7 @@ fn random_lap(edit rng: random.Rng, damage: Int) -> Logged {
 
   logged.gaps.append(stuck_stretches(times, distances, forces))
   known = models.usable_distances(times, distances, forces)
+  logged.progress = times.map(time => (time, meters_at(known, time)))
   logged.meters["start"] = meters_at(known, 0)
   logged.meters["finish"] = meters_at(known, logged.duration)
   for name, time in logged.crossings { logged.meters[name] = meters_at(known, time) }
@@ -638,6 +640,150 @@ test "the printed gains add up, and just the sections with gaps are marked" (
     } else {
       expect ran.exit_code == 0 and ran.stderr == ""
       check_report(ran.stdout, reference, other)
+    }
+  })
+}
+
+// A made-up map that fits a lap. Its distances are in quarters of a meter.
+data Mapped {
+  csv: Text = "",
+  pins: List<(Text, Int)> = [],
+  corners: List<(Text, Int)> = [],  // the name of each row of the table, and where it begins
+}
+
+// The map has most of the lap's lines, each stretch is up to 20 m out, and many marks are on a pin
+// or on each other.
+fn random_map(edit rng: random.Rng, reference: Logged) -> Mapped {
+  var mapped = Mapped { pins: [("start", 0)] }, rows = List<Text>(), length = 0
+  for name in reference.crossings.keys() + ["finish"] {
+    if name != "finish" and rng.below(4) == 0 { continue }
+    meters = reference.meters[name] - reference.meters[mapped.pins[mapped.pins.size - 1].0]
+    quarters = (4.0 * meters).to_int() else panic("a lap is short")
+    length += max(1, quarters + rng.below(161) - 80)
+    mapped.pins.push((name, length))
+    rows.push("{name},,,,{F64(length) / 4.0}")
+  }
+
+  var places = List<Int>()
+  for _ in 0..3 * (1 + rng.below(5)) {
+    places.push(match rng.below(4) {
+      0 => mapped.pins[rng.below(mapped.pins.size)].1
+      1 if places.size > 0 => places[places.size - 1]
+      else => rng.below(length + 1)
+    })
+  }
+
+  places.sort()
+  var corners = places.chunks(3).filter(marks => marks[1] < marks[2]).map(marks => copy marks)
+  if corners.is_empty() { corners.push([0, 0, length]) }
+  if corners[0][0] > 0 { mapped.corners.push(("start", 0)) }
+  for k, marks in corners {
+    mapped.corners.push(("T{k}", marks[0]))
+    rows.push("T{k},{marks.map(at => "{F64(at) / 4.0}").join(",")},")
+  }
+
+  rng.shuffle(edit rows)
+  mapped.csv = "name,brake_m,turn_in_m,exit_m,line_m\n{rows.join("\n")}"
+  mapped
+}
+
+fn Logged.pin_time(self, name: Str) -> Int {
+  if name == "start" { 0 } else if name == "finish" { @duration } else { @crossings[name] }
+}
+
+// Whether the reference passed a place on the map at `time`, to the nearest millisecond.
+fn Logged.passed_at(self, mapped: Mapped, place: Int, time: Int) -> Bool {
+  if mapped.pins.first_where(pin => pin.1 == place) is some(pin) { return time == @pin_time(pin.0) }
+
+  next = mapped.pins.count(pin => pin.1 < place)
+  ((from, low), (to, high)) = (mapped.pins[next - 1], mapped.pins[next])
+  meters = @meters[from] + (@meters[to] - @meters[from]) * F64(place - low) / F64(high - low)
+  rows = @progress.filter(row => row.0 >= @pin_time(from))
+  row = rows.count(row => row.1 < meters - 1e-7)
+  if row == 0 { return time == rows[0].0 }
+
+  // Distances are only kept to a micrometer, which a car that's creeping takes a while to cover.
+  (before, after) = (rows[row - 1], rows[row])
+  ms_per_meter = F64(after.0 - before.0) / (after.1 - before.1)
+  (F64(time - before.0) - (meters - before.1) * ms_per_meter).abs() <= 0.5 + 2e-6 * ms_per_meter
+}
+
+// Returns the numbers on each row of the table, down to the totals.
+fn read_table(stdout: Str) -> List<List<Int>> {
+  listing = stdout.split_text("\n\n").get(1) else panic("there's no table")
+  listing.lines()[1..].map(line => line.words().filter_map(word => word.to_int()))
+}
+
+fn check_corners(stdout: Str, plain: Str, mapped: Mapped, reference: Logged, other: Logged) {
+  [headline, listing, most_lost, anchored, mismatch] =
+    stdout.split_text("\n\n").list() else panic("a part is missing")
+  unmapped = plain.split_text("\n\n").list()
+  expect headline == unmapped[0] and mismatch == unmapped[3]
+  expect anchored == "{unmapped[2]}\nMap pinned at: {mapped.pins.map(pin => pin.0).join(", ")}"
+
+  rows = read_table(stdout)
+  expect rows.size == mapped.corners.size + 1
+  totals = rows[mapped.corners.size]
+  expect totals == List.filled_by(7, at => rows[..mapped.corners.size].sum(row => row[at + 2]))
+  gain = reference.duration - other.duration
+  expect totals[..2] == [reference.duration, other.duration] and totals[5..] == [gain, gain]
+
+  var ours = 0, theirs = 0, losses = List<(Int, Int, Text)>()
+  for k, (name, begins) in mapped.corners {
+    [from, to, our_ms, their_ms, entry, turn, exit, gained, _] =
+      rows[k] else panic("a row lacks a number")
+    ends = mapped.corners.get(k + 1)?.1 else mapped.pins[mapped.pins.size - 1].1
+    expect from == (begins + 2) / 4 and to == (ends + 2) / 4
+    expect our_ms >= 0 and their_ms >= 0
+    expect gained == our_ms - their_ms and gained == entry + turn + exit
+    if name == "start" { expect entry == 0 and turn == 0 }
+
+    line = listing.lines()[k + 1]
+    is_marked = reference.has_gap(ours, our_ms) or other.has_gap(theirs, their_ms)
+    expect line.starts_with("{name} ") and line.ends_with("  uncertain") == is_marked
+    if gained < 0 and name != "start" {
+      losses.push((gained, k, "{name} {-gained} ms{if is_marked { " (uncertain)" } else { "" }}"))
+    }
+
+    ours += our_ms
+    theirs += their_ms
+    expect reference.passed_at(mapped, ends, ours)
+    for crossed, time in reference.crossings {
+      their_time = other.crossings.get(crossed) else continue
+      expect (ours - time).sign() * (theirs - their_time).sign() >= 0
+      if ours == time { expect theirs == their_time }
+    }
+  }
+
+  losses.sort_by(loss => (loss.0, loss.1))
+  worst = losses.first_items(3).map(loss => loss.2).join(", ")
+  expect most_lost == "Most lost: {if worst.is_empty() { "none" } else { worst }}"
+}
+
+test "with a map, the printed rows are where it says, add up, and are 0 for the same lap" (
+  damage: Damage,
+  seed: u64,
+) with scenarios {
+  set_time_limit(120s)
+  var rng = random.new(seed)
+  reference = random_lap(edit rng, damage)
+  other = random_lap(edit rng, damage)
+  mapped = random_map(edit rng, reference)
+  with_tool(() => {
+    plain = run_on(reference.csv, other.csv)
+    write_file("map", mapped.csv)
+    itself = run_command("--map map a a")
+    expect itself.exit_code == 0
+    expect read_table(itself.stdout).all(row => row.last_items(5) == [0, 0, 0, 0, 0])
+
+    ran = run_command("--map map a b")
+    if plain.exit_code != 0 {
+      expect ran == plain
+    } else {
+      expect ran.exit_code == 0 and ran.stderr == ""
+      check_corners(ran.stdout, plain.stdout, mapped, reference, other)
+      expect read_table(ran.stdout).map(row => row.last_items(7)[0])
+        == read_table(itself.stdout).map(row => row.last_items(7)[0])
     }
   })
 }
