@@ -13,7 +13,9 @@ const timing_line = 460.0
 pub data Drive {
   every_ms: Int = 20,
   slow_bend: Size = 0,
-  slowdown: F64 = 0.0,  // the share of its speed that the car gives up at that bend's apex
+  slowdown: F64 = 0.0,       // the share of its speed that the car gives up at that bend's apex
+  early_braking: F64 = 0.0,  // the share that it gives up in the 75 m before that bend
+  slow_exit: F64 = 0.0,      // and the share from 10 m before its end to 30 m after
   // The share of the car's best speed at which each bend is taken, from turn-in to exit.
   paces: [F64; 3] = [1.0, 1.0, 1.0],
   spin_bend: Size = 0,
@@ -69,6 +71,8 @@ fn Drive.speed(self, at: F64) -> F64 {
   }
 
   slow = @bends()[@slow_bend]
+  speed *= 1.0 - @early_braking * ease(min(at - slow.from + 75.0, slow.from - at) / 20.0)
+  speed *= 1.0 - @slow_exit * ease(min(at - slow.to + 10.0, slow.to + 30.0 - at) / 15.0)
   speed * (1.0 - @slowdown * ease(min(at - slow.from - 10.0, slow.to - 10.0 - at) / 25.0))
 }
 

@@ -1,0 +1,105 @@
+// Finds how near each corner's gain is to the truth, with a map of the track in driving.tests.
+// README.md quotes these limits.
+import random
+import ./corners { Cost }
+import ./driving { Drive, Lock }
+import ./track_map
+
+// Each turn-in is 5 m into its bend. The last braking point is before the timing line.
+const map = """
+  name,brake_m,turn_in_m,exit_m,line_m
+  T1,20,105,190,
+  T2,225,325,400,
+  T3,440,525,640,
+  S1,,,,460
+  finish,,,,760
+  """
+
+const row_ends = [0.0, 20.0, 225.0, 440.0, 760.0]
+const tidy = Drive { hairpin_radius: 18.0, noise_seed: 1 }
+
+fn costs(reference: Drive, other: Drive) -> List<Cost> {
+  corners.compare(track_map.parse(map), reference.lap(), other.lap()).costs
+}
+
+fn time_between(positions: [F64], from: F64, to: F64) -> Int {
+  positions.count(at => from <= at < to)
+}
+
+// Checks each row's gain, less what was really gained between its places on the map.
+fn expect_errors(reference: Drive, other: Drive, expected: [Int]) {
+  (ours, theirs) = (reference.positions(), other.positions())
+  for k, cost in costs(reference, other) {
+    (from, to) = (row_ends[k], row_ends[k + 1])
+    truth = time_between(ours, from, to) - time_between(theirs, from, to)
+    expect (cost.gain() - truth - expected[k]).abs() <= 40
+  }
+}
+
+test "time lost braking early or leaving slowly lands on that corner, wherever the wheels spin" {
+  set_time_limit(120s)
+  slow_bend = Size(each(0..3))
+  (early_braking, slow_exit) = each((0.3, 0.0), (0.0, 0.3))
+  drive = Drive { ..tidy, slow_bend, early_braking, slow_exit, noise_seed: 2 }
+  lost = drive.positions().size - tidy.positions().size
+  expect lost > 250
+
+  for k, cost in costs(tidy, Drive { ..drive, spin_bend: Size(each(0..3)), spin: 15.0 }) {
+    expect (cost.gain() + if k == slow_bend + 1 { lost } else { 0 }).abs() <= 40
+  }
+}
+
+fn random_drive(edit rng: random.Rng) -> Drive {
+  Drive {
+    ..tidy,
+    slow_bend: rng.below(3),
+    early_braking: 0.3 * rng.float(),
+    slow_exit: 0.3 * rng.float(),
+    paces: [1.0 - 0.3 * rng.float(), 1.0 - 0.3 * rng.float(), 1.0 - 0.3 * rng.float()],
+    spin_bend: rng.below(3),
+    spin: 15.0 * rng.float(),
+    tire_error: 0.004 * rng.float(),
+    noise_seed: u64(2 + rng.below(1000)),
+  }
+}
+
+test "the corners' gains are right at any pace, with up to 15 m of wheel spin" {
+  set_time_limit(120s)
+  var rng = random.new(u64(each(0..12)))
+  expect_errors(tidy, random_drive(edit rng), [0, 0, 0, 0])
+}
+
+// The rest are known limits.
+
+test "a lock-up charges its corner for the meters missed, unless an anchor comes first" {
+  set_time_limit(120s)
+  bend = each(0..3)
+  (brake, turn_in) = (row_ends[bend + 1], tidy.bends()[bend].from)
+  lock = Lock { from: turn_in - 30.0, to: turn_in - 10.0, slip: 0.5 }
+  moved = if bend == 2 { 0 } else { time_between(tidy.positions(), brake - 10.0, brake) }
+
+  var expected = [0; 4]
+  expected[bend] = moved
+  expected[bend + 1] = -moved
+  expect_errors(tidy, Drive { ..tidy, lock, noise_seed: 2 }, expected)
+}
+
+test "a late turn-in moves the braking point with it, unless an anchor comes first" {
+  set_time_limit(120s)
+  late_turn_in = each(2.0, 5.0)
+  moved = [20.0, 225.0].map(brake => time_between(tidy.positions(), brake, brake + late_turn_in))
+  drive = Drive { ..tidy, late_turn_in, noise_seed: 2 }
+  expect_errors(tidy, drive, [-moved[0], moved[0] - moved[1], moved[1], 0])
+}
+
+test "15 m of wheel spin in the reference moves the marks by less, and in both laps alike" {
+  set_time_limit(120s)
+  reference = Drive { ..tidy, spin_bend: Size(each(0..3)), spin: 15.0 }
+  other = Drive { ..tidy, slow_bend: 1, early_braking: 0.3, noise_seed: 2 }
+  (ours, theirs) = (reference.positions(), other.positions())
+  for k, cost in costs(reference, other) {
+    (from, to) = (ours[cost.brake.reference], ours[cost.end.reference])
+    expect (to - row_ends[k + 1]).abs() <= 8.0
+    expect (cost.other_ms() - time_between(theirs, from, to)).abs() <= 40
+  }
+}
