@@ -103,6 +103,19 @@ pub fn compare(reference: Lap, other: Lap, most_steps: StepLimit = grid.usual_st
   }
 
   claim if succeeds {
+    every i in 1..reference.rows.size - 1, j in 1..other.rows.size - 1 {
+      if timing_lines.is_same_line(reference.rows[i], other.rows[j]) {
+        result.laps.is_anchored_at(reference.rows[i].time, other.rows[j].time)
+      }
+    }
+  }
+
+  claim if succeeds {
+    grid.has_same_ends(result.laps.reference, reference)
+      and grid.has_same_ends(result.laps.other, other)
+  }
+
+  claim if succeeds {
     every split in result.splits {
       if split.lacks_reading(reference, other) { split.is_uncertain }
     }

@@ -7,6 +7,7 @@ import ./lap { Lap }
 import ./pairing { Pairing, Passing }
 import ./pins { Pinned }
 import ./progress
+import ./timing_lines
 import ./track_map { Corner, TrackMap }
 
 // How the laps did in one corner, or on the run to the first.
@@ -43,12 +44,67 @@ pub fn Cost.stretched_gain(self) -> Int { @reference_ms() - (@end.stretched - @b
 // `whole` is the comparison that's made without a map, and `pins` has the pins' names.
 pub data Breakdown { whole: Comparison, costs: List<Cost>, pins: List<Text> }
 
+spec fn Cost.runs_forward(self) -> Bool {
+  @brake.precedes(@turn_in) and @turn_in.precedes(@exit) and @exit.precedes(@end)
+}
+
+spec fn Cost.respects_line(self, ours: Int, theirs: Int) -> Bool {
+  @brake.respects_line(ours, theirs)
+    and @turn_in.respects_line(ours, theirs)
+    and @exit.respects_line(ours, theirs)
+    and @end.respects_line(ours, theirs)
+}
+
+spec fn Cost.touches_gap(self, reference: Lap, other: Lap) -> Bool {
+  gaps.touches_gap(reference, gaps.longest_step(reference), @brake.reference, @end.reference)
+    or gaps.touches_gap(other, gaps.longest_step(other), @brake.other, @end.other)
+}
+
+// Whether the costs take each lap from its start to its finish, with no hole, overlap or step back.
+spec fn account_for(costs: [Cost], reference: Lap, other: Lap) -> Bool {
+  costs.size >= 1
+    and costs[0].brake == level(reference.rows[0], other.rows[0])
+    and costs[costs.size - 1].end
+      == level(reference.rows[reference.rows.size - 1], other.rows[other.rows.size - 1])
+    and (every cost in costs { cost.runs_forward() })
+    and every i in 1..costs.size { costs[i - 1].end == costs[i].brake }
+}
+
 pub fn compare(
   track: TrackMap,
   reference: Lap,
   other: Lap,
   most_steps: StepLimit = grid.usual_steps,
 ) -> Breakdown {
+  claim if succeeds { account_for(result.costs, reference, other) }
+  claim if succeeds {
+    result.costs.sum(cost => cost.gain()) == reference.duration() - other.duration()
+  }
+
+  claim if succeeds {
+    result.costs.sum(cost => cost.stretched_gain()) == reference.duration() - other.duration()
+  }
+
+  // No time is moved across a timing line.
+  claim if succeeds {
+    every i in 1..reference.rows.size - 1, j in 1..other.rows.size - 1, cost in result.costs {
+      if timing_lines.is_same_line(reference.rows[i], other.rows[j]) {
+        cost.respects_line(reference.rows[i].time, other.rows[j].time)
+      }
+    }
+  }
+
+  claim if succeeds {
+    every cost in result.costs { cost.is_uncertain == cost.touches_gap(reference, other) }
+  }
+
+  // The laps are compared as they are without a map, and are never let off a refusal.
+  claim if succeeds {
+    any comparison.compare(ours, theirs, _) returned compared {
+      identical(ours, reference) and identical(theirs, other) and identical(compared, result.whole)
+    }
+  }
+
   whole = comparison.compare(reference, other, most_steps)
   pinned = Pinned(track, reference)
   rows = progress.of(other)
@@ -57,12 +113,26 @@ pub fn compare(
   our_step = gaps.longest_step(reference)
   their_step = gaps.longest_step(other)
   corners = from_start(track)
-  var costs = List<Cost>(), brake = level(reference.rows[0], other.rows[0])
+  start = level(reference.rows[0], other.rows[0])
+  finish = level(reference.rows[reference.rows.size - 1], other.rows[other.rows.size - 1])
+  var costs = List<Cost>(), brake = start
   for k, corner in corners {
+    invariant costs.size == k
+    invariant brake == if k == 0 { start } else { costs[k - 1].end }
+    invariant brake.respects_anchors(whole.laps)
+    invariant brake.precedes(finish)
+    invariant if k == corners.size { brake == finish }
+    invariant if k > 0 { costs[0].brake == start }
+    invariant every cost in costs { cost.runs_forward() }
+    invariant every i in 1..k { costs[i - 1].end == costs[i].brake }
+    invariant costs.sum(cost => cost.stretched_gain())
+      == (brake.reference - start.reference) - (brake.stretched - start.stretched)
+    invariant costs.sum(cost => cost.gain()) == gain_between(start, brake)
+
     turn_in = paired.aligned(pinned.mark(corner.turn_in), brake)
     exit = paired.aligned(pinned.mark(corner.exit), turn_in)
     end = match corners.get(k + 1) {
-      none => level(reference.rows[reference.rows.size - 1], other.rows[other.rows.size - 1])
+      none => finish
       some(next) if next.brake == corner.exit => exit
       some(next) => paired.braking(pinned.mark(next.brake), pinned.mark(next.turn_in), exit)
     }

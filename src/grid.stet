@@ -36,7 +36,7 @@ pub spec fn Grid.is_anchored_at(self, ours: Int, theirs: Int) -> Bool {
   }
 }
 
-spec fn has_same_ends(points: [Sample], logged: Lap) -> Bool {
+pub spec fn has_same_ends(points: [Sample], logged: Lap) -> Bool {
   points[0].time == logged.rows[0].time
     and points[points.size - 1].time == logged.rows[logged.rows.size - 1].time
 }

@@ -14,6 +14,22 @@ pub data Passing {
   stretched: Millis,  // the other lap's time, according to the old method
 }
 
+// Whether no lap gets to `next` before it gets here.
+pub spec fn Passing.precedes(self, next: Passing) -> Bool {
+  @reference <= next.reference and @other <= next.other and @stretched <= next.stretched
+}
+
+// Whether this is on the same side of a timing line in both laps, given when each crossed it.
+pub spec fn Passing.respects_line(self, ours: Int, theirs: Int) -> Bool {
+  not (@reference < ours and @other > theirs) and not (@reference > ours and @other < theirs)
+}
+
+pub spec fn Passing.respects_anchors(self, laps: Grid) -> Bool {
+  every anchor in laps.anchors {
+    @respects_line(laps.reference[anchor.reference].time, laps.other[anchor.other].time)
+  }
+}
+
 // `rows` is the other lap's progress.
 pub data Pairing { whole: read Comparison, rows: [Mark] }
 
@@ -40,6 +56,15 @@ pub fn Pairing.braking(self, brake: Mark, turn_in: Mark, previous: Passing) -> P
 // nor on the other side of an anchor.
 fn Pairing.passing(self, mark: Mark, distance: F64, previous: Passing) -> Passing {
   require previous.reference <= mark.time
+  claim result.reference == mark.time and previous.precedes(result)
+  claim if previous.respects_anchors(@whole.laps) { result.respects_anchors(@whole.laps) }
+  claim result.other <= max(previous.other, @whole.laps.other[@whole.laps.other.size - 1].time)
+  claim if progress.is_in_time_order(@rows) {
+    result.stretched <= max(
+      previous.stretched,
+      max(@rows[@rows.size - 1].time, @whole.laps.other[@whole.laps.other.size - 1].time),
+    )
+  }
 
   laps = @whole.laps
   (from, to) = anchors_around(laps, mark.time)

@@ -24,11 +24,40 @@ Misfit is Shown {
 }
 
 pub type Pinned { pins: List<Pin>, pub readonly rows: List<Mark> }
+  claim @rows.size >= 2 and progress.is_in_time_order(@rows)
+
+spec fn come_in_another_order(track: TrackMap, reference: Lap) -> Bool {
+  any i in 0..track.lines.size, j in i + 1..track.lines.size {
+    reference.lines.get(track.lines[i].name) is some(first)
+      and reference.lines.get(track.lines[j].name) is some(second)
+      and second <= first
+  }
+}
 
 // Pins the map at the start, the finish, and each of its lines that the reference crossed.
 pub fn Pinned.new(track: TrackMap, reference: Lap) -> Pinned {
+  claim (fails Misfit.out_of_order(_)) == come_in_another_order(track, reference)
+  claim if succeeds {
+    result.rows[result.rows.size - 1].time == reference.rows[reference.rows.size - 1].time
+  }
+
   var pins: List<Pin> = [Pin { name: "start", at: 0.0, row: 0 }]
-  for line in track.lines {
+  for k, line in track.lines {
+    invariant every i in 0..k {
+      if reference.lines.get(track.lines[i].name) is some(row) { row <= pins[pins.size - 1].row }
+    }
+
+    invariant pins[pins.size - 1].row == 0 or any i in 0..k {
+      reference.lines.get(track.lines[i].name) == pins[pins.size - 1].row
+    }
+
+    invariant every i in 0..k, j in i + 1..k {
+      if reference.lines.get(track.lines[i].name) is some(first)
+          and reference.lines.get(track.lines[j].name) is some(second) {
+        first < second
+      }
+    }
+
     row = reference.lines.get(line.name) else continue
     if row <= pins[pins.size - 1].row { fail Misfit.out_of_order(line.name) }
     pins.push(Pin { name: line.name, at: line.at, row })
@@ -52,6 +81,8 @@ pub fn Pinned.names(self) -> List<Text> { @pins.map(pin => pin.name) }
 
 // Returns where and when the reference passed a place that's `at` meters round the map.
 pub fn Pinned.mark(self, at: F64) -> Mark {
+  claim @rows[0].time <= result.time <= @rows[@rows.size - 1].time
+
   next = @pins.partition_point(pin => pin.at < at)
   to = @pins[next]
   if to.at == at { return @rows[to.row] }

@@ -19,10 +19,15 @@ pub fn of(logged: Lap) -> List<Mark> {
   })
 }
 
+pub spec fn is_in_time_order(rows: [Mark]) -> Bool {
+  every i in 0..rows.size, j in i..rows.size { rows[i].time <= rows[j].time }
+}
+
 // Returns when these rows first got to a distance, to the nearest millisecond. One that's outside
 // them takes the time of the nearer end.
 pub fn arrival(rows: [Mark], distance: F64) -> Millis {
   require rows.size >= 1
+  claim if is_in_time_order(rows) { rows[0].time <= result <= rows[rows.size - 1].time }
 
   next = rows.partition_point(row => row.distance < distance)
   if next == 0 { return rows[0].time }

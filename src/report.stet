@@ -129,8 +129,57 @@ fn costs_table(costs: [Cost]) -> Text {
   ])
 }
 
+// Whether a row's cells read as these times and gains. Its whole gain has to be both the sum of its
+// three parts and the difference in its times.
+spec fn shows_gains(
+  row: [Text],
+  reference: Int,
+  other: Int,
+  entry: Int,
+  turn: Int,
+  exit: Int,
+  old_gain: Int,
+) -> Bool {
+  row.size >= 10
+    and parsed_int(row[3]) == reference
+    and parsed_int(row[4]) == other
+    and parsed_int(row[5]) == entry
+    and parsed_int(row[6]) == turn
+    and parsed_int(row[7]) == exit
+    and parsed_int(row[8]) == entry + turn + exit
+    and parsed_int(row[8]) == reference - other
+    and parsed_int(row[9]) == old_gain
+}
+
+spec fn shows_cost(row: [Text], cost: Cost) -> Bool {
+  (brake, turn_in, exit, end) = (cost.brake, cost.turn_in, cost.exit, cost.end)
+  shows_gains(
+    row,
+    end.reference - brake.reference,
+    end.other - brake.other,
+    (turn_in.reference - brake.reference) - (turn_in.other - brake.other),
+    (exit.reference - turn_in.reference) - (exit.other - turn_in.other),
+    (end.reference - exit.reference) - (end.other - exit.other),
+    (end.reference - brake.reference) - (end.stretched - brake.stretched),
+  )
+    and row[0] == cost.name
+    and if cost.is_uncertain { row.size == 11 and row[10] == "uncertain" } else { row.size == 10 }
+}
+
 // Returns the headings, a row for each cost, and the totals.
 fn cost_rows(costs: [Cost]) -> List<List<Text>> {
+  claim result.size == costs.size + 2
+  claim every i in 0..costs.size { shows_cost(result[i + 1], costs[i]) }
+  claim shows_gains(
+    result[costs.size + 1],
+    costs.sum(cost => cost.reference_ms()),
+    costs.sum(cost => cost.other_ms()),
+    costs.sum(cost => cost.entry_gain()),
+    costs.sum(cost => cost.turn_gain()),
+    costs.sum(cost => cost.exit_gain()),
+    costs.sum(cost => cost.stretched_gain()),
+  )
+
   var rows: List<List<Text>> = [
     [
       "Corner", "From m", "To m", "Ref ms", "Lap ms", "Entry", "Turn", "Exit", "Gain ms",
@@ -155,6 +204,8 @@ fn cost_rows(costs: [Cost]) -> List<List<Text>> {
 }
 
 fn cost_row(cost: Cost) -> List<Text> {
+  claim shows_cost(result, cost)
+
   var row: List<Text> = [
     cost.name,
     cost.from.to_fixed(0),
