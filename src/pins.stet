@@ -89,6 +89,8 @@ pub fn Pinned.mark(self, at: F64) -> Mark {
 
   from = @pins[next - 1]
   (start, end) = (@rows[from.row].distance, @rows[to.row].distance)
-  distance = start + ((at - from.at) / (to.at - from.at) * (end - start)).round()
+
+  // Without `min`, rounding could carry a mark past the pin, where an estimated distance is huge.
+  distance = min(start + ((at - from.at) / (to.at - from.at) * (end - start)).round(), end)
   Mark { time: progress.arrival(@rows[from.row..to.row + 1], distance), distance }
 }

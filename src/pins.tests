@@ -72,3 +72,11 @@ test "the length limit applies between neighboring pins, and the first stretch i
     == "from S1 to finish the map is 400 m long, but the reference is 330 m"
   expect refusal("finish,1e300", rows).starts_with("from start to finish the map is 1000")
 }
+
+test "rounding doesn't carry a mark past a pin whose estimated distance is huge" {
+  found = pinned(
+    "S1,15754419267.839998 finish,34288953655.679996",
+    "0,0, 1,0.48, 32821706808,,S1 71435320116,,",
+  )
+  expect found.mark(34288953655.679993).distance == found.rows[3].distance
+}
