@@ -1,5 +1,5 @@
 #!/bin/sh
-# Runs the built program, $PROGRAM, on the example laps and on a very large pair.
+# Runs the built program, $PROGRAM, on the example laps and on a very large pair, with a map too.
 set -eu
 examples=$(dirname "$0")/../examples
 
@@ -44,3 +44,29 @@ status=0
 test "$status" = 1
 test ! -s report
 grep -q '^lapalign: from start to finish the reference is 25000 m long' refusal
+
+# With a map, checks the Gain column of `report` in the same way. The corners' names are one word.
+expect_cost_in() {
+  difference=$(($(tail -n 1 reference.csv | cut -d, -f1) - $(tail -n 1 lap.csv | cut -d, -f1)))
+  awk -v corner="$1" -v difference="$difference" '
+    $1 == "start" || $1 ~ /^T[0-9]/ {
+      total += $9
+      error = $9 - ($1 == corner ? difference : 0)
+      if (error < -40 || error > 40 || $6 + $7 + $8 != $9) { print "wrong gain: " $0; is_wrong = 1 }
+    }
+    END { exit is_wrong || total != difference }
+  ' report
+}
+
+awk 'BEGIN {
+  print "name,brake_m,turn_in_m,exit_m,line_m\nfinish,,,,25000"
+  for (n = 50; n >= 1; n--) printf "T%d,%d,%d,%d,\n", n, 500 * n - 450, 500 * n - 245, 500 * n - 130
+}' > map.csv
+"$PROGRAM" --map map.csv reference.csv lap.csv > report
+expect_cost_in T30
+test "$(grep -c '^T[0-9]' report)" = 50
+grep -q '^Most lost: T30 ' report
+
+"$PROGRAM" --map "$examples/map.csv" "$examples/reference.csv" "$examples/wheelspin.csv" > report
+grep -q '^Most lost: Quarry 477 ms$' report
+test "$(grep uncertain report | cut -d' ' -f1)" = Chapel
