@@ -1,7 +1,9 @@
 # Notes
 
 ## Open questions
-- A reference may cross a line named `finish` partway round, as when its log runs on past the flag. The map's finish is still pinned at the last row, as the laps' finish is, and that crossing pins nothing. Should such a reference be refused?
+`--at-least` was asked to leave out every small row. On some laps that would break rule 3, 4 or 11, which the ticket didn't name, so there the rules are kept.
+- If the rows that are left out don't cancel, the rest wouldn't add up to the difference in lap times. So one row, `Others`, then gives their sums. Is that wanted, or may the printed rows fall short of `Total`?
+- Leaving out an uncertain row would leave its missing readings unmarked, and pass off a doubtful gain as a small one. So it stays, however small its gain. Is that wanted, or may it go?
 
 ## Rules that must always hold
 1. The alignment never runs backward: a later point of one lap is never paired with an earlier point of the other.
@@ -17,6 +19,9 @@
 11. Entry, Turn and Exit add up exactly to their row's gain, and the rows to the difference in lap times. Marks never run backward, and no time crosses an anchor.
 12. With a map, time that I lose braking early for a corner, or leaving it slowly, lands on that corner despite wheel spin, within README.md's limits.
 13. The map never changes the headline, the anchors or the mismatch.
+14. With `--at-least MS`, no corner or straight that gained or lost MS or more is ever left out.
+15. A corner or straight that's shown has the same name, figures and mark as in the full report.
+16. With `--at-least 0`, the report is the same as without the option.
 
 ## Other rules
 - Without a map, a corner is at least 10 m with 0.25 g or more to one side, reaching 0.5 g, counted from the lap's median on the straights. Corners are numbered as they're found in the reference lap, so the numbers may differ from the track's own. Where the reference lacks the force, the other lap's is used, and where both do, the section is listed as an uncertain straight.
@@ -32,7 +37,7 @@
 - Laps are compared every 0.25 m, or at 40,000 points if the longer is over 10 km, so a gain is only as exact as the time between two points.
 - Lengths are compared to the micrometer, after distances are placed, estimated and raised, and even where readings are missing or stuck. A refusal rounds them to the nearest meter, and calls the ends "start" and "finish" whatever the files call them.
 - Laps are refused if one steers with its force and the other against. That goes by the rows that have both readings, before cleaning. Straight ahead is their median steering within 0.25 g (the mean of the middle two, for an even count), or zero if there's none. A lap steers with its force if, on over three quarters of the rows with 0.5 g or more either way, the steering is at least 5 degrees from straight ahead and has the force's sign. It steers against if that holds with the opposite sign.
-- Only one refusal is given. A fault in a file comes first (the reference, the lap, and then the map), then the timing lines, the lengths, the direction, the order of the map's pins, and the lengths between them.
+- Only one refusal is given. A fault in a file comes first (the reference, the lap, and then the map), then the timing lines, the lengths, the direction, a reference that crosses `finish` partway round (only with a map), the order of the map's pins, and the lengths between them.
 - Between two anchors, drift that goes one way and comes back is followed for 400 points, which is 100 m or more.
 - Before warping, the second lap's steering and force are each shifted so that the two laps have the same median where the force is within 0.25 g. If either has no such point with both readings, they're left alone. The mismatch that's printed is of the unshifted readings, for both methods.
 - Steering that's against a force of over 0.25 g is left out of the warp, but doesn't mark a section. Which way is against is taken from the rest of the lap.
@@ -43,3 +48,5 @@
 - A mark that's off the pins is never before the pin that precedes it, even if the reference stood still from one pin to the next.
 - A mark between two of the points that are compared is paired with the place that's as far between their partners. It takes the time when the other lap first got there.
 - A mark that the reference passed in the same millisecond as an anchor is at that anchor in the other lap, even if the map lacks that line. For "Old gain", it's only at the anchor if the stretch puts it at the anchor's distance.
+- Only `Gain ms` decides whether there's an `Others` row. Without one, the other columns needn't add up to `Total`. A map may call a corner `Others` too, and that row has distances.
+- An uncertain row that stays despite a loss of under MS isn't listed in "Most lost".
