@@ -98,6 +98,9 @@ pub fn compare(
     every cost in result.costs { cost.is_uncertain == cost.touches_gap(reference, other) }
   }
 
+  // A log that ran on past the flag is never laid on the map.
+  claim if succeeds { not pins.crosses_finish_partway(reference) }
+
   // The laps are compared as they are without a map, and are never let off a refusal.
   claim if succeeds {
     any comparison.compare(ours, theirs, _) returned compared {

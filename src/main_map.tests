@@ -357,6 +357,69 @@ test "a map that doesn't fit the reference is refused" with scenarios {
   })
 }
 
+const three_turns_to_the_flag = """
+  0,0,0,0,
+  30 to 3000,60,0,0,
+  5 to 3500,70,60,1.2,
+  20 to 5500,110,60,1.2,
+  5 to 6000,120,0,0,
+  15 to 7500,150,0,0,S1
+  15 to 9000,180,0,0,
+  5 to 9500,190,-60,-1.2,
+  20 to 11500,230,-60,-1.2,
+  5 to 12000,240,0,0,
+  30 to 15000,300,0,0,
+  5 to 15500,310,60,1.2,
+  20 to 17500,350,60,1.2,
+  5 to 18000,360,0,0,
+  20 to 20000,400,0,0,finish
+  """
+
+test "a reference that runs on past the finish is refused, but only with a map" with scenarios {
+  with_tool(() => {
+    map = """
+      name,brake_m,turn_in_m,exit_m,line_m
+      Old Station Hairpin,30,64,116,
+      Quarry,156,184,236,
+      Chapel,270,304,356,
+      S1,,,,150
+      finish,,,,400
+      """
+    reference = "{three_turns_to_the_flag}\n10 to 21000,420,0,0,"
+    other = """
+      0,0,0,0,
+      30 to 3000,60,0,0,
+      5 to 3500,70,60,1.2,
+      20 to 5500,110,60,1.2,
+      5 to 6000,120,0,0,
+      15 to 7500,150,0,0,S1
+      15 to 9000,180,0,0,
+      5 to 9500,190,-60,-1.2,
+      4 to 9900,198,-60,-1.2,
+      10 to 11000,218,-60,-1.2,
+      6 to 11600,230,-60,-1.2,
+      5 to 12100,240,0,0,
+      30 to 15100,300,0,0,
+      5 to 15600,310,60,1.2,
+      20 to 17600,350,60,1.2,
+      5 to 18100,360,0,0,
+      20 to 20100,400,0,0,finish
+      10 to 21100,420,0,0,
+      """
+    expect run_on(map, reference, other)
+      == refusal("the reference crosses finish partway round, so the map doesn't fit")
+    unmapped = run_command("reference.csv lap.csv")
+    expect unmapped.stdout.contains("Anchored at: start, S1, finish, finish\n")
+
+    // The laps' own refusals come first, and the other lap may run on.
+    expect run_on(map, reference, three_turns_to_the_flag)
+      == refusal("timing line finish is at an end of one lap, but partway round the other")
+    expect run_on(map, reference, other.replace(",1.2,", ",-1.2,").replace("-60,-1.2", "-60,1.2"))
+      == refusal("the two files count steering_deg or lateral_g in opposite directions")
+    expect run_on(map, reference.replace("finish", ""), other).exit_code == 0
+  })
+}
+
 test "a map that's faulty or missing is named" with scenarios {
   with_tool(() => {
     expect run_on("{hairpin}Kink,129,150,170,\nfinish,,,,200\n", one_turn, one_turn)

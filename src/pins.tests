@@ -22,9 +22,17 @@ test "only the map's lines that the reference crossed between its ends are pins"
   expect found.names() == ["start", "B", "finish"]
 }
 
-test "a line named finish that's partway round the reference pins nothing" {
-  found = pinned("finish,100", "0,0, 1000,80,finish 2000,100,")
-  expect found.names() == ["start", "finish"] and found.times([100.0]) == [2000]
+const partway = "the reference crosses finish partway round, so the map doesn't fit"
+
+test "a line named finish is refused partway round the reference, but not at its ends" {
+  expect refusal("finish,100", "0,0, 1000,80,finish 2000,100,") == partway
+  expect refusal("finish,100", "0,0,finish 1000,100,finish 1001,100,finish") == partway
+  expect refusal("finish,100", "0,0,finish 1000,80,Finish 2000,100,finish") == "accepted"
+}
+
+test "a finish partway round is refused before the pins' order and lengths are looked at" {
+  expect refusal("S2,10 S1,20 finish,900", "0,0, 1000,10,S1 2000,20,S2 3000,30,finish 4000,40,")
+    == partway
 }
 
 test "the map is scaled evenly between pins, from wherever the odometer starts" {
