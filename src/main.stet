@@ -1,4 +1,4 @@
-// lapalign [--map MAP] REFERENCE LAP
+// lapalign [--map MAP] [--at-least MS] REFERENCE LAP
 //
 // Lines up two laps, and prints where LAP gained and lost time on REFERENCE.
 import cli
@@ -15,11 +15,34 @@ import ./track_map { TrackMap }
 // with the columns time_ms, distance_m, steering_deg, lateral_g and timing_line.
 data Options {
   map: cli.File?,  // the track's corners: a CSV file of name, brake_m, turn_in_m, exit_m and line_m
+  // leave out the rows that gained or lost less than MS milliseconds, unless they're uncertain
+  at_least: Threshold?,
   reference: cli.File,
   other: cli.File,
 }
 
-Options is cli.Cli { map as "--map MAP", reference as "REFERENCE", other as "LAP" }
+Options is cli.Cli {
+  map as "--map MAP", at_least as "--at-least MS", reference as "REFERENCE", other as "LAP"
+}
+
+fn Options.least_ms(self) -> Int { @at_least?.ms else 0 }
+
+data Threshold { ms: Int }
+
+Threshold is Shown {
+  fn text(self) -> Text { "{@ms}" }
+}
+
+Threshold is FromText {
+  misfit = "has to be a whole number, 0 or more"
+
+  fn read(text: Str) -> Threshold? {
+    if text.is_empty() or not text.bytes.all(byte => byte.is_digit()) { return none }
+
+    // No gain comes near the largest Int, so any number beyond it leaves out the same rows.
+    Threshold { ms: text.to_int() else Int.max_value() }
+  }
+}
 
 type Failure = bad_input(Text) | read_failed(Text) | write_failed(Text)
 
@@ -42,13 +65,13 @@ fn run(options: Options) {
   // order.
   claim if succeeds and options.map is none {
     any comparison.compare(ours, theirs, _) returned compared {
-      io.printed() == report.text(ours, theirs, compared).bytes
+      io.printed() == report.text(ours, theirs, compared, options.least_ms()).bytes
     }
   }
 
   claim if succeeds and options.map is not none {
     any corners.compare(_, ours, theirs, _) returned compared {
-      io.printed() == report.by_corner(ours, theirs, compared).bytes
+      io.printed() == report.by_corner(ours, theirs, compared, options.least_ms()).bytes
     }
   }
 
@@ -60,13 +83,13 @@ fn run(options: Options) {
       fail Failure.bad_input("{refusal}")
     }
 
-    report.by_corner(reference, other, found)
+    report.by_corner(reference, other, found, options.least_ms())
   } else {
     found = comparison.compare(reference, other) catch refusal {
       fail Failure.bad_input("{refusal}")
     }
 
-    report.text(reference, other, found)
+    report.text(reference, other, found, options.least_ms())
   }
 
   io.write_stdout(text) catch e { fail Failure.write_failed("the output is incomplete: {e}") }

@@ -408,8 +408,20 @@ test "a reference that runs on past the finish is refused, but only with a map" 
       """
     expect run_on(map, reference, other)
       == refusal("the reference crosses finish partway round, so the map doesn't fit")
-    unmapped = run_command("reference.csv lap.csv")
-    expect unmapped.stdout.contains("Anchored at: start, S1, finish, finish\n")
+    expect run_command("--at-least 1 reference.csv lap.csv") == CommandResult {
+      stdout: """
+        Lap 0:21.100 against reference 0:21.000: 100 ms slower
+
+        Section   From m  To m  Ref ms  Lap ms  Gain ms  Old gain ms
+        T2 right     182   238    2775    2875     -100         -100
+        Total                    21000   21100     -100         -100
+
+        Anchored at: start, S1, finish, finish
+
+        Mismatch left: 0.00 by warping, 0.00 by the old even stretch
+
+        """,
+    }
 
     // The laps' own refusals come first, and the other lap may run on.
     expect run_on(map, reference, three_turns_to_the_flag)

@@ -7,21 +7,22 @@ import ./lap { Lap }
 import ./scoring { Mismatch }
 import ./timing_lines
 
-pub fn text(reference: Lap, other: Lap, found: Comparison) -> Text {
+// Rows that gained or lost less than `least_ms` are left out, unless they're uncertain.
+pub fn text(reference: Lap, other: Lap, found: Comparison, least_ms: Int) -> Text {
   [
     headline(reference.duration(), other.duration()),
-    splits_table(found.splits),
+    splits_table(found.splits, least_ms),
     lines_used(reference, other),
     mismatch_left(found.mismatch),
   ].join("\n")
 }
 
 // The report for a comparison with a map.
-pub fn by_corner(reference: Lap, other: Lap, found: Breakdown) -> Text {
+pub fn by_corner(reference: Lap, other: Lap, found: Breakdown, least_ms: Int) -> Text {
   [
     headline(reference.duration(), other.duration()),
-    costs_table(found.costs),
-    most_lost(found.costs),
+    costs_table(found.costs, least_ms),
+    most_lost(found.costs, least_ms),
     lines_used(reference, other) + "Map pinned at: {names(found.pins)}\n",
     mismatch_left(found.whole.mismatch),
   ].join("\n")
@@ -44,8 +45,40 @@ fn clock(ms: Int) -> Text {
   "{ms / 60_000}:{(ms / 1000 % 60).zero_pad(2)}.{(ms % 1000).zero_pad(3)}"
 }
 
-fn splits_table(splits: [Split]) -> Text {
-  unicode.format_table(table_rows(splits), [:left, :right, :right, :right, :right, :right, :right])
+// An uncertain row always stays, or nothing would mark its missing readings.
+fn stays(gain: Int, is_uncertain: Bool, least_ms: Int) -> Bool {
+  gain.abs() >= least_ms or is_uncertain
+}
+
+// Takes a full table, and returns its headings, the rows that stay, any `others` and its totals.
+fn shorten(full: [List<Text>], staying: [Bool], others: List<Text>?) -> List<List<Text>> {
+  require full.size == staying.size + 2
+
+  var rows: List<List<Text>> = [full[0]]
+  for k, is_staying in staying {
+    if is_staying { rows.push(full[k + 1]) }
+  }
+
+  if others is some(row) { rows.push(row) }
+  rows.push(full[full.size - 1])
+  rows
+}
+
+fn splits_table(splits: [Split], least_ms: Int) -> Text {
+  rows = shown_split_rows(splits, least_ms)
+  unicode.format_table(rows, [:left, :right, :right, :right, :right, :right, :right])
+}
+
+// Unless the splits that are left out cancel, they share a row, so that the gains still add up.
+fn shown_split_rows(splits: [Split], least_ms: Int) -> List<List<Text>> {
+  staying = splits.map(split => stays(split.gain(), split.is_uncertain, least_ms))
+  left_out = splits.filter(split => not stays(split.gain(), split.is_uncertain, least_ms))
+  cancel = left_out.sum(split => split.gain()) == 0
+  shorten(
+    table_rows(splits),
+    staying,
+    if cancel { none } else { summed_splits("Others", left_out) },
+  )
 }
 
 // Whether a row's last four columns read as the two laps' times, and the gain by each method.
@@ -86,16 +119,20 @@ fn table_rows(splits: [Split]) -> List<List<Text>> {
     rows.push(split_row(split, corner))
   }
 
-  rows.push([
-    "Total",
+  rows.push(summed_splits("Total", splits))
+  rows
+}
+
+fn summed_splits(name: Str, splits: [Split]) -> List<Text> {
+  [
+    name,
     "",
     "",
     "{splits.sum(split => split.reference.duration())}",
     "{splits.sum(split => split.other.duration())}",
     signed(splits.sum(split => split.gain())),
     signed(splits.sum(split => split.stretched_gain())),
-  ])
-  rows
+  ]
 }
 
 fn split_row(split: Split, corner: Int) -> List<Text> {
@@ -114,8 +151,8 @@ fn split_row(split: Split, corner: Int) -> List<Text> {
   row
 }
 
-fn costs_table(costs: [Cost]) -> Text {
-  unicode.format_table(cost_rows(costs), [
+fn costs_table(costs: [Cost], least_ms: Int) -> Text {
+  unicode.format_table(shown_cost_rows(costs, least_ms), [
     :left,
     :right,
     :right,
@@ -127,6 +164,14 @@ fn costs_table(costs: [Cost]) -> Text {
     :right,
     :right,
   ])
+}
+
+// Unless the costs that are left out cancel, they share a row, so that the gains still add up.
+fn shown_cost_rows(costs: [Cost], least_ms: Int) -> List<List<Text>> {
+  staying = costs.map(cost => stays(cost.gain(), cost.is_uncertain, least_ms))
+  left_out = costs.filter(cost => not stays(cost.gain(), cost.is_uncertain, least_ms))
+  cancel = left_out.sum(cost => cost.gain()) == 0
+  shorten(cost_rows(costs), staying, if cancel { none } else { summed_costs("Others", left_out) })
 }
 
 // Whether a row's cells read as these times and gains. Its whole gain has to be both the sum of its
@@ -188,8 +233,13 @@ fn cost_rows(costs: [Cost]) -> List<List<Text>> {
   ]
   for cost in costs { rows.push(cost_row(cost)) }
 
-  rows.push([
-    "Total",
+  rows.push(summed_costs("Total", costs))
+  rows
+}
+
+fn summed_costs(name: Str, costs: [Cost]) -> List<Text> {
+  [
+    name,
     "",
     "",
     "{costs.sum(cost => cost.reference_ms())}",
@@ -199,8 +249,7 @@ fn cost_rows(costs: [Cost]) -> List<List<Text>> {
     signed(costs.sum(cost => cost.exit_gain())),
     signed(costs.sum(cost => cost.gain())),
     signed(costs.sum(cost => cost.stretched_gain())),
-  ])
-  rows
+  ]
 }
 
 fn cost_row(cost: Cost) -> List<Text> {
@@ -222,10 +271,11 @@ fn cost_row(cost: Cost) -> List<Text> {
   row
 }
 
-fn most_lost(costs: [Cost]) -> Text {
+fn most_lost(costs: [Cost], least_ms: Int) -> Text {
   // The sort is stable, so ties stay in track order.
-  losses =
-    costs.filter(cost => cost.name != "start" and cost.gain() < 0).sorted_by(cost => cost.gain())
+  losses = costs
+    .filter(cost => cost.name != "start" and cost.gain() < 0 and -cost.gain() >= least_ms)
+    .sorted_by(cost => cost.gain())
   if losses.is_empty() { return "Most lost: none\n" }
 
   worst = losses.first_items(3).map(cost => {
