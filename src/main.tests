@@ -788,6 +788,81 @@ test "with a map, the printed rows are where it says, add up, and are 0 for the 
   })
 }
 
+// The Gain ms of a row of either table.
+fn gain_on(line: Str) -> Int {
+  line.words().filter_map(word => word.to_int()).last_items(2)[0]
+}
+
+fn cells_of(line: Str) -> Text { line.words().list().join(" ") }
+
+// Checks the report for `--at-least ms` against the full one.
+fn check_shortened(stdout: Str, full: Str, ms: Int) {
+  (parts, full_parts) = (stdout.split_text("\n\n").list(), full.split_text("\n\n").list())
+  expect parts.size == full_parts.size
+  expect parts[0] == full_parts[0] and parts.last_items(2) == full_parts.last_items(2)
+
+  lines = full_parts[1].lines()
+  has_map = lines[0].starts_with("Corner")
+  var expected = List<Text>(), others = List.filled(if has_map { 7 } else { 4 }, 0)
+  for line in lines[1..lines.size - 1] {
+    if gain_on(line) >= ms or gain_on(line) <= -ms or line.ends_with("uncertain") {
+      expected.push(cells_of(line))
+    } else {
+      numbers = line.words().filter_map(word => word.to_int())
+      for at in 0..others.size { others[at] += numbers[at + 2] }
+    }
+  }
+
+  if others[others.size - 2] != 0 {
+    gains = others[2..].map(gain => if gain > 0 { "+{gain}" } else { "{gain}" })
+    expected.push("Others {others[0]} {others[1]} {gains.join(" ")}")
+  }
+
+  shown = parts[1].lines()
+  total = lines[lines.size - 1]
+  expect shown.map(cells_of) == [cells_of(lines[0])] + expected + [cells_of(total)]
+  expect shown[1..shown.size - 1].sum(gain_on) == gain_on(total)
+
+  if has_map {
+    losses = full_parts[2].trim_prefix("Most lost: ").split_text(", ").list()
+    worst = losses.filter(loss => loss.words().any(word => word.to_int() is some(n) and n >= ms))
+    expect parts[2] == "Most lost: {if worst.is_empty() { "none" } else { worst.join(", ") }}"
+  }
+}
+
+test "--at-least keeps just the large or uncertain rows, as they were, and they still add up" (
+  damage: Damage,
+  has_map: Bool,
+  seed: u64,
+) with scenarios {
+  set_time_limit(120s)
+  var rng = random.new(seed)
+  reference = random_lap(edit rng, damage)
+  other = random_lap(edit rng, damage)
+  mapped = random_map(edit rng, reference)
+  operands = if has_map { "--map map a b" } else { "a b" }
+  with_tool(() => {
+    write_lap("a", reference.csv)
+    write_lap("b", other.csv)
+    write_file("map", mapped.csv)
+    full = run_command(operands)
+    expect run_command("--at-least 0 {operands}") == full
+    if full.exit_code != 0 {
+      expect run_command("--at-least 50 {operands}") == full
+      return
+    }
+
+    // MS is just at one row's gain, and then just over it.
+    rows = read_table(full.stdout)
+    gain = rows[rng.below(rows.size)].last_items(2)[0].abs()
+    for ms in [gain, gain + 1] {
+      ran = run_command("--at-least {ms} {operands}")
+      expect ran.exit_code == 0 and ran.stderr == ""
+      check_shortened(ran.stdout, full.stdout, ms)
+    }
+  })
+}
+
 // Writes a straight lap whose stretches have these lengths, in centimeters. Its odometer doesn't
 // start at 0, and partway along its first stretch is a line that the other lap didn't cross.
 fn straight_lap(edit rng: random.Rng, stretches: [Int], own_line: Str) -> Text {

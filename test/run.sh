@@ -67,6 +67,16 @@ expect_cost_in T30
 test "$(grep -c '^T[0-9]' report)" = 50
 grep -q '^Most lost: T30 ' report
 
+# With --at-least, only the slow corner is left, and what's printed still adds up.
+"$PROGRAM" --at-least 50 --map map.csv reference.csv lap.csv > report
+test "$(grep '^T[0-9]' report | cut -d' ' -f1)" = T30
+grep -q '^Most lost: T30 [0-9]* ms$' report
+awk '
+  $1 == "T30" || $1 == "Others" { sum += $(NF - 1) }
+  $1 == "Total" { total = $(NF - 1) }
+  END { exit sum != total }
+' report
+
 "$PROGRAM" --map "$examples/map.csv" "$examples/reference.csv" "$examples/wheelspin.csv" > report
 grep -q '^Most lost: Quarry 477 ms$' report
 test "$(grep uncertain report | cut -d' ' -f1)" = Chapel
