@@ -50,12 +50,56 @@ fn stays(gain: Int, is_uncertain: Bool, least_ms: Int) -> Bool {
   gain.abs() >= least_ms or is_uncertain
 }
 
+spec fn must_show(gain: Int, is_uncertain: Bool, least_ms: Int) -> Bool {
+  gain >= least_ms or gain <= -least_ms or is_uncertain
+}
+
+// What a row's Gain ms reads as. It's in `column`.
+spec fn gain_in(row: [Text], column: Int) -> Int {
+  if 0 <= column < row.size { parsed_int(row[column]) else 0 } else { 0 }
+}
+
+// What the rows that stay add up to, among the first `count` below a full table's headings.
+spec fn gain_staying(full: [List<Text>], staying: [Bool], column: Int, count: Int) -> Int {
+  if not (0 < count <= staying.size and count < full.size) { return 0 }
+  gain_staying(full, staying, column, count - 1)
+    + if staying[count - 1] { gain_in(full[count], column) } else { 0 }
+}
+
+// Whether `rows` has a full table's headings, its rows that stay, unchanged and in order, and its
+// totals. Just before those, there may be one more row.
+spec fn is_shortened(rows: [List<Text>], full: [List<Text>], staying: [Bool]) -> Bool {
+  count = staying.count(is_staying => is_staying)
+  full.size == staying.size + 2
+    and count + 2 <= rows.size <= count + 3
+    and rows[0] == full[0]
+    and rows[rows.size - 1] == full[full.size - 1]
+    and every i in 0..staying.size {
+      if staying[i] {
+        rows.get(1 + staying[..i].count(is_staying => is_staying)) == full[i + 1]
+      }
+    }
+}
+
 // Takes a full table, and returns its headings, the rows that stay, any `others` and its totals.
 fn shorten(full: [List<Text>], staying: [Bool], others: List<Text>?) -> List<List<Text>> {
   require full.size == staying.size + 2
+  claim is_shortened(result, full, staying)
+  claim if others is none and every is_staying in staying { is_staying } { result == full }
+  claim every column: Int {
+    result[1..result.size - 1].sum(row => gain_in(row, column))
+      == gain_staying(full, staying, column, staying.size)
+        + if others is some(row) { gain_in(row, column) } else { 0 }
+  }
 
   var rows: List<List<Text>> = [full[0]]
   for k, is_staying in staying {
+    invariant rows.size >= 1
+    invariant if every is_staying in staying { is_staying } { rows == full[..k + 1] }
+    invariant every column: Int {
+      rows[1..].sum(row => gain_in(row, column)) == gain_staying(full, staying, column, k)
+    }
+
     if is_staying { rows.push(full[k + 1]) }
   }
 
@@ -71,14 +115,27 @@ fn splits_table(splits: [Split], least_ms: Int) -> Text {
 
 // Unless the splits that are left out cancel, they share a row, so that the gains still add up.
 fn shown_split_rows(splits: [Split], least_ms: Int) -> List<List<Text>> {
+  spec whole = table_rows(splits)
+  spec needed = splits.map(split => must_show(split.gain(), split.is_uncertain, least_ms))
+  claim is_shortened(result, whole, needed)
+  claim if least_ms == 0 { result == whole }
+  claim result[1..result.size - 1].sum(row => gain_in(row, 5)) == splits.sum(split => split.gain())
+
+  full = table_rows(splits)
   staying = splits.map(split => stays(split.gain(), split.is_uncertain, least_ms))
   left_out = splits.filter(split => not stays(split.gain(), split.is_uncertain, least_ms))
+  prove staying == needed
+  prove if least_ms == 0 { left_out.is_empty() }
+  prove every n in 0..=splits.size {
+    gain_staying(full, staying, 5, n)
+        + splits[..n]
+          .filter(split => not stays(split.gain(), split.is_uncertain, least_ms))
+          .sum(split => split.gain())
+      == splits[..n].sum(split => split.gain())
+  }
+
   cancel = left_out.sum(split => split.gain()) == 0
-  shorten(
-    table_rows(splits),
-    staying,
-    if cancel { none } else { summed_splits("Others", left_out) },
-  )
+  shorten(full, staying, if cancel { none } else { summed_splits("Others", left_out) })
 }
 
 // Whether a row's last four columns read as the two laps' times, and the gain by each method.
@@ -168,10 +225,27 @@ fn costs_table(costs: [Cost], least_ms: Int) -> Text {
 
 // Unless the costs that are left out cancel, they share a row, so that the gains still add up.
 fn shown_cost_rows(costs: [Cost], least_ms: Int) -> List<List<Text>> {
+  spec whole = cost_rows(costs)
+  spec needed = costs.map(cost => must_show(cost.gain(), cost.is_uncertain, least_ms))
+  claim is_shortened(result, whole, needed)
+  claim if least_ms == 0 { result == whole }
+  claim result[1..result.size - 1].sum(row => gain_in(row, 8)) == costs.sum(cost => cost.gain())
+
+  full = cost_rows(costs)
   staying = costs.map(cost => stays(cost.gain(), cost.is_uncertain, least_ms))
   left_out = costs.filter(cost => not stays(cost.gain(), cost.is_uncertain, least_ms))
+  prove staying == needed
+  prove if least_ms == 0 { left_out.is_empty() }
+  prove every n in 0..=costs.size {
+    gain_staying(full, staying, 8, n)
+        + costs[..n]
+          .filter(cost => not stays(cost.gain(), cost.is_uncertain, least_ms))
+          .sum(cost => cost.gain())
+      == costs[..n].sum(cost => cost.gain())
+  }
+
   cancel = left_out.sum(cost => cost.gain()) == 0
-  shorten(cost_rows(costs), staying, if cancel { none } else { summed_costs("Others", left_out) })
+  shorten(full, staying, if cancel { none } else { summed_costs("Others", left_out) })
 }
 
 // Whether a row's cells read as these times and gains. Its whole gain has to be both the sum of its
