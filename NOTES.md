@@ -1,10 +1,5 @@
 # Notes
 
-## Open questions
-`--at-least` was asked to leave out every small row. On some laps that would break rule 3, 4 or 11, which the ticket didn't name, so there the rules are kept.
-- If the rows that are left out don't cancel, the rest wouldn't add up to the difference in lap times. So one row, `Others`, then gives their sums. Is that wanted, or may the printed rows fall short of `Total`?
-- Leaving out an uncertain row would leave its missing readings unmarked, and pass off a doubtful gain as a small one. So it stays, however small its gain. Is that wanted, or may it go?
-
 ## Rules that must always hold
 1. The alignment never runs backward: a later point of one lap is never paired with an earlier point of the other.
 2. A timing line that both laps crossed is paired with itself, and so are the start and the finish.
