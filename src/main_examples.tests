@@ -1,0 +1,135 @@
+// These tests run the real main on the example laps and map, altered.
+import server/scenarios { CommandResult, run_command, write_file }
+import ./main
+
+const clean: Str = embed "../examples/reference.csv"
+const wheelspin: Str = embed "../examples/wheelspin.csv"
+const map: Str = embed "../examples/map.csv"
+
+fn with_tool(scene: fn()) { scenarios.run(main.main, autostart: false, scene) }
+
+fn run_on(options: Str, reference: Str, other: Str, track: Str = map) -> CommandResult {
+  write_file("map.csv", track)
+  write_file("reference.csv", reference)
+  write_file("lap.csv", other)
+  run_command("{options} reference.csv lap.csv")
+}
+
+type Column = time | distance | steering | force | line
+
+// Fills a column with `cells`, over and over, on the rows from `from` to `to` ms.
+fn filled(csv: Str, column: Column, from: Int, to: Int, cells: [Str]) -> Text {
+  var altered = "", count = 0
+  for line in csv.lines() {
+    var row = line.split(',').list()
+    if row[0].to_int() is some(time) and from <= time <= to {
+      row[Int(column)] = cells[count % cells.size]
+      count += 1
+    }
+
+    altered.add("{row.join(",")}\n")
+  }
+
+  altered
+}
+
+test "steering and force that freeze across a turn-in are marked, and move no time" with scenarios {
+  set_time_limit(120s)
+  frozen =
+    filled(filled(clean, :steering, 16_500, 18_600, ["0.0"]), :force, 16_500, 18_600, ["-0.007"])
+  with_tool(() => {
+    expect run_on("", clean, frozen) == CommandResult {
+      stdout: """
+        Lap 0:47.106 against reference 0:47.106: a tie
+
+        Section   From m  To m  Ref ms  Lap ms  Gain ms  Old gain ms
+        straight       0   255    5116    5116        0            0
+        T1 left      255   365    3425    3425        0            0
+        straight     365   755    8340    8340        0            0  uncertain
+        T2 left      755   865    4227    4227        0            0  uncertain
+        straight     865  1255    8162    8162        0            0
+        T3 right    1255  1366    3141    3141        0            0
+        straight    1366  1754    7907    7907        0            0
+        T4 left     1754  1865    3705    3705        0            0
+        straight    1865  2000    3083    3083        0            0
+        Total                    47106   47106        0            0
+
+        Anchored at: start, S1, finish
+
+        Mismatch left: 0.00 by warping, 0.00 by the old even stretch
+
+        """,
+    }
+  })
+}
+
+test "a reference whose steering reads 0 throughout is lined up by its force" with scenarios {
+  set_time_limit(120s)
+  with_tool(() => {
+    expect run_on("", filled(clean, :steering, 0, 47_106, ["0"]), wheelspin) == CommandResult {
+      stdout: """
+        Lap 0:47.578 against reference 0:47.106: 472 ms slower
+
+        Section   From m  To m  Ref ms  Lap ms  Gain ms  Old gain ms
+        straight       0   255    5116    5124       -8          -44  uncertain
+        T1 left      255   365    3425    3421       +4          +51  uncertain
+        straight     365   755    8340    8328      +12         +239  uncertain
+        T2 left      755   865    4227    4715     -488         -483  uncertain
+        straight     865  1255    8162    8154       +8         -117  uncertain
+        T3 right    1255  1366    3141    3141        0          -18  uncertain
+        straight    1366  1754    7907    7915       -8          -55  uncertain
+        T4 left     1754  1865    3705    3704       +1          -22  uncertain
+        straight    1865  2000    3083    3076       +7          -23  uncertain
+        Total                    47106   47578     -472         -472
+
+        Anchored at: start, S1, finish
+
+        Mismatch left: unknown, as too many readings are missing
+
+        """,
+    }
+  })
+}
+
+test "a reading is only frozen after over 500 ms, and with a change of 0.5 g" with scenarios {
+  set_time_limit(120s)
+
+  // This is just 500 ms, on the way into T1.
+  var held = filled(clean, :steering, 4900, 5300, ["-0.2"])
+
+  // In T3, the force changes by just 0.5 g, if the next row counts.
+  held = filled(held, :steering, 30_600, 31_200, ["-29.2"])
+  held = filled(held, :force, 30_600, 31_300, [
+    "-1.5", "-1.49", "-1.51", "-1.5", "-1.52", "-1.48", "-1.5", "-1.02",
+  ])
+
+  // On the straight after it, the force changes by 0.499 g.
+  held = filled(held, :steering, 36_100, 36_700, ["0.3"])
+  held = filled(held, :force, 36_100, 36_800, [
+    "0.01", "-0.02", "0.02", "-0.249", "0.25", "0", "0.03", "-0.01",
+  ])
+  with_tool(() => {
+    expect run_on("", held, held) == CommandResult {
+      stdout: """
+        Lap 0:47.106 against reference 0:47.106: a tie
+
+        Section   From m  To m  Ref ms  Lap ms  Gain ms  Old gain ms
+        straight       0   255    5116    5116        0            0
+        T1 left      255   365    3425    3425        0            0
+        straight     365   755    8340    8340        0            0
+        T2 left      755   865    4227    4227        0            0
+        straight     865  1255    8162    8162        0            0
+        T3 right    1255  1366    3141    3141        0            0  uncertain
+        straight    1366  1754    7907    7907        0            0
+        T4 left     1754  1865    3705    3705        0            0
+        straight    1865  2000    3083    3083        0            0
+        Total                    47106   47106        0            0
+
+        Anchored at: start, S1, finish
+
+        Mismatch left: 0.00 by warping, 0.00 by the old even stretch
+
+        """,
+    }
+  })
+}
