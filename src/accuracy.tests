@@ -139,6 +139,26 @@ test "wherever the distance stands still, each section is either right or marked
   }
 }
 
+test "wherever a sensor freezes on the way into or out of a bend, each section is right or marked" {
+  set_time_limit(120s)
+  var rng = random.new(u64(each(0..16)))
+  bend = tidy.bends()[rng.below(3)]
+  easing = if rng.below(2) == 0 { bend.from } else { bend.to - 20.0 }
+  freeze = Stall { from: easing - 40.0 * rng.float(), to: easing + 20.0 + 40.0 * rng.float() }
+  kind = rng.below(3)
+  frozen = Drive {
+    ..slow,
+    frozen_steering: if kind == 0 { none } else { freeze },
+    frozen_force: if kind == 1 { none } else { freeze },
+  }
+
+  (reference, other) = if rng.below(2) == 0 { (tidy, frozen) } else { (frozen, tidy) }
+  splits = comparison.compare(reference.lap(), other.lap()).splits
+  for at, error in errors_in(splits, reference, other) {
+    expect splits[at].is_uncertain or error.abs() <= 40
+  }
+}
+
 test "small differences in driving and in the sensors don't move time" {
   set_time_limit(120s)
   base = each(slow, spinning)

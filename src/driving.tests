@@ -27,6 +27,8 @@ pub data Drive {
   sweeper_radius: F64 = 70.0,
   lock: Lock? = none,
   stall: Stall? = none,
+  frozen_steering: Stall? = none,
+  frozen_force: Stall? = none,
   updates: Updates = Updates { every_ms: 1, age_ms: 0 },
   late_turn_in: F64 = 0.0,    // the meters by which the driver is late to steer into each bend
   extra_steering: F64 = 0.0,  // the share by which the wheel is turned further, as in understeer
@@ -37,8 +39,10 @@ pub data Drive {
 // The wheels lock from `from` to `to` on the track, and miss `slip` of that distance.
 pub data Lock { from: F64, to: F64, slip: F64 }
 
-// The distance's sensor holds its reading from `from` to `to` on the track, and then catches up.
+// A sensor holds its reading from `from` to `to` on the track, and then catches up.
 pub data Stall { from: F64, to: F64 }
+
+fn is_stalled(stall: Stall?, at: F64) -> Bool { stall is some(held) and held.from < at < held.to }
 
 // How often the distance is updated, and how old its reading is at the start line.
 pub data Updates { every_ms: Int, age_ms: Int }
@@ -119,13 +123,17 @@ pub fn Drive.rows(self) -> List<Row> {
     sideways = speed * speed * @curvature(at) / 9.81
     updated = time - (time + @updates.age_ms) % @updates.every_ms
     updated_at = if updated < 0 { F64(updated) * positions[1] } else { positions[updated] }
-    rows.push(Row {
+    var row = Row {
       time,
       distance: @measured_distance(updated_at),
       steering: steering + @steering_error + noise * 4.0 * (rng.float() - 0.5),
       sideways: sideways + @force_error + noise * 0.2 * (rng.float() - 0.5),
       line: if is_at_line { "S1" } else { none },
-    })
+    }
+
+    if is_stalled(@frozen_steering, at) { row.steering = rows[rows.size - 1].steering }
+    if is_stalled(@frozen_force, at) { row.sideways = rows[rows.size - 1].sideways }
+    rows.push(row)
   }
 
   rows

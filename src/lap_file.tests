@@ -1,3 +1,6 @@
+import random
+import ./models
+
 const header = "time_ms,distance_m,steering_deg,lateral_g,timing_line\n"
 
 fn refusal(text: Str) -> Text {
@@ -39,6 +42,52 @@ test "a reading that no car could give is missing" {
   rows = parse("{header}0,0,-1440,20,\n10,1,-9999,20.1,").rows
   expect rows[0].steering == -1440.0 and rows[0].sideways == 20.0
   expect rows[1].steering is none and rows[1].sideways is none
+}
+
+// Returns 40 readings, in thousandths, that often repeat. Many are `least` apart, or just under.
+fn wandering(edit rng: random.Rng, least: Int) -> List<Int?> {
+  lowest = rng.below(4 * least) - 2 * least
+  var readings = List<Int?>(), reading: Int? = lowest
+  for _ in 0..40 {
+    if rng.below(3) == 0 {
+      reading = if rng.below(8) == 0 { none } else { lowest + [0, 1, least][rng.below(3)] }
+    }
+
+    readings.push(reading)
+  }
+
+  readings
+}
+
+fn decimal(thousandths: Int?) -> Text { thousandths.map(n => "{F64(n) / 1000.0}") else "" }
+
+fn with_readings(times: [Int], meters: [Int], steering: [Int?], forces: [Int?]) -> Text {
+  var text = "{header}"
+  for row, time in times {
+    text.add("{time},{meters[row]},{decimal(steering[row])},{decimal(forces[row])},\n")
+  }
+
+  text
+}
+
+// The distance often pauses, since what's made of that depends on the force.
+test "frozen readings are read just as empty cells are, and all others are kept" (seed: u64) {
+  var rng = random.new(seed), times: List<Int> = [0], meters: List<Int> = [-1]
+  for row in 1..40 {
+    times.push(times[row - 1] + [1, 100, 250, 250, 500][rng.below(5)])
+    meters.push(max(0, meters[row - 1] + rng.below(2)))
+  }
+
+  (steering, forces) = (wandering(edit rng, 20_000), wandering(edit rng, 500))
+  live_steering = models.without_frozen(times, steering, forces, 500)
+  live_forces = models.without_frozen(times, forces, steering, 20_000)
+
+  rows = parse(with_readings(times, meters, steering, forces)).rows
+  expect rows == parse(with_readings(times, meters, live_steering, live_forces)).rows
+  for at, row in rows {
+    expect row.steering == live_steering[at].map(n => F64(n) / 1000.0)
+    expect row.sideways == live_forces[at].map(n => F64(n) / 1000.0)
+  }
 }
 
 test "a bad row is refused with its line" {

@@ -461,7 +461,7 @@ data Logged {
 
 // Writes a row every 100 ms or so, and changes direction at every sixth. The first dozen rows show
 // the logger's rate. `damage` in 100 of the cells are empty, and as many of the later steps are
-// long.
+// long. `damage` times in 20, a sensor holds its reading until the next change of direction.
 fn random_lap(edit rng: random.Rng, damage: Int) -> Logged {
   var times: List<Int> = [0], logged = Logged {}
   for row in 1..20 + rng.below(20) {
@@ -478,35 +478,38 @@ fn random_lap(edit rng: random.Rng, damage: Int) -> Logged {
     if is_dropped { logged.gaps.push((times[row - 1], times[row])) }
   }
 
-  start = rng.below(1_000_000)
-  var distance = 0, force = 0, distances = List<Int?>(), forces = List<Int?>()
+  var distance = 0, turn = 0, is_held = [false, false]
+  var distances = List<Int?>(), steering = List<Int?>(), hundredths = List<Int?>()
   for row, time in times {
-    if row % 6 == 0 { force = rng.below(3) - 1 }
-    logged.csv.add("{start + time},")
-    for column, reading in [distance, 60 * force, force] {
-      is_empty = rng.below(100) < damage
-      if column == 0 {
-        distances.push(if is_empty { none } else { reading })
-      }
-
-      if column == 2 {
-        forces.push(if is_empty { none } else { reading })
-      }
-
-      logged.csv.add(if is_empty { "," } else { "{reading}," })
-      if is_empty {
-        logged.gaps.push((times[max(row - 1, 0)], times[min(row + 1, times.size - 1)]))
-      }
+    if row % 6 == 0 {
+      turn = rng.below(3) - 1
+      is_held = [rng.below(20) < damage, rng.below(20) < damage]
     }
 
+    noise = is_held.map(held => if held { 0 } else { row % 2 })
+    distances.push(unless_damaged(edit rng, damage, distance))
+    steering.push(unless_damaged(edit rng, damage, 60 * turn + noise[0]))
+    hundredths.push(unless_damaged(edit rng, damage, 100 * turn + noise[1]))
     if row > 12 and row % 4 == 0 and row < times.size - 1 and rng.below(3) > 0 {
-      logged.csv.add("S{row}")
       logged.crossings["S{row}"] = time
     }
 
-    logged.csv.add("\n")
     logged.duration = time
     distance += rng.below(9)
+  }
+
+  live_steering = models.without_frozen(times, steering, hundredths, 50)
+  forces =
+    models.without_frozen(times, hundredths, steering, 20).map(g => g.map(n => (n / 50).sign()))
+  start = rng.below(1_000_000)
+  for row, time in times {
+    cells = [distances[row], steering[row]].map(cell => cell.map(n => "{n}") else "")
+    force = hundredths[row].map(n => "{F64(n) / 100.0}") else ""
+    line = if logged.crossings.has("S{row}") { "S{row}" } else { "" }
+    logged.csv.add("{start + time},{cells.join(",")},{force},{line}\n")
+    if distances[row] is none or live_steering[row] is none or forces[row] is none {
+      logged.gaps.push((times[max(row - 1, 0)], times[min(row + 1, times.size - 1)]))
+    }
   }
 
   logged.gaps.append(stuck_stretches(times, distances, forces))
@@ -516,6 +519,10 @@ fn random_lap(edit rng: random.Rng, damage: Int) -> Logged {
   logged.meters["finish"] = meters_at(known, logged.duration)
   for name, time in logged.crossings { logged.meters[name] = meters_at(known, time) }
   logged
+}
+
+fn unless_damaged(edit rng: random.Rng, damage: Int, reading: Int) -> Int? {
+  if rng.below(100) < damage { none } else { reading }
 }
 
 // A missing distance is on the line through its known neighbors, or else through the outermost two.

@@ -53,6 +53,23 @@ fn steers(logged: Lap, sign: F64) -> Bool {
   F64(agreeing) > 0.75 * F64(cornering)
 }
 
+// Returns the readings, less those that stay the same for over 500 ms while two of `others`, on
+// those rows or the next, are `least` or more apart.
+pub fn without_frozen(times: [Int], readings: [Int?], others: [Int?], least: Int) -> List<Int?> {
+  var kept = copy readings
+  for first in 0..times.size {
+    for last in first + 1..times.size {
+      if readings[last] != readings[first] { break }
+      seen = others[first..].first_items(last - first + 2).filter_map(other => other)
+      if times[last] - times[first] > 500 and seen.any(a => seen.any(b => a - b >= least)) {
+        for row in first..=last { kept[row] = none }
+      }
+    }
+  }
+
+  kept
+}
+
 // Returns each time at which the distance is known, and that distance once it's raised or placed.
 // Each force is -1, 0 or 1.
 pub fn usable_distances(times: [Int], distances: [Int?], forces: [Int?]) -> List<(Int, F64)> {
