@@ -1,6 +1,7 @@
 // Reads a lap from the text of a CSV file.
 import csv
 import ./cells { BadFile, bad_line, cell, is_missing, reading }
+import ./freezes
 import ./lap { Fault, Lap, Millis, Row }
 import ./odometer
 
@@ -12,7 +13,12 @@ const max_sideways_g = 20.0
 const max_distance_meters = 1e9
 
 pub fn parse(text: Str) -> Lap {
-  (rows, line_numbers) = read_rows(text) catch csv.ParseError(e) { fail BadFile { message: "{e}" } }
+  var (rows, line_numbers) = read_rows(text) catch csv.ParseError(e) {
+    fail BadFile { message: "{e}" }
+  }
+
+  // This comes first, so that no other rule can tell a frozen reading from an empty cell.
+  freezes.discard(edit rows)
 
   logged = Lap.new(rows) catch fault { fail explain(fault, line_numbers) }
   if odometer.find_leap(logged) is some(row) {

@@ -11,13 +11,14 @@ fn write_lap(name: Str, rows: Str) {
 }
 
 // Both laps take the same left turn. The second's wheels spin for 10 m before it, and the car
-// takes 300 ms longer through it. Then the steering's sensor drops out.
+// takes 300 ms longer through it. Then the steering's sensor drops out. The readings waver a
+// little, as they'd otherwise be frozen.
 const steady = """
   0,0,0,0,
-  1000,20,0,0,
+  1000,20,1e-6,1e-6,
   2000,40,0,0,
   3000,60,50,1,
-  4000,80,50,1,
+  4000,80,50.000001,1.000001,
   5000,100,0,0,
   6000,120,0,0,S1
   7000,140,0,0,S2
@@ -26,10 +27,10 @@ const steady = """
 
 const spinning = """
   60000,0,0,0,
-  61000,30,0,0,
+  61000,30,1e-6,1e-6,
   62000,50,0,0,
   63000,70,50,1,
-  64300,90,50,1,
+  64300,90,50.000001,1.000001,
   65300,110,0,0,
   66300,130,0,0,S1
   67300,150,,0,
