@@ -133,3 +133,27 @@ test "a reading is only frozen after over 500 ms, and with a change of 0.5 g" wi
     }
   })
 }
+
+test "a lap that runs on past the finish is refused" with scenarios {
+  var running_on = filled(clean, :line, 47_106, 47_106, ["Finish"])
+  for row in 1..=10 {
+    running_on.add("{47_106 + 100 * row},{2000 + 5 * row}.02,0.3,0.01,\n")
+  }
+
+  with_tool(() => {
+    expect run_on(each("", "--map map.csv"), clean, running_on)
+      == CommandResult { exit_code: 1, stderr: "lapalign: the lap crosses Finish partway round\n" }
+  })
+}
+
+test "a reference that begins before the start is refused" with scenarios {
+  // These are cut short, as the whole of two such uneven laps is too much for a test to warp.
+  lines = clean.lines()
+  early = filled(lines[..230].join("\n"), :line, 1600, 1600, ["start"])
+  from_the_line = "{lines[0]}\n{lines[17..230].join("\n")}"
+  stderr = "lapalign: the reference crosses start partway round\n"
+  with_tool(() => {
+    expect run_on(each("", "--map map.csv"), early, from_the_line)
+      == CommandResult { exit_code: 1, stderr }
+  })
+}
