@@ -83,6 +83,11 @@ pub fn compare(reference: Lap, other: Lap, most_steps: StepLimit = grid.usual_st
     }
   }
 
+  // A log that has more than the lap in it never gets gains.
+  claim if succeeds {
+    not timing_lines.overruns(reference) and not timing_lines.overruns(other)
+  }
+
   claim if succeeds {
     result.splits.sum(split => split.gain()) == reference.duration() - other.duration()
   }

@@ -98,8 +98,10 @@ pub fn compare(
     every cost in result.costs { cost.is_uncertain == cost.touches_gap(reference, other) }
   }
 
-  // A log that ran on past the flag is never laid on the map.
-  claim if succeeds { not pins.crosses_finish_partway(reference) }
+  // A log that has more than the lap in it is never laid on the map.
+  claim if succeeds {
+    not timing_lines.overruns(reference) and not timing_lines.overruns(other)
+  }
 
   // The laps are compared as they are without a map, and are never let off a refusal.
   claim if succeeds {

@@ -917,6 +917,50 @@ test "laps are refused just when a stretch differs by over 50 m plus 5%" (seed: 
   })
 }
 
+const end_names = ["start", "Start", "START", "finish", "Finish", "fINISH"]
+const other_names = ["", "", "S1", "S2", "restart", "finish 2", "Start/Finish"]
+
+// Writes a short lap with any of those lines on any row, and of any length and direction. Also
+// returns the first of `end_names` that it crosses between its first and last rows.
+fn lined_lap(edit rng: random.Rng) -> (Text, Text?) {
+  var names = other_names.map(name => "{name}"), rows = "", partway: Text? = none
+  for name in end_names {
+    if rng.below(3) == 0 { names.push(name) }
+  }
+
+  rng.shuffle(edit names)
+  (meters, degrees) = ([5, 5, 40][rng.below(3)], [60, 60, -60][rng.below(3)])
+  for row, name in names[..5] {
+    rows.add("{100 * row},{meters * row},{degrees},1,{name}\n")
+    if 0 < row < 4 and end_names.has(name) and partway is none { partway = name }
+  }
+
+  (rows, partway)
+}
+
+test "a log that crosses its start or finish partway round is refused for that first" (
+  has_map: Bool,
+  seed: u64,
+) with scenarios {
+  set_time_limit(120s)
+  var rng = random.new(seed)
+  (reference, ours) = lined_lap(edit rng)
+  (other, theirs) = lined_lap(edit rng)
+  with_tool(() => {
+    write_lap("a", reference)
+    write_lap("b", other)
+    write_file("map", "name,brake_m,turn_in_m,exit_m,line_m\nT1,0,5,10,\nfinish,,,,20")
+    ran = run_command(if has_map { "--map map a b" } else { "a b" })
+    if ours is some(line) {
+      expect ran == refusal("the reference crosses {line} partway round")
+    } else if theirs is some(line) {
+      expect ran == refusal("the lap crosses {line} partway round")
+    } else {
+      expect not ran.stderr.contains(" crosses ")
+    }
+  })
+}
+
 // Writes 60 m with two corners, which are to either side. The sensors are noisy and off center, the
 // driver may use opposite lock on one cornering row in five, and a few cells are empty.
 fn winding_lap(edit rng: random.Rng, steering_sign: F64, force_sign: F64) -> Text {

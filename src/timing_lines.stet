@@ -34,6 +34,14 @@ pub spec fn is_same_line(one: Row, another: Row) -> Bool {
   one.line is not none and one.line == another.line
 }
 
+// Whether a log began before the start line, or ran on past the finish.
+pub spec fn overruns(logged: Lap) -> Bool {
+  any row in 1..logged.rows.size - 1 {
+    logged.rows[row].line is some(name)
+      and (name.lower_ascii() == "start" or name.lower_ascii() == "finish")
+  }
+}
+
 // Whether no forward alignment could pair the laps' ends, and each line that they share.
 pub spec fn cannot_coincide(reference: Lap, other: Lap) -> Bool {
   ends_partway_round(reference, other)
