@@ -18,6 +18,7 @@
 15. A corner or straight that's shown has the same name, figures and mark as in the full report.
 16. With `--at-least 0`, the report is the same as without the option.
 17. Frozen readings give the same report as empty cells.
+18. I never get gains for a log that crosses `start` or `finish` partway round.
 
 ## Other rules
 - Without a map, a corner is at least 10 m with 0.25 g or more to one side, reaching 0.5 g, counted from the lap's median on the straights. Corners are numbered as they're found in the reference lap, so the numbers may differ from the track's own. Where the reference lacks the force, the other lap's is used, and where both do, the section is listed as an uncertain straight.
@@ -33,13 +34,13 @@
 - Laps are compared every 0.25 m, or at 40,000 points if the longer is over 10 km, so a gain is only as exact as the time between two points.
 - Lengths are compared to the micrometer, after distances are placed, estimated and raised, and even where readings are missing or stuck. A refusal rounds them to the nearest meter, and calls the ends "start" and "finish" whatever the files call them.
 - Laps are refused if one steers with its force and the other against. That goes by the rows that have both readings, before cleaning. Straight ahead is their median steering within 0.25 g (the mean of the middle two, for an even count), or zero if there's none. A lap steers with its force if, on over three quarters of the rows with 0.5 g or more either way, the steering is at least 5 degrees from straight ahead and has the force's sign. It steers against if that holds with the opposite sign.
-- Only one refusal is given. A fault in a file comes first (the reference, the lap, and then the map), then the timing lines, the lengths, the direction, a reference that crosses `finish` partway round (only with a map), the order of the map's pins, and the lengths between them.
+- Only one refusal is given. A fault in a file comes first (the reference, the lap, and then the map), then a `start` or `finish` partway round (the reference's first, and then the lap's first), the other timing lines, the lengths, the direction, the order of the map's pins, and the lengths between them.
 - Between two anchors, drift that goes one way and comes back is followed for 400 points, which is 100 m or more.
 - Before warping, the second lap's steering and force are each shifted so that the two laps have the same median where the force is within 0.25 g. If either has no such point with both readings, they're left alone. The mismatch that's printed is of the unshifted readings, for both methods.
 - Steering that's against a force of over 0.25 g is left out of the warp, but doesn't mark a section. Which way is against is taken from the rest of the lap.
 - The laps are warped twice. The first warp caps the force at 0.5 g and the steering at 50 degrees. The second scales the reference's force to the other lap's, by their means within 15 m of each point. The mismatch that's printed is of the readings as they were cleaned.
 - The mismatch only counts the points where both methods have steering and force for both laps. The old stretch ignores timing lines, as it always did.
-- A map's cells are trimmed, and its other columns are ignored. A distance of `NaN` is an empty cell, as in a lap's file. Names are matched exactly, so `Start` and `total` are allowed.
+- A map's cells are trimmed, and its other columns are ignored. A distance of `NaN` is an empty cell, as in a lap's file. Names are matched exactly, so `Start` and `total` are allowed, though a lap that crosses `Start` partway round is refused.
 - A map's distances are shown to the nearest meter, and marks are placed to the micrometer. Half a meter or half a millisecond rounds up.
 - A mark that's off the pins is never before the pin that precedes it, even if the reference stood still from one pin to the next.
 - A mark between two of the points that are compared is paired with the place that's as far between their partners. It takes the time when the other lap first got there.

@@ -73,8 +73,11 @@ spec fn Visit.touches_gap(self, logged: Lap, longest_step: Int) -> Bool {
 
 pub fn compare(reference: Lap, other: Lap, most_steps: StepLimit = grid.usual_steps) -> Comparison {
   // Laps are refused for these reasons and no others, and the first that applies is given.
-  claim (fails timing_lines.Conflict) == timing_lines.cannot_coincide(reference, other)
-  claim if not timing_lines.cannot_coincide(reference, other) {
+  spec overrun = timing_lines.overruns(reference) or timing_lines.overruns(other)
+  claim (fails timing_lines.Overrun) == overrun
+  claim (fails timing_lines.Conflict)
+    == (not overrun and timing_lines.cannot_coincide(reference, other))
+  claim if not overrun and not timing_lines.cannot_coincide(reference, other) {
     any Grid.new(ours, theirs, _) returned laps {
       identical(ours, reference)
         and identical(theirs, other)
@@ -135,6 +138,7 @@ pub fn compare(reference: Lap, other: Lap, most_steps: StepLimit = grid.usual_st
     }
   }
 
+  timing_lines.check_overruns(reference, other)
   laps = Grid(reference, other, most_steps)
   lengths.check(laps, timing_lines.anchor_names(reference, other))
   if direction.are_opposite(reference, other) { fail direction.Opposite {} }

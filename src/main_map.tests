@@ -375,7 +375,7 @@ const three_turns_to_the_flag = """
   20 to 20000,400,0,0,finish
   """
 
-test "a reference that runs on past the finish is refused, but only with a map" with scenarios {
+test "a reference that runs on past the finish is refused, with a map or without" with scenarios {
   with_tool(() => {
     map = """
       name,brake_m,turn_in_m,exit_m,line_m
@@ -406,29 +406,25 @@ test "a reference that runs on past the finish is refused, but only with a map" 
       20 to 20100,400,0,0,finish
       10 to 21100,420,0,0,
       """
-    expect run_on(map, reference, other)
-      == refusal("the reference crosses finish partway round, so the map doesn't fit")
-    expect run_command("--at-least 1 reference.csv lap.csv") == CommandResult {
-      stdout: """
-        Lap 0:21.100 against reference 0:21.000: 100 ms slower
+    refused = refusal("the reference crosses finish partway round")
+    expect run_on(map, reference, other) == refused
+    expect run_command("--at-least 1 reference.csv lap.csv") == refused
 
-        Section   From m  To m  Ref ms  Lap ms  Gain ms  Old gain ms
-        T2 right     182   238    2775    2875     -100         -100
-        Total                    21000   21100     -100         -100
-
-        Anchored at: start, S1, finish, finish
-
-        Mismatch left: 0.00 by warping, 0.00 by the old even stretch
-
-        """,
-    }
-
-    // The laps' own refusals come first, and the other lap may run on.
-    expect run_on(map, reference, three_turns_to_the_flag)
-      == refusal("timing line finish is at an end of one lap, but partway round the other")
+    // This comes before the laps' other refusals, but after a fault in any file.
+    expect run_on(map, reference, three_turns_to_the_flag) == refused
     expect run_on(map, reference, other.replace(",1.2,", ",-1.2,").replace("-60,-1.2", "-60,1.2"))
-      == refusal("the two files count steering_deg or lateral_g in opposite directions")
-    expect run_on(map, reference.replace("finish", ""), other).exit_code == 0
+      == refused
+    expect run_on(hairpin, reference, other) == refusal("map.csv: a map needs a line named finish")
+    expect run_on(map, reference, "0,0,0,0,") == refusal("lap.csv: a lap needs at least two rows")
+
+    // The other lap mayn't run on either, but each may name the line at its ends.
+    expect run_on(map, reference.replace("finish", ""), other)
+      == refusal("the lap crosses finish partway round")
+    expect run_on(
+      map,
+      "0,0,0,0,finish{three_turns_to_the_flag[8..]}",
+      three_turns_to_the_flag,
+    ).exit_code == 0
   })
 }
 

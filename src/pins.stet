@@ -9,15 +9,11 @@ import ./track_map { TrackMap }
 data Pin { name: Text, at: F64, row: Size }
 
 // Why a map doesn't fit the reference. The lengths are in micrometers.
-pub type Misfit =
-  | finish_partway
-  | out_of_order(line: Text)
-  | uneven(from: Text, to: Text, map: F64, reference: F64)
+pub type Misfit = out_of_order(line: Text) | uneven(from: Text, to: Text, map: F64, reference: F64)
 
 Misfit is Shown {
   fn text(self) -> Text {
     match self {
-      :finish_partway => "the reference crosses finish partway round, so the map doesn't fit"
       :out_of_order(line) =>
         "timing line {line} comes in a different order in the map and the reference"
       :uneven(from, to, map, reference) =>
@@ -30,10 +26,6 @@ Misfit is Shown {
 pub type Pinned { pins: List<Pin>, pub readonly rows: List<Mark> }
   claim @rows.size >= 2 and progress.is_in_time_order(@rows)
 
-pub spec fn crosses_finish_partway(reference: Lap) -> Bool {
-  any row in 1..reference.rows.size - 1 { reference.rows[row].line == "finish" }
-}
-
 spec fn come_in_another_order(track: TrackMap, reference: Lap) -> Bool {
   any i in 0..track.lines.size, j in i + 1..track.lines.size {
     reference.lines.get(track.lines[i].name) is some(first)
@@ -44,14 +36,10 @@ spec fn come_in_another_order(track: TrackMap, reference: Lap) -> Bool {
 
 // Pins the map at the start, the finish, and each of its lines that the reference crossed.
 pub fn Pinned.new(track: TrackMap, reference: Lap) -> Pinned {
-  claim (fails Misfit.finish_partway) == crosses_finish_partway(reference)
-  claim (fails Misfit.out_of_order(_))
-    == (not crosses_finish_partway(reference) and come_in_another_order(track, reference))
+  claim (fails Misfit.out_of_order(_)) == come_in_another_order(track, reference)
   claim if succeeds {
     result.rows[result.rows.size - 1].time == reference.rows[reference.rows.size - 1].time
   }
-
-  if reference.lines.has("finish") { fail Misfit.finish_partway }
 
   var pins: List<Pin> = [Pin { name: "start", at: 0.0, row: 0 }]
   for k, line in track.lines {

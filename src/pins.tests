@@ -22,19 +22,6 @@ test "only the map's lines that the reference crossed between its ends are pins"
   expect found.names() == ["start", "B", "finish"]
 }
 
-const partway = "the reference crosses finish partway round, so the map doesn't fit"
-
-test "a line named finish is refused partway round the reference, but not at its ends" {
-  expect refusal("finish,100", "0,0, 1000,80,finish 2000,100,") == partway
-  expect refusal("finish,100", "0,0,finish 1000,100,finish 1001,100,finish") == partway
-  expect refusal("finish,100", "0,0,finish 1000,80,Finish 2000,100,finish") == "accepted"
-}
-
-test "a finish partway round is refused before the pins' order and lengths are looked at" {
-  expect refusal("S2,10 S1,20 finish,900", "0,0, 1000,10,S1 2000,20,S2 3000,30,finish 4000,40,")
-    == partway
-}
-
 test "the map is scaled evenly between pins, from wherever the odometer starts" {
   found = pinned("S1,100 finish,200", "500,7000, 1300,7080,S1 2500,7200,")
   expect found.times([0.0, 50.0, 100.0, 150.0, 200.0]) == [500, 900, 1300, 1900, 2500]

@@ -18,6 +18,19 @@ Conflict is Shown {
   }
 }
 
+// Which lap crosses a line named start or finish partway round, and that line as its file spells
+// it.
+pub type Overrun = reference(line: Text) | other(line: Text)
+
+Overrun is Shown {
+  fn text(self) -> Text {
+    match self {
+      :reference(line) => "the reference crosses {line} partway round"
+      :other(line) => "the lap crosses {line} partway round"
+    }
+  }
+}
+
 // Whether the anchors run from the start of both laps to their finish, always moving on in both.
 pub spec fn span(anchors: [Anchor], reference_size: Int, other_size: Int) -> Bool {
   anchors.size >= 2
@@ -75,6 +88,24 @@ spec fn has_an_end_swapped(one: Lap, another: Lap) -> Bool {
 // Where `logged` crosses the timing line that's on another lap's row.
 spec fn crossing(logged: Lap, row: Row) -> Size? {
   if row.line is some(name) { logged.lines.get(name) } else { none }
+}
+
+// A lap's first and last rows are taken for its start and finish, so any more would count as time
+// lost.
+pub fn check_overruns(reference: Lap, other: Lap) {
+  claim fails == (overruns(reference) or overruns(other))
+
+  if end_crossed_partway(reference) is some(line) { fail Overrun.reference(line) }
+  if end_crossed_partway(other) is some(line) { fail Overrun.other(line) }
+}
+
+fn end_crossed_partway(logged: Lap) -> Text? {
+  for row in 1..logged.rows.size - 1 {
+    name = logged.rows[row].line else continue
+    if name.lower_ascii() is "start" | "finish" { return name }
+  }
+
+  none
 }
 
 // Returns the rows at which the laps are level. A line that only one lap crossed is passed over.
