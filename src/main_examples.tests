@@ -157,3 +157,49 @@ test "a reference that begins before the start is refused" with scenarios {
       == CommandResult { exit_code: 1, stderr }
   })
 }
+
+// The car stands still for a second at 1,600.5 m, and then carries on as before.
+fn with_a_stop(csv: Str) -> Text {
+  var altered = ""
+  for line in csv.lines() {
+    (first, some(rest)) = line.cut(',') else panic("a row has five cells")
+    time = first.to_int() else 0
+    altered.add(if time > 36_900 { "{time + 1000},{rest}\n" } else { "{line}\n" })
+    if time == 36_900 {
+      for row in 1..=10 {
+        altered.add("{time + 100 * row},1600.5,{["0.2,0.01", "-0.2,-0.01"][row % 2]},\n")
+      }
+    }
+  }
+
+  altered
+}
+
+test "a distance that sticks on a straight is marked and moves no time, but a stop is believed"
+    with scenarios {
+  set_time_limit(120s)
+  stuck = filled(clean, :distance, 11_700, 13_000, ["504.75"])
+  with_tool(() => {
+    expect run_on("--map map.csv", clean, with_a_stop(stuck)) == CommandResult {
+      stdout: """
+        Lap 0:48.106 against reference 0:47.106: 1000 ms slower
+
+        Corner     From m  To m  Ref ms  Lap ms  Entry  Turn  Exit  Gain ms  Old gain ms
+        start           0    50     930     930      0     0     0        0            0
+        Paddock        50   530   11107   11100      0     0    +7       +7           +7  uncertain
+        Quarry        530  1030   12897   12904     -7     0     0       -7           -7  uncertain
+        Mill Bend    1030  1530   10802   10802      0     0     0        0            0
+        Chapel       1530  2000   11370   12370  -1000     0     0    -1000        -1000
+        Total                     47106   48106  -1007     0    +7    -1000        -1000
+
+        Most lost: Chapel 1000 ms, Quarry 7 ms (uncertain)
+
+        Anchored at: start, S1, finish
+        Map pinned at: start, S1, finish
+
+        Mismatch left: 0.01 by warping, 0.01 by the old even stretch
+
+        """,
+    }
+  })
+}
