@@ -561,15 +561,20 @@ fn first_uneven_stretch(reference: Logged, other: Logged) -> CommandResult? {
   none
 }
 
-// Finds each stretch of over 100 ms in which the distance stands still while the car corners.
+// Finds each stretch of over 100 ms in which the distance stands still while the car corners, or
+// after which it shows that the car did 10 m/s.
 fn stuck_stretches(times: [Int], distances: [Int?], forces: [Int?]) -> List<(Int, Int)> {
   var found = List<(Int, Int)>()
   for first in 0..times.size {
+    meters = distances[first] else continue
+    if first > 0 and distances[first - 1] == meters { continue }
+
     for last in first + 1..times.size {
-      if distances[first] is none or distances[last] != distances[first] { break }
-      if times[last] - times[first] > 100 and forces[first..last + 1].any(g => g is some(1 | -1)) {
-        found.push((times[first], times[min(last + 1, times.size - 1)]))
-      }
+      if distances[last] != meters { break }
+      next = min(last + 1, times.size - 1)
+      is_moving = forces[first..last + 1].any(g => g is some(1 | -1))
+        or (distances[next] is some(after) and 100 * (after - meters) >= times[next] - times[first])
+      if times[last] - times[first] > 100 and is_moving { found.push((times[first], times[next])) }
     }
   }
 

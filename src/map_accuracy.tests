@@ -2,7 +2,7 @@
 // README.md quotes these limits.
 import random
 import ./corners { Cost }
-import ./driving { Drive, Lock }
+import ./driving { Drive, Lock, Stall }
 import ./track_map
 
 // Each turn-in is 5 m into its bend. The last braking point is before the timing line.
@@ -67,6 +67,24 @@ test "the corners' gains are right at any pace, with up to 15 m of wheel spin" {
   set_time_limit(120s)
   var rng = random.new(u64(each(0..12)))
   expect_errors(tidy, random_drive(edit rng), [0, 0, 0, 0])
+}
+
+// Tries either of the two as the reference.
+fn expect_right_or_marked(edit rng: random.Rng, damaged: Drive) {
+  (reference, other) = if rng.below(2) == 0 { (tidy, damaged) } else { (damaged, tidy) }
+  (ours, theirs) = (reference.positions(), other.positions())
+  for cost in costs(reference, other) {
+    (from, to) = (ours[cost.brake.reference], ours[cost.end.reference])
+    expect cost.is_uncertain or (cost.other_ms() - time_between(theirs, from, to)).abs() <= 40
+  }
+}
+
+test "wherever the distance sticks across a braking point, each row is either right or marked" {
+  set_time_limit(120s)
+  var rng = random.new(u64(each(0..12)))
+  brake = row_ends[1 + rng.below(3)]
+  stall = Stall { from: brake - 19.0 * rng.float(), to: brake + 70.0 * rng.float() }
+  expect_right_or_marked(edit rng, Drive { ..tidy, stall, noise_seed: 2 })
 }
 
 // The rest are known limits.

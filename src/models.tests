@@ -86,8 +86,9 @@ pub fn usable_distances(times: [Int], distances: [Int?], forces: [Int?]) -> List
 
     held_ms = times[last] - times[first]
     next = if last + 1 < times.size { distances[last + 1] } else { none }
+    catches_up = next is some(after) and 100 * (after - meters) >= times[last + 1] - times[first]
     known.push((times[first], F64(meters) + raised))
-    if held_ms > 100 and forces[first..last + 1].any(g => g is some(1 | -1)) {
+    if held_ms > 100 and (catches_up or forces[first..last + 1].any(g => g is some(1 | -1))) {
       if next is some(after) {
         raised += max(0.0, F64(min(cornering_ms + 500, held_ms)) / 100.0 - F64(after - meters))
       }
