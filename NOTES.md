@@ -25,6 +25,7 @@
 - A straight of under 20 m joins the next corner, or the last one at the finish. Two corners to the same side that are that close are one.
 - Steering beyond 1,440 degrees or a force beyond 20 g counts as a missing reading, and has no part in judging what's frozen. That goes by the readings before cleaning, whose changes are taken to nine decimal places.
 - A distance that stands still for over 100 ms, with 0.25 g or more on any of those rows, counts as missing after the first of them. The car is taken to have done 10 m/s while it had that force, and for up to half a second more. If the distance doesn't catch up by that much, the later ones are raised, for both methods and in the report. A car that's parked on a steep bank is treated in the same way.
+- Whether a distance that stood still shows an average of 10 m/s goes by the file's own distances, to the micrometer. It has caught up, so no later one is raised for it.
 - Where consecutive rows repeat a distance for 100 ms or less, first to last, and the next row has a greater one, the repeats are placed by time on a straight line from the first to that next row. Both methods use those distances, and it marks nothing. Repeats at the finish, or just before a missing distance, stay as they are.
 - Rows count as dropped where the time between two is over 1.5 times the logger's step. That step is the lap's median, or the mean of its quickest ten steps in a row away from a timing line, or one second, whichever is least.
 - A gap runs from the last complete row to the next, and marks every section that it touches. Missing distances are estimated from the time, and count as a gap too.

@@ -1,5 +1,6 @@
 // Finds where the measured distance can't be what the car did.
 import ./lap { Lap, Row }
+import ./lengths
 
 // No wheel does 300 m/s. The leeway, in meters, is for a distance that's only updated now and then.
 const most_meters_per_ms = 0.3
@@ -10,7 +11,8 @@ const leeway = 100.0
 const moving_g = 0.25
 const longest_pause_ms = 100
 
-// A car that corners is taken to do at least 10 m/s, and to be moving for half a second longer.
+// A car that corners is taken to do at least 10 m/s, and to be moving for half a second longer. One
+// that averages as much over a pause can't have been standing still.
 const least_meters_per_ms = 0.01
 const margin_ms = 500
 
@@ -42,7 +44,8 @@ pub fn unstuck(logged: Lap) -> Lap {
 
     pause = logged.rows[from..to + 1]
     is_brief = duration(pause) <= longest_pause_ms
-    is_stuck = not is_brief and pause.any(is_cornering)
+    is_stuck =
+      not is_brief and (pause.any(is_cornering) or catches_up(pause[0], logged.rows.get(to + 1)))
     for at, row in pause {
       distance = if is_stuck and at > 0 {
         none
@@ -73,6 +76,15 @@ fn distance_between(before: Row, after: Row, time: Int) -> F64? {
 }
 
 fn is_cornering(row: Row) -> Bool { row.sideways is some(g) and g.abs() >= moving_g }
+
+// Whether the row after a pause shows that the car kept moving, given the pause's first row.
+fn catches_up(first: Row, next: read Row?) -> Bool {
+  next is some(row)
+    and first.distance is some(before)
+    and row.distance is some(after)
+    and lengths.micrometers(after - before)
+      >= lengths.micrometers(least_meters_per_ms * F64(row.time - first.time))
+}
 
 // The car may also have been parked for some of the pause, as after a spin.
 fn least_travel(pause: [Row]) -> F64 {

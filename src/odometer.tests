@@ -14,6 +14,14 @@ test "a distance that stands still for over 100 ms while the car corners is miss
   expect distances([(0, 0.0, 0.0), (50, 5.0, 1.0), (151, 5.0, 1.0)]) == [0.0, 5.0, none]
 }
 
+test "so is one that then shows an average of 10 m/s, whatever the force or the decimals" {
+  expect distances([(0, 0.0, 0.0), (101, 0.0, 0.0), (150, 5.0, 0.0)]) == [0.0, none, 5.0]
+
+  tenths = each(0..50)
+  (from, to) = (F64(tenths) / 10.0, F64(tenths + 7) / 10.0 + 1.0)
+  expect distances([(0, from, 0.0), (101, from, 0.0), (170, to, 0.0)]) == [from, none, to]
+}
+
 test "a distance that's held for up to 100 ms is placed by time, in a corner or not" {
   g = each(0.0, 1.0)
   expect distances([(0, 2.0, g), (25, 2.0, g), (100, 2.0, g), (150, 8.0, g)])
@@ -31,7 +39,7 @@ test "a held distance is kept if the next row has none, or there's no next row" 
 }
 
 test "a car that's parked keeps its readings" {
-  expect distances([(0, 0.0, 0.0), (101, 0.0, 0.0), (150, 5.0, 0.0)]) == [0.0, 0.0, 5.0]
+  expect distances([(0, 0.0, 0.0), (101, 0.0, 0.0), (150, 1.499, 0.0)]) == [0.0, 0.0, 1.499]
   expect distances([(0, 0.0, 0.24), (9000, 0.0, 0.0), (9500, 5.0, 1.0)]) == [0.0, 0.0, 5.0]
 }
 

@@ -38,13 +38,13 @@ test "a mark where the car stood takes the time when it first got there, whateve
 }
 
 test "a mark on a pin takes the pin's time, even if the car stood there" {
-  rows = "0,0, 500,0, 1000,50, 2000,50,S1 3000,50, 4000,100, 5000,100,"
-  expect pinned("S1,50 finish,100", rows).times([0.0, 50.0, 100.0]) == [0, 2000, 5000]
+  rows = "0,0, 500,0, 6000,50, 7000,50,S1 8000,50, 12000,100, 13000,100,"
+  expect pinned("S1,50 finish,100", rows).times([0.0, 50.0, 100.0]) == [0, 7000, 13_000]
 }
 
 test "marks don't run backward where the car stood from one pin to the next" {
-  found = pinned("S1,50 S2,60 finish,100", "0,0, 1000,50, 2000,50,S1 3000,50,S2 4000,100,")
-  expect found.times([49.0, 50.0, 55.0, 60.0, 64.0]) == [980, 2000, 2000, 3000, 3100]
+  found = pinned("S1,50 S2,60 finish,100", "0,0, 1000,50, 2000,50,S1 3000,50,S2 7000,100,")
+  expect found.times([49.0, 50.0, 55.0, 60.0, 64.0]) == [980, 2000, 2000, 3000, 3400]
 }
 
 test "marks go by the distances as they're placed and estimated" {
