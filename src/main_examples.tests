@@ -203,3 +203,57 @@ test "a distance that sticks on a straight is marked and moves no time, but a st
     }
   })
 }
+
+test "a gap in a corner's entry marks the row before it too" with scenarios {
+  set_time_limit(120s)
+  blank = filled(clean, :distance, 13_300, 19_300, [""])
+  with_tool(() => {
+    expect run_on("--at-least 50 --map map.csv", blank, clean) == CommandResult {
+      stdout: """
+        Lap 0:47.106 against reference 0:47.106: a tie
+
+        Corner   From m  To m  Ref ms  Lap ms  Entry  Turn  Exit  Gain ms  Old gain ms
+        Paddock      50   530   11107   11413      0     0  -306     -306            0  uncertain
+        Quarry      530  1030   12897   12591   +307    -1     0     +306            0  uncertain
+        Total                   47106   47106   +307    -1  -306        0            0
+
+        Most lost: Paddock 306 ms (uncertain)
+
+        Anchored at: start, S1, finish
+        Map pinned at: start, S1, finish
+
+        Mismatch left: 0.02 by warping, 1.67 by the old even stretch
+
+        """,
+    }
+  })
+}
+
+test "a gap in a corner's entry doesn't mark the row before it from beyond an anchor"
+    with scenarios {
+  set_time_limit(120s)
+  blank = filled(clean, :distance, 26_200, 26_600, [""])
+  with_tool(() => {
+    expect run_on("--map map.csv", clean, blank, map.replace("1030", "950")) == CommandResult {
+      stdout: """
+        Lap 0:47.106 against reference 0:47.106: a tie
+
+        Corner     From m  To m  Ref ms  Lap ms  Entry  Turn  Exit  Gain ms  Old gain ms
+        start           0    50     930     930      0     0     0        0            0
+        Paddock        50   530   11107   11107      0     0     0        0            0
+        Quarry        530   950   11325   11325      0     0     0        0            0
+        Mill Bend     950  1530   12374   12374      0     0     0        0            0  uncertain
+        Chapel       1530  2000   11370   11370      0     0     0        0            0
+        Total                     47106   47106      0     0     0        0            0
+
+        Most lost: none
+
+        Anchored at: start, S1, finish
+        Map pinned at: start, S1, finish
+
+        Mismatch left: 0.00 by warping, 0.00 by the old even stretch
+
+        """,
+    }
+  })
+}
