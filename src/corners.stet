@@ -2,7 +2,7 @@
 // next.
 import ./comparison { Comparison }
 import ./gaps
-import ./grid { StepLimit }
+import ./grid { Grid, StepLimit }
 import ./lap { Lap }
 import ./pairing { Pairing, Passing }
 import ./pins { Pinned }
@@ -60,6 +60,27 @@ spec fn Cost.touches_gap(self, reference: Lap, other: Lap) -> Bool {
     or gaps.touches_gap(other, gaps.longest_step(other), @brake.other, @end.other)
 }
 
+// Whether a gap touches the entry, as far as the first anchor that isn't before the braking point.
+spec fn Cost.entry_touches_gap(self, laps: Grid, reference: Lap, other: Lap) -> Bool {
+  any k, anchor in laps.anchors {
+    (ours, theirs) = (laps.reference[anchor.reference].time, laps.other[anchor.other].time)
+    @brake.reference <= ours
+      and (k == 0 or laps.reference[laps.anchors[k - 1].reference].time < @brake.reference)
+      and (gaps.touches_gap(
+        reference,
+        gaps.longest_step(reference),
+        @brake.reference,
+        min(@turn_in.reference, ours),
+      )
+        or gaps.touches_gap(
+          other,
+          gaps.longest_step(other),
+          @brake.other,
+          min(@turn_in.other, theirs),
+        ))
+  }
+}
+
 // Whether the costs take each lap from its start to its finish, with no hole, overlap or step back.
 spec fn account_for(costs: [Cost], reference: Lap, other: Lap) -> Bool {
   costs.size >= 1
@@ -94,8 +115,14 @@ pub fn compare(
     }
   }
 
+  // A row's end is counted back across the next corner's entry, so a gap there marks it too.
   claim if succeeds {
-    every cost in result.costs { cost.is_uncertain == cost.touches_gap(reference, other) }
+    every k, cost in result.costs {
+      cost.is_uncertain
+        == (cost.touches_gap(reference, other)
+          or (k + 1 < result.costs.size
+            and result.costs[k + 1].entry_touches_gap(result.whole.laps, reference, other)))
+    }
   }
 
   // A log that has more than the lap in it is never laid on the map.

@@ -662,6 +662,7 @@ data Mapped {
   csv: Text = "",
   pins: List<(Text, Int)> = [],
   corners: List<(Text, Int)> = [],  // the name of each row of the table, and where it begins
+  turn_ins: Map<Text, Int> = Map(),
 }
 
 // The map has most of the lap's lines, each stretch is up to 20 m out, and many marks are on a pin
@@ -692,6 +693,7 @@ fn random_map(edit rng: random.Rng, reference: Logged) -> Mapped {
   if corners[0][0] > 0 { mapped.corners.push(("start", 0)) }
   for k, marks in corners {
     mapped.corners.push(("T{k}", marks[0]))
+    mapped.turn_ins["T{k}"] = marks[1]
     rows.push("T{k},{marks.map(at => "{F64(at) / 4.0}").join(",")},")
   }
 
@@ -704,21 +706,39 @@ fn Logged.pin_time(self, name: Str) -> Int {
   if name == "start" { 0 } else if name == "finish" { @duration } else { @crossings[name] }
 }
 
-// Whether the reference passed a place on the map at `time`, to the nearest millisecond.
-fn Logged.passed_at(self, mapped: Mapped, place: Int, time: Int) -> Bool {
-  if mapped.pins.first_where(pin => pin.1 == place) is some(pin) { return time == @pin_time(pin.0) }
+// Returns when the reference passed a place on the map, to the nearest millisecond. Where two are
+// as near, either will do.
+fn Logged.times_at(self, mapped: Mapped, place: Int) -> List<Int> {
+  if mapped.pins.first_where(pin => pin.1 == place) is some(pin) { return [@pin_time(pin.0)] }
 
   next = mapped.pins.count(pin => pin.1 < place)
   ((from, low), (to, high)) = (mapped.pins[next - 1], mapped.pins[next])
   meters = @meters[from] + (@meters[to] - @meters[from]) * F64(place - low) / F64(high - low)
   rows = @progress.filter(row => row.0 >= @pin_time(from))
   row = rows.count(row => row.1 < meters - 1e-7)
-  if row == 0 { return time == rows[0].0 }
+  if row == 0 { return [rows[0].0] }
 
   // Distances are only kept to a micrometer, which a car that's creeping takes a while to cover.
   (before, after) = (rows[row - 1], rows[row])
   ms_per_meter = F64(after.0 - before.0) / (after.1 - before.1)
-  (F64(time - before.0) - (meters - before.1) * ms_per_meter).abs() <= 0.5 + 2e-6 * ms_per_meter
+  (elapsed, slack) = ((meters - before.1) * ms_per_meter, 0.5 + 2e-6 * ms_per_meter)
+  first = (elapsed - slack).ceil().to_int() else panic("a lap is short")
+  last = (elapsed + slack).floor().to_int() else panic("a lap is short")
+  List.filled_by(last - first + 1, at => before.0 + first + at)
+}
+
+// Whether a gap touches a corner's entry, up to any anchor that comes before its turn-in. `brake`
+// and `turn_in` have the time in each lap.
+fn has_gap_in_entry(
+  reference: Logged,
+  other: Logged,
+  brake: (Int, Int),
+  turn_in: (Int, Int),
+) -> Bool {
+  anchors =
+    anchor_names(reference, other).map(name => (reference.pin_time(name), other.pin_time(name)))
+  end = anchors.filter(anchor => brake.0 <= anchor.0 < turn_in.0).first() else turn_in
+  reference.has_gap(brake.0, end.0 - brake.0) or other.has_gap(brake.1, end.1 - brake.1)
 }
 
 // Returns the numbers on each row of the table, down to the totals.
@@ -752,15 +772,25 @@ fn check_corners(stdout: Str, plain: Str, mapped: Mapped, reference: Logged, oth
     if name == "start" { expect entry == 0 and turn == 0 }
 
     line = listing.lines()[k + 1]
-    is_marked = reference.has_gap(ours, our_ms) or other.has_gap(theirs, their_ms)
-    expect line.starts_with("{name} ") and line.ends_with("  uncertain") == is_marked
+    is_marked = line.ends_with("  uncertain")
+    expect line.starts_with("{name} ")
     if gained < 0 and name != "start" {
       losses.push((gained, k, "{name} {-gained} ms{if is_marked { " (uncertain)" } else { "" }}"))
     }
 
+    has_gap = reference.has_gap(ours, our_ms) or other.has_gap(theirs, their_ms)
     ours += our_ms
     theirs += their_ms
-    expect reference.passed_at(mapped, ends, ours)
+    if mapped.corners.get(k + 1) is some((next, _)) and not has_gap {
+      expect reference.times_at(mapped, mapped.turn_ins[next]).any(time => {
+        turn_in = (time, theirs + (time - ours) - rows[k + 1][4])
+        is_marked == has_gap_in_entry(reference, other, (ours, theirs), turn_in)
+      })
+    } else {
+      expect is_marked == has_gap
+    }
+
+    expect reference.times_at(mapped, ends).has(ours)
     for crossed, time in reference.crossings {
       their_time = other.crossings.get(crossed) else continue
       expect (ours - time).sign() * (theirs - their_time).sign() >= 0

@@ -87,6 +87,14 @@ test "wherever the distance sticks across a braking point, each row is either ri
   expect_right_or_marked(edit rng, Drive { ..tidy, stall, noise_seed: 2 })
 }
 
+test "wherever the distance sticks across a turn-in, each row is either right or marked" {
+  set_time_limit(120s)
+  var rng = random.new(u64(each(0..12)))
+  turn_in = tidy.bends()[rng.below(3)].from
+  stall = Stall { from: turn_in - 70.0 * rng.float(), to: turn_in + 10.0 + 70.0 * rng.float() }
+  expect_right_or_marked(edit rng, Drive { ..tidy, stall, noise_seed: 2 })
+}
+
 // The rest are known limits.
 
 test "a lock-up charges its corner for the meters missed, unless an anchor comes first" {
