@@ -19,6 +19,7 @@
 16. With `--at-least 0`, the report is the same as without the option.
 17. Frozen readings give the same report as empty cells.
 18. I never get gains for a log that crosses `start` or `finish` partway round.
+19. With a map, a row whose end is counted back across missing readings is marked uncertain.
 
 ## Other rules
 - Without a map, a corner is at least 10 m with 0.25 g or more to one side, reaching 0.5 g, counted from the lap's median on the straights. Corners are numbered as they're found in the reference lap, so the numbers may differ from the track's own. Where the reference lacks the force, the other lap's is used, and where both do, the section is listed as an uncertain straight.
@@ -45,6 +46,7 @@
 - A map's distances are shown to the nearest meter, and marks are placed to the micrometer. Half a meter or half a millisecond rounds up.
 - A mark that's off the pins is never before the pin that precedes it, even if the reference stood still from one pin to the next.
 - A mark between two of the points that are compared is paired with the place that's as far between their partners. It takes the time when the other lap first got there.
+- A braking point that's on an anchor isn't counted back, so a gap later in that corner's Entry doesn't mark the row before.
 - A mark that the reference passed in the same millisecond as an anchor is at that anchor in the other lap, even if the map lacks that line. For "Old gain", it's only at the anchor if the stretch puts it at the anchor's distance.
 - Only `Gain ms` decides whether there's an `Others` row. Without one, the other columns needn't add up to `Total`. A map may call a corner `Others` too, and that row has distances.
 - An uncertain row that stays despite a loss of under MS isn't listed in "Most lost".

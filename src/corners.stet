@@ -19,7 +19,7 @@ pub data Cost {
   turn_in: Passing,
   exit: Passing,
   end: Passing,        // the next braking point, or the finish
-  is_uncertain: Bool,  // either lap has readings missing here
+  is_uncertain: Bool,  // either lap has readings missing here, or where `end` is counted back
 }
 
 // The milliseconds that the other lap gained from one place to another. A loss is negative.
@@ -167,6 +167,14 @@ pub fn compare(
       none => finish
       some(next) if next.brake == corner.exit => exit
       some(next) => paired.braking(pinned.mark(next.brake), pinned.mark(next.turn_in), exit)
+    }
+
+    // The row before ends at this braking point, so it rests on the readings of this entry too.
+    (ours, theirs) = paired.counted_from(brake, turn_in)
+    if k > 0
+        and (gaps.any_between(reference, our_step, brake.reference, ours)
+          or gaps.any_between(other, their_step, brake.other, theirs)) {
+      costs[k - 1].is_uncertain = true
     }
 
     costs.push(Cost {

@@ -52,6 +52,16 @@ pub fn Pairing.braking(self, brake: Mark, turn_in: Mark, previous: Passing) -> P
   @passing(brake, brake.distance + drift, previous)
 }
 
+// Returns when each lap got to the place that a braking point is counted back from.
+pub fn Pairing.counted_from(self, brake: Passing, turn_in: Passing) -> (Millis, Millis) {
+  laps = @whole.laps
+  (_, next) = anchors_around(laps, brake.reference)
+  (
+    min(turn_in.reference, laps.reference[next.reference].time),
+    min(turn_in.other, laps.other[next.other].time),
+  )
+}
+
 // The other lap passes a mark when it first gets to `distance`, but never before the previous mark,
 // nor on the other side of an anchor.
 fn Pairing.passing(self, mark: Mark, distance: F64, previous: Passing) -> Passing {
