@@ -809,7 +809,11 @@ test "with a map, the printed rows are where it says, add up, and are 0 for the 
 ) with scenarios {
   set_time_limit(120s)
   var rng = random.new(seed)
-  reference = random_lap(edit rng, damage)
+
+  // A distance that's estimated over a long step may be kilometers, and a test can't keep all the
+  // calls that warp so long a lap onto itself. comparison.tests does that on a coarser grid.
+  var reference = random_lap(edit rng, damage)
+  while reference.meters["finish"] > 1000.0 { reference = random_lap(edit rng, damage) }
   other = random_lap(edit rng, damage)
   mapped = random_map(edit rng, reference)
   with_tool(() => {
