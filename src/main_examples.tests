@@ -257,3 +257,45 @@ test "a gap in a corner's entry doesn't mark the row before it from beyond an an
     }
   })
 }
+
+test "wheel spin moves no time across an exit and a braking point out on the straight"
+    with scenarios {
+  set_time_limit(120s)
+  joined = map.replace("255,370", "255,420").replace("Quarry,530", "Quarry,420")
+  with_tool(() => {
+    expect run_on("--map map.csv", clean, wheelspin, joined) == CommandResult {
+      stdout: """
+        Lap 0:47.578 against reference 0:47.106: 472 ms slower
+
+        Corner     From m  To m  Ref ms  Lap ms  Entry  Turn  Exit  Gain ms  Old gain ms
+        start           0    50     930     930      0     0     0        0           -5
+        Paddock        50   420    8990    8984      0    +6     0       +6         +222
+        Quarry        420  1030   15014   15492     +2  -480     0     -478         -586
+        Mill Bend    1030  1530   10802   10802      0     0     0        0          -58
+        Chapel       1530  2000   11370   11370      0     0     0        0          -45  uncertain
+        Total                     47106   47578     +2  -474     0     -472         -472
+
+        Most lost: Quarry 478 ms
+
+        Anchored at: start, S1, finish
+        Map pinned at: start, S1, finish
+
+        Mismatch left: 2.34 by warping, 3.87 by the old even stretch
+
+        """,
+    }
+  })
+}
+
+test "wheel spin moves no time between Turn and Exit, with an exit out on the straight"
+    with scenarios {
+  set_time_limit(120s)
+  with_tool(() => {
+    stdout = run_on("--map map.csv", clean, wheelspin, map.replace("255,370", "255,400")).stdout
+    paddock =
+      stdout.lines().first_where(line => line.starts_with("Paddock")) else panic("a row is missing")
+    [_, _, _, _, entry, turn, exit, gain, old_gain] =
+      paddock.words().filter_map(word => word.to_int()) else panic("a row lacks a number")
+    expect entry == 0 and turn.abs() <= 10 and exit.abs() <= 10 and gain == 5 and old_gain == 154
+  })
+}
