@@ -73,6 +73,33 @@ test "a braking point that the map puts on an exit, an anchor or the start is th
   expect last_marks("T2,0,140,170,", steady(), spinning)[0] == 0
 }
 
+// The first turn ends at 67.75 m. The weave after it shows the alignment that the spin comes later.
+test "an exit is only counted back if it's over 20 m into a straight" {
+  weave = "5 to 3200,80,40,0,\n5 to 3600,90,-40,0,\n5 to 4000,100,0,0,"
+  reference = two_turns("{weave}\n15 to 5200,130,0,0,")
+  spinning = two_turns("{weave}\n15 to 5200,140,0,0,", drift: 10)
+  expect costs("T1,0,30,87.75,\nT2,120,140,170,", reference, spinning)[0].exit.other == 3510
+  expect costs("T1,0,30,87.8,\nT2,120,140,170,", reference, spinning)[0].exit.other == 3912
+}
+
+test "the last corner's exit on a straight is counted back from the finish, or a sooner anchor" {
+  weave = "5 to 3200,80,40,0,\n5 to 3600,90,-40,0,\n5 to 4000,100,0,0,"
+  line = each("", "S1")
+  reference = two_turns("{weave}\n15 to 5200,130,0,0,{line}")
+  spinning =
+    two_turns("{weave}\n15 to 5200,135,0,0,{line}", drift: 5).replace("8000,205,", "8000,210,")
+  expect last_marks("T1,0,30,90,", reference, spinning)[2] == if line == "" { 4000 } else { 3800 }
+}
+
+test "an exit that's counted back is never before its turn-in, or the anchor that precedes it" {
+  locked = two_turns("30 to 5200,100,0,0,", drift: -30)
+  cost = costs("T1,0,65,88,\nT2,120,140,170,", steady(), locked)[0]
+  expect cost.exit.other == 2600 and cost.turn_in.other == 2600
+
+  locked_later = two_turns("15 to 4000,100,0,0,S1\n15 to 5200,110,0,0,", drift: -20)
+  expect costs("T1,0,30,105,\nT2,120,140,170,", with_line(), locked_later)[0].exit.other == 4000
+}
+
 test "a mark on an anchor takes its time, though the cars stood there" {
   waiting = "15 to 4000,100,0,0,\n5 to 4400,100,0,0,S1\n5 to 4800,100,0,0,\n5 to 5200,130,0,0,"
   map = "{each("T2,100,140,170,", "T2,90,100,170,", "T2,10,20,100,")}\nS1,,,,100"
@@ -114,17 +141,22 @@ fn meters(logged: Lap, row: Int) -> F64 {
   logged.rows[row].distance else panic("no distance is missing")
 }
 
-// When the other lap braked for a corner, in the ticket's words. The reference doesn't drift.
-fn braked(other: Lap, lines: [Int], exit: Int, brake: Int, turn_in: Int) -> Int {
-  after = (lines.filter(line => line <= brake) + [exit]).max() else exit
-  before = (lines.filter(line => line > brake) + [turn_in]).min() else turn_in
-  target = meters(other, before) - F64(before - brake)
-  if brake == after or target <= meters(other, after) { return other.rows[after].time }
+// When the other lap passed a mark that's counted back from `turn_in`, in the ticket's words.
+// `previous` has the place and time of the mark before it. The reference doesn't drift.
+fn counted_back(other: Lap, lines: [Int], previous: (Int, Int), mark: Int, turn_in: Int) -> Int {
+  if mark == previous.0 { return previous.1 }
+
+  after = lines.filter(line => line <= mark).max() else 0
+  before = (lines.filter(line => line > mark) + [turn_in]).min() else turn_in
+  target = meters(other, before) - F64(before - mark)
+  if mark == after or target <= meters(other, after) {
+    return max(previous.1, other.rows[after].time)
+  }
 
   row = other.rows.count(row => row.distance is some(at) and at < target)
   (from, to) = (other.rows[row - 1].time, other.rows[row].time)
   share = (target - meters(other, row - 1)) / (meters(other, row) - meters(other, row - 1))
-  from + ((share * F64(to - from)).to_int() else panic("a step is short"))
+  max(previous.1, from + ((share * F64(to - from)).to_int() else panic("a step is short")))
 }
 
 test "each mark is where the ticket says, wherever the wheels spin or lock" (seed: u64) {
@@ -134,21 +166,28 @@ test "each mark is where the ticket says, wherever the wheels spin or lock" (see
   reference = square_lap(edit rng, drifts: false, lines)
   other = square_lap(edit rng, drifts: true, lines)
 
-  var map = "name,brake_m,turn_in_m,exit_m,line_m\nfinish,,,,200\n", previous = 0
+  var map = "name,brake_m,turn_in_m,exit_m,line_m\nfinish,,,,200\n"
+  var previous = (0, Int(other.rows[0].time))
   var expected = List<List<Int>>()
   for line in lines {
     if rng.below(2) == 0 { map.add("S{line},,,,{line}\n") }
   }
 
-  for (turn_in, exit) in bends {
-    brake = (turn_in + 4 - rng.below(49)).clamp(previous, turn_in)
-    map.add("T{exit},{brake},{turn_in},{exit},\n")
-    expected.push([
-      braked(other, lines, previous, brake, turn_in),
-      other.rows[turn_in].time,
-      other.rows[exit].time,
-    ])
-    previous = exit
+  for k, (turn_in, end) in bends {
+    brake = (turn_in + 4 - rng.below(49)).clamp(previous.0, turn_in)
+    braked = counted_back(other, lines, previous, brake, turn_in)
+    turned = Int(other.rows[turn_in].time)
+
+    // A straight begins nearly 3 m after its bend's end, and the last bend has none.
+    if bends.get(k + 1) is some(next) and rng.below(2) == 0 {
+      exit = end + 23 + rng.below(13)
+      previous = (exit, counted_back(other, lines, (turn_in, turned), exit, next.0))
+    } else {
+      previous = (end, Int(other.rows[end].time))
+    }
+
+    map.add("T{end},{brake},{turn_in},{previous.0},\n")
+    expected.push([braked, turned, previous.1])
   }
 
   found = compare(track_map.parse(map), reference, other).costs.last_items(3)

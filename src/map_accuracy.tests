@@ -69,6 +69,28 @@ test "the corners' gains are right at any pace, with up to 15 m of wheel spin" {
   expect_errors(tidy, random_drive(edit rng), [0, 0, 0, 0])
 }
 
+// The wheels have stopped spinning 20 m after a bend. A row may end at its exit, or further on.
+test "wheel spin moves no time across an exit, wherever it is out on the straight" {
+  set_time_limit(120s)
+  var rng = random.new(u64(each(0..12)))
+  var spread = "name,brake_m,turn_in_m,exit_m,line_m\nS1,,,,460\nfinish,,,,760\n", brake = 20.0
+  for bend in tidy.bends() {
+    exit = bend.to + 20.0 + 60.0 * rng.float()
+    spread.add("T{bend.from},{brake},{bend.from + 5.0},{exit},\n")
+    brake = exit + [0.0, 20.0][rng.below(2)]
+  }
+
+  other = Drive { ..random_drive(edit rng), spin: 15.0, tire_error: 0.0 }
+  (ours, theirs) = (tidy.positions(), other.positions())
+  for cost in corners.compare(track_map.parse(spread), tidy.lap(), other.lap()).costs {
+    [braked, turned, left, ended] = [cost.brake, cost.turn_in, cost.exit, cost.end].map(mark => {
+      mark.other - time_between(theirs, 0.0, ours[mark.reference])
+    }) else panic("there are four marks")
+
+    expect [left - turned, ended - left, ended - braked].all(error => error.abs() <= 40)
+  }
+}
+
 // Tries either of the two as the reference.
 fn expect_right_or_marked(edit rng: random.Rng, damaged: Drive) {
   (reference, other) = if rng.below(2) == 0 { (tidy, damaged) } else { (damaged, tidy) }
