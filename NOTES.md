@@ -46,6 +46,7 @@
 - A map's distances are shown to the nearest meter, and marks are placed to the micrometer. Half a meter or half a millisecond rounds up.
 - A mark that's off the pins is never before the pin that precedes it, even if the reference stood still from one pin to the next.
 - A mark between two of the points that are compared is paired with the place that's as far between their partners. It takes the time when the other lap first got there.
+- How far an exit is into a straight goes by the reference's measured distance, to the micrometer, and not by the rounded `From m`. An exit just where a straight ends is on that straight.
 - A braking point that's on an anchor isn't counted back, so a gap later in that corner's Entry doesn't mark the row before.
 - A mark that the reference passed in the same millisecond as an anchor is at that anchor in the other lap, even if the map lacks that line. For "Old gain", it's only at the anchor if the stretch puts it at the anchor's distance.
 - Only `Gain ms` decides whether there's an `Others` row. Without one, the other columns needn't add up to `Total`. A map may call a corner `Others` too, and that row has distances.

@@ -162,11 +162,12 @@ pub fn compare(
     invariant costs.sum(cost => cost.gain()) == gain_between(start, brake)
 
     turn_in = paired.aligned(pinned.mark(corner.turn_in), brake)
-    exit = paired.aligned(pinned.mark(corner.exit), turn_in)
+    next_turn_in = pinned.mark(corners.get(k + 1)?.turn_in else track.length)
+    exit = paired.exit(pinned.mark(corner.exit), next_turn_in, turn_in)
     end = match corners.get(k + 1) {
       none => finish
       some(next) if next.brake == corner.exit => exit
-      some(next) => paired.braking(pinned.mark(next.brake), pinned.mark(next.turn_in), exit)
+      some(next) => paired.counted_back(pinned.mark(next.brake), next_turn_in, exit)
     }
 
     // The row before ends at this braking point, so it rests on the readings of this entry too.

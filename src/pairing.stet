@@ -7,6 +7,9 @@ import ./lengths
 import ./progress { Mark }
 import ./timing_lines { Anchor }
 
+// The alignment can place an exit that's up to this far into a straight, in meters.
+const exit_reach = 20.0
+
 // When each lap passed one place, by its own clock.
 pub data Passing {
   reference: Millis,
@@ -33,23 +36,35 @@ pub spec fn Passing.respects_anchors(self, laps: Grid) -> Bool {
 // `rows` is the other lap's progress.
 pub data Pairing { whole: read Comparison, rows: [Mark] }
 
-// A turn-in or an exit is where the alignment pairs it.
+// A turn-in is where the alignment pairs it.
 pub fn Pairing.aligned(self, mark: Mark, previous: Passing) -> Passing {
   @passing(mark, partner(@whole.laps, @whole.warped, mark.distance), previous)
 }
 
-// A straight can't show where its drift happened, and wheels spin out of corners. So a braking
-// point has the same drift as its turn-in, or as an anchor that comes sooner.
-pub fn Pairing.braking(self, brake: Mark, turn_in: Mark, previous: Passing) -> Passing {
+// So is an exit, unless it's out on a straight.
+pub fn Pairing.exit(self, exit: Mark, next_turn_in: Mark, previous: Passing) -> Passing {
+  splits = @whole.splits
+  split = splits[splits.partition_point(split => lengths.micrometers(split.to) < exit.distance)]
+  if split.shape == :straight and exit.distance > lengths.micrometers(split.from + exit_reach) {
+    @counted_back(exit, next_turn_in, previous)
+  } else {
+    @aligned(exit, previous)
+  }
+}
+
+// A straight can't show where its drift happened, and wheels spin out of corners. So a mark there,
+// such as a braking point, has the same drift as the next turn-in, or as an anchor that comes
+// sooner.
+pub fn Pairing.counted_back(self, mark: Mark, turn_in: Mark, previous: Passing) -> Passing {
   laps = @whole.laps
-  (_, next) = anchors_around(laps, brake.time)
+  (_, next) = anchors_around(laps, mark.time)
   drift = if laps.reference[next.reference].time <= turn_in.time {
     distance_of(laps.other[next.other]) - distance_of(laps.reference[next.reference])
   } else {
     partner(laps, @whole.warped, turn_in.distance) - turn_in.distance
   }
 
-  @passing(brake, brake.distance + drift, previous)
+  @passing(mark, mark.distance + drift, previous)
 }
 
 // Returns when each lap got to the place that a braking point is counted back from.
