@@ -44,6 +44,11 @@ test "a reading that no car could give is missing" {
   expect rows[1].steering is none and rows[1].sideways is none
 }
 
+test "a frozen reading is the same number, however it's written" {
+  rows = parse("{header}0,0,0,0.2,\n250,1,-0.0,0.3,\n501,2,0e0,0.4,\n600,3,1,0.7,").rows
+  expect rows.map(row => row.steering) == [none, none, none, 1.0]
+}
+
 // Returns 40 readings, in thousandths, that often repeat. Many are `least` apart, or just under.
 fn wandering(edit rng: random.Rng, least: Int) -> List<Int?> {
   lowest = rng.below(4 * least) - 2 * least

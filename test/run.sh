@@ -37,6 +37,13 @@ awk -F, -v OFS=, 'NR > 1 { if ($1 % 100 == 0) held = $2; $2 = held } 1' lap.csv 
 expect_loss_in T30 reference.csv held.csv
 test "$(grep -c uncertain report)" = 0
 
+# The reference, with its steering frozen throughout, is read as if it had none.
+awk -F, -v OFS=, 'NR > 1 { $3 = 0 } 1' reference.csv > frozen.csv
+awk -F, -v OFS=, 'NR > 1 { $3 = "" } 1' reference.csv > empty.csv
+"$PROGRAM" frozen.csv lap.csv > report
+"$PROGRAM" empty.csv lap.csv | cmp - report
+test "$(grep -c '^T[0-9].*uncertain$' report)" = 50
+
 # The same lap, with a log that stops halfway.
 head -n 300000 lap.csv > short.csv
 status=0
