@@ -197,7 +197,7 @@ test "a force sensor that's off center doesn't move time" {
 }
 
 // This is a known limit. The force alone has to do, against steering that's no help.
-test "a steering sensor that reads zero moves little time" {
+test "a steering sensor that gives only noise moves little time at a like pace" {
   set_time_limit(120s)
   expect worst(errors_against_tidy(Drive { ..spinning, extra_steering: -1.0 })) <= 200
 }

@@ -1,5 +1,5 @@
-// Finds where the logger kept repeating its last steering or force, though the car was turning more
-// or less. The warp would take the jump at the end for a turn-in or an exit.
+// Finds where the logger kept repeating its last steering or force while the car's turn changed.
+// The warp would take the jump at the end for a turn-in or an exit.
 import ./lap { Row }
 
 // A reading that's repeated for no longer than this may just be slow to update.

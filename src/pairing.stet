@@ -7,7 +7,7 @@ import ./lengths
 import ./progress { Mark }
 import ./timing_lines { Anchor }
 
-// The alignment can place an exit that's up to this far into a straight, in meters.
+// An exit that's further than this into a straight, in meters, isn't left to the alignment.
 const exit_reach = 20.0
 
 // When each lap passed one place, by its own clock.
