@@ -1,25 +1,17 @@
 # Notes
 
 ## Rules that must always hold
-1. The alignment never runs backward: a later point of one lap is never paired with an earlier point of the other.
-2. A timing line that both laps crossed is paired with itself, and so are the start and the finish.
-3. The gains and losses add up exactly to the difference in lap times, in milliseconds.
-4. A stretch in which either lap has missing readings is marked as uncertain.
-5. Time that I lost in a corner shows up in that corner, even when wheel spin has made the distance drift, within the limits that README.md gives.
+1. The alignment and a map's marks never run backward: a later point of one lap is never paired with an earlier point of the other.
+2. A timing line that both laps crossed is paired with itself, and so are the start and the finish. No time crosses one of these anchors.
+3. The gains and losses add up exactly to the difference in lap times, in milliseconds. With a map, Entry, Turn and Exit add up exactly to their row's gain.
+4. A row is marked as uncertain if either lap has missing readings in it, or where a map has its end counted back. Frozen readings give the same report as empty cells.
+5. Time that I lost in a corner shows up in that corner, within the limits that README.md gives, even when wheel spin has made the distance drift or it's only updated ten times a second. With a map, so does time that I lost braking early for it or leaving it slowly.
 6. Both methods' mismatch is scored by the same C code, on the same points.
-7. I never get gains for laps whose lengths between two anchors differ by more than 50 m plus 5% of the longer.
+7. I never get gains for a log that crosses `start` or `finish` partway round, or for laps whose lengths between two anchors differ by more than 50 m plus 5% of the longer.
 8. Laps within that limit, whose rows show their steering and force counted alike, are refused only for a fault in a file or in their timing lines, or for a map that doesn't fit the reference.
-9. With the distance updated ten times a second, at the row rates that README.md lists, time lost lands in its corner within 40 ms.
-10. With one map and reference, each row's Ref ms is the same whichever lap I compare, and a lap gains 0 everywhere on itself.
-11. Entry, Turn and Exit add up exactly to their row's gain, and the rows to the difference in lap times. Marks never run backward, and no time crosses an anchor.
-12. With a map, time that I lose braking early for a corner, or leaving it slowly, lands on that corner despite wheel spin, within README.md's limits.
-13. The map never changes the headline, the anchors or the mismatch.
-14. With `--at-least MS`, no corner or straight that gained or lost MS or more is ever left out.
-15. A corner or straight that's shown has the same name, figures and mark as in the full report.
-16. With `--at-least 0`, the report is the same as without the option.
-17. Frozen readings give the same report as empty cells.
-18. I never get gains for a log that crosses `start` or `finish` partway round.
-19. With a map, a row whose end is counted back across missing readings is marked uncertain.
+9. With one map and reference, each row's Ref ms is the same whichever lap I compare, and a lap gains 0 everywhere on itself.
+10. A map changes neither the headline, the anchors nor the mismatch.
+11. `--at-least MS` never leaves out a corner or straight that gained or lost MS or more, so with 0 it gives the full report. Each one that it shows has the same name, figures and mark as in the full report.
 
 ## Other rules
 - Without a map, a corner is at least 10 m with 0.25 g or more to one side, reaching 0.5 g, counted from the lap's median on the straights. Corners are numbered as they're found in the reference lap, so the numbers may differ from the track's own. Where the reference lacks the force, the other lap's is used, and where both do, the section is listed as an uncertain straight.
