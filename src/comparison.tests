@@ -1,6 +1,7 @@
 import ./cleaning
 import ./corners
 import ./driving { Drive }
+import ./headers { map_csv }
 import ./lap { Row }
 import ./models
 import ./track_map { TrackMap }
@@ -224,7 +225,7 @@ test "the rules hold on odd laps" (ours: Steps, theirs: Steps) {
 // next.
 fn odd_map(logged: Lap, has_every_line: Bool) -> TrackMap {
   meters = cleaning.distances(logged)
-  var map = "name,brake_m,turn_in_m,exit_m,line_m\n", from = 0.0
+  var map = map_csv(""), from = 0.0
   for k, (name, row) in logged.lines.map((name, row) => (name, row))
       + [("finish", meters.size - 1)] {
     to = meters[row] + F64(k + 1)

@@ -1,14 +1,13 @@
 import random
+import ./headers { map_csv }
 import ./lap { Row }
 import ./lap_file
-import ./sketch { rows_of }
+import ./sketch { sketched }
 
-fn lap_of(sketch: Str) -> Lap {
-  lap_file.parse("time_ms,distance_m,steering_deg,lateral_g,timing_line\n{rows_of(sketch)}")
-}
+fn lap_of(sketch: Str) -> Lap { lap_file.parse(sketched(sketch)) }
 
 fn costs(map: Str, reference: Str, other: Str) -> List<Cost> {
-  track = track_map.parse("name,brake_m,turn_in_m,exit_m,line_m\nfinish,,,,200\n{map}")
+  track = track_map.parse(map_csv("finish,,,,200\n{map}"))
   compare(track, lap_of(reference), lap_of(other)).costs
 }
 
@@ -166,7 +165,7 @@ test "each mark is where the ticket says, wherever the wheels spin or lock" (see
   reference = square_lap(edit rng, drifts: false, lines)
   other = square_lap(edit rng, drifts: true, lines)
 
-  var map = "name,brake_m,turn_in_m,exit_m,line_m\nfinish,,,,200\n"
+  var map = map_csv("finish,,,,200\n")
   var previous = (0, Int(other.rows[0].time))
   var expected = List<List<Int>>()
   for line in lines {

@@ -1,6 +1,7 @@
 // Drives a simulated car round a known track, so that tests know where time was really lost.
 import math { pi }
 import random
+import ./headers { lap_csv }
 import ./lap { Lap, Row }
 import ./lap_file
 
@@ -142,7 +143,7 @@ pub fn Drive.rows(self) -> List<Row> {
 pub fn Drive.lap(self) -> Lap { lap_file.parse(as_csv(@rows())) }
 
 fn as_csv(rows: [Row]) -> Text {
-  var csv = "time_ms,distance_m,steering_deg,lateral_g,timing_line\n"
+  var csv = lap_csv("")
   for row in rows {
     cells = [row.distance, row.steering, row.sideways].map(cell => cell.map(x => "{x}") else "")
     csv.add("{row.time},{cells.join(",")},{row.line else ""}\n")

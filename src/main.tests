@@ -1,14 +1,10 @@
 // These tests run the real main on a simulated machine.
 import random
 import server/scenarios { CommandResult, run_command, start_command, write_file }
+import ./command { refused, run_on, run_on_sketches, with_tool }
+import ./headers { lap_csv, map_csv }
 import ./models
-import ./sketch { rows_of }
-
-fn with_tool(scene: fn()) { scenarios.run(main, autostart: false, scene) }
-
-fn write_lap(name: Str, rows: Str) {
-  write_file(name, "time_ms,distance_m,steering_deg,lateral_g,timing_line\n{rows}")
-}
+import ./sketch { sketched }
 
 // Both laps take the same left turn. The second's wheels spin for 10 m before it, and the car
 // takes 300 ms longer through it. Then the steering's sensor drops out. The readings waver a
@@ -39,9 +35,7 @@ const spinning = """
 
 test "the report shows each section's gain by both methods" with scenarios {
   with_tool(() => {
-    write_lap("steady", steady)
-    write_lap("spinning", spinning)
-    expect run_command("steady spinning") == CommandResult {
+    expect run_on(lap_csv(steady), lap_csv(spinning)) == CommandResult {
       stdout: """
         Lap 0:08.300 against reference 0:08.000: 300 ms slower
 
@@ -63,45 +57,32 @@ test "the report shows each section's gain by both methods" with scenarios {
 
 test "a faster lap, a tie, and laps without readings" with scenarios {
   with_tool(() => {
-    write_lap("a", "0,0,,,\n61005,5,,,")
-    write_lap("b", "0,0,,,\n60000,5,,,")
-    faster = run_command("a b").stdout
+    reference = lap_csv("0,0,,,\n61005,5,,,")
+    faster = run_on(reference, lap_csv("0,0,,,\n60000,5,,,")).stdout
     expect faster.starts_with("Lap 1:00.000 against reference 1:01.005: 1005 ms faster\n")
     expect faster.contains("+1005  uncertain\n")
     expect faster.ends_with("Mismatch left: unknown, as too many readings are missing\n")
-    expect run_command("a a").stdout.starts_with("Lap 1:01.005 against reference 1:01.005: a tie\n")
+    expect run_on(reference, reference).stdout
+      .starts_with("Lap 1:01.005 against reference 1:01.005: a tie\n")
   })
 }
 
 test "a corner in which the distance sticks is still listed, and is marked" with scenarios {
   with_tool(() => {
-    write_lap("steady", steady)
-    write_lap(
-      "stuck",
-      steady.replace(",60,", ",40,").replace(",80,", ",40,").replace(",100,", ",40,"),
-    )
-    corners = run_command("stuck steady").stdout.lines().filter(line => line.starts_with("T1"))
+    stuck = steady.replace(",60,", ",40,").replace(",80,", ",40,").replace(",100,", ",40,")
+    stdout = run_on(lap_csv(stuck), lap_csv(steady)).stdout
+    corners = stdout.lines().filter(line => line.starts_with("T1"))
     expect corners.size == 1 and corners[0].ends_with("uncertain")
   })
 }
 
 test "timing lines that can't coincide are refused" with scenarios {
   with_tool(() => {
-    write_lap("a", "0,0,0,0,\n1,1,0,0,S1\n2,2,0,0,S2\n3,3,0,0,")
-    write_lap("b", "0,0,0,0,\n1,1,0,0,S2\n2,2,0,0,S1\n3,3,0,0,")
-    stderr = "lapalign: timing line S2 comes in a different order in the two laps\n"
-    expect run_command("a b") == CommandResult { exit_code: 1, stderr }
+    reference = lap_csv("0,0,0,0,\n1,1,0,0,S1\n2,2,0,0,S2\n3,3,0,0,")
+    other = lap_csv("0,0,0,0,\n1,1,0,0,S2\n2,2,0,0,S1\n3,3,0,0,")
+    expect run_on(reference, other)
+      == refused("timing line S2 comes in a different order in the two laps")
   })
-}
-
-fn run_on(reference: Str, other: Str) -> CommandResult {
-  write_lap("a", reference)
-  write_lap("b", other)
-  run_command("a b")
-}
-
-fn refusal(reason: Str) -> CommandResult {
-  CommandResult { exit_code: 1, stderr: "lapalign: {reason}\n" }
 }
 
 const into_second_turn = """
@@ -124,15 +105,15 @@ const two_turns = """
 
 test "a log that stops early is refused" with scenarios {
   with_tool(() => {
-    expect run_on(rows_of(two_turns), rows_of("{into_second_turn}\n7 to 17800,445,-60,-1.2,"))
-      == refusal("from S1 to finish the reference is 300 m long, but the lap is 145 m")
+    expect run_on_sketches(two_turns, "{into_second_turn}\n7 to 17800,445,-60,-1.2,")
+      == refused("from S1 to finish the reference is 300 m long, but the lap is 145 m")
   })
 }
 
 test "laps whose lengths differ by just the limit are compared" with scenarios {
   with_tool(() => {
-    reference = rows_of("0,0,0,0,\n40 to 16000,400,0,0,")
-    expect run_on(reference, rows_of("0,0,0,0,\n33 to 16500,330,0,0,")) == CommandResult {
+    reference = sketched("0,0,0,0,\n40 to 16000,400,0,0,")
+    expect run_on(reference, sketched("0,0,0,0,\n33 to 16500,330,0,0,")) == CommandResult {
       stdout: """
         Lap 0:16.500 against reference 0:16.000: 500 ms slower
 
@@ -159,8 +140,8 @@ test "laps of the same length are refused at the first stretch that differs" wit
       39 to 28800,719,0,0,
       1 to 29160,729,0,0,
       """
-    expect run_on(rows_of(reference), rows_of(other))
-      == refusal("from start to S1 the reference is 400 m long, but the lap is 329 m")
+    expect run_on_sketches(reference, other)
+      == refused("from start to S1 the reference is 400 m long, but the lap is 329 m")
   })
 }
 
@@ -188,18 +169,18 @@ const opposite = "the two files count steering_deg or lateral_g in opposite dire
 
 test "laps whose steering is counted in opposite directions are refused" with scenarios {
   with_tool(() => {
-    expect run_on(rows_of(two_turns), rows_of(steered_the_other_way)) == refusal(opposite)
+    expect run_on_sketches(two_turns, steered_the_other_way) == refused(opposite)
   })
 }
 
 test "timing lines are checked first, then lengths, and then directions" with scenarios {
   with_tool(() => {
-    reference = "0,0,90,1,\n1000,10,90,1,S1\n2000,20,90,1,"
-    expect run_on(reference, "0,0,-90,1,\n2000,200,-90,1,S1")
-      == refusal("timing line S1 is at an end of one lap, but partway round the other")
-    expect run_on(reference, "0,0,-90,1,A\n2000,200,-90,1,B")
-      == refusal("from start to finish the reference is 20 m long, but the lap is 200 m")
-    expect run_on(reference, "0,0,-90,1,\n2000,20,-90,1,") == refusal(opposite)
+    reference = lap_csv("0,0,90,1,\n1000,10,90,1,S1\n2000,20,90,1,")
+    expect run_on(reference, lap_csv("0,0,-90,1,\n2000,200,-90,1,S1"))
+      == refused("timing line S1 is at an end of one lap, but partway round the other")
+    expect run_on(reference, lap_csv("0,0,-90,1,A\n2000,200,-90,1,B"))
+      == refused("from start to finish the reference is 20 m long, but the lap is 200 m")
+    expect run_on(reference, lap_csv("0,0,-90,1,\n2000,20,-90,1,")) == refused(opposite)
   })
 }
 
@@ -213,19 +194,19 @@ const one_turn = """
   """
 
 // Repeats each distance on the next four rows.
-fn updated_every_fifth(rows: Str) -> Text {
-  cells = rows.lines().map(row => row.split(',').list())
+fn updated_every_fifth(csv: Str) -> Text {
+  cells = csv.lines()[1..].map(row => row.split(',').list())
   var held = ""
   for at, row in cells {
     held.add("{row[0]},{cells[at - at % 5][1]},{row[2..].join(",")}\n")
   }
 
-  held
+  lap_csv(held)
 }
 
 test "a distance that's updated every 100 ms moves no time" with scenarios {
   with_tool(() => {
-    expect run_on(rows_of(one_turn), updated_every_fifth(rows_of(one_turn))) == CommandResult {
+    expect run_on(sketched(one_turn), updated_every_fifth(sketched(one_turn))) == CommandResult {
       stdout: """
         Lap 0:04.000 against reference 0:04.000: a tie
 
@@ -274,7 +255,7 @@ test "a distance that sticks twice is marked twice, and moves no time" with scen
       5 to 14000,230,0,0,
       35 to 17500,300,0,0,
       """
-    expect run_on(rows_of(reference), rows_of(other)) == CommandResult {
+    expect run_on_sketches(reference, other) == CommandResult {
       stdout: """
         Lap 0:17.500 against reference 0:17.500: a tie
 
@@ -335,7 +316,7 @@ test "45 m of drift that comes back moves no time" with scenarios {
       5 to 20200,400,0,0,
       25 to 22700,450,0,0,
       """
-    expect run_on(rows_of(reference), rows_of(other)) == CommandResult {
+    expect run_on_sketches(reference, other) == CommandResult {
       stdout: """
         Lap 0:22.700 against reference 0:22.500: 200 ms slower
 
@@ -388,7 +369,7 @@ test "a corner's ends aren't moved by the off-center force that fills its gap" w
       5 to 13000,260,0,0.2,
       30 to 16000,320,0,0.2,
       """
-    expect run_on(rows_of(reference), rows_of(other)) == CommandResult {
+    expect run_on_sketches(reference, other) == CommandResult {
       stdout: """
         Lap 0:16.000 against reference 0:16.000: a tie
 
@@ -411,15 +392,15 @@ test "a corner's ends aren't moved by the off-center force that fills its gap" w
 
 test "a timing line's name can't forge a line of the report" with scenarios {
   with_tool(() => {
-    write_lap("a", "0,0,0,0,\n1,1,0,0,\"S1\u{1b}[2J\nTotal\"\n2,2,0,0,")
-    stdout = run_command("a a").stdout
+    forged = lap_csv("0,0,0,0,\n1,1,0,0,\"S1\u{1b}[2J\nTotal\"\n2,2,0,0,")
+    stdout = run_on(forged, forged).stdout
     expect stdout.lines().count(line => line.starts_with("Total")) == 1 and not stdout.has(0x1b)
   })
 }
 
 test "a timing line's name can't forge a line of a refusal" with scenarios {
   with_tool(() => {
-    start = "0,0,0,0,\n1000,1,0,0,\"S1\u{1b}[2J\nTotal\""
+    start = lap_csv("0,0,0,0,\n1000,1,0,0,\"S1\u{1b}[2J\nTotal\"")
     stderr = run_on("{start}\n2000,2,0,0,", "{start}\n2000,99,0,0,").stderr
     expect stderr.starts_with("lapalign: from S1") and stderr.count("\n") == 1
     expect not stderr.has(0x1b)
@@ -428,20 +409,18 @@ test "a timing line's name can't forge a line of a refusal" with scenarios {
 
 test "a file that's missing or isn't a lap is named" with scenarios {
   with_tool(() => {
-    write_lap("a", "0,0,0,0,\n1000,50,0,0,")
-    write_lap("short", "0,0,0,0,")
-    expect run_command("a short")
-      == CommandResult { exit_code: 1, stderr: "lapalign: short: a lap needs at least two rows\n" }
-    expect run_command("x a")
+    expect run_on(lap_csv("0,0,0,0,\n1000,50,0,0,"), lap_csv("0,0,0,0,"))
+      == refused("lap.csv: a lap needs at least two rows")
+    expect run_command("x reference.csv")
       == CommandResult { exit_code: 2, stderr: "lapalign: x: no such file or folder\n" }
-    expect run_command("a").exit_code == 2
+    expect run_command("reference.csv").exit_code == 2
   })
 }
 
 test "a report that can't be written ends with 3" with scenarios {
   with_tool(() => {
-    write_lap("a", "0,0,0,0,\n1000,5,0,0,")
-    process = start_command("a a")
+    write_file("lap.csv", lap_csv("0,0,0,0,\n1000,5,0,0,"))
+    process = start_command("lap.csv lap.csv")
     process.close_output()
     expect process.wait_for_exit(1m) == 3
   })
@@ -452,7 +431,7 @@ test "a report that can't be written ends with 3" with scenarios {
 
 // A made-up lap. Its times count from its start, though the file's don't.
 data Logged {
-  csv: Text = "",
+  csv: Text,
   duration: Int = 0,
   gaps: List<(Int, Int)> = [],
   crossings: Map<Text, Int> = Map(),
@@ -464,7 +443,7 @@ data Logged {
 // the logger's rate. `damage` in 100 of the cells are empty, and as many of the later steps are
 // long. `damage` times in 20, a sensor holds its reading until the next change of direction.
 fn random_lap(edit rng: random.Rng, damage: Int) -> Logged {
-  var times: List<Int> = [0], logged = Logged {}
+  var times: List<Int> = [0], logged = Logged { csv: lap_csv("") }
   for row in 1..20 + rng.below(20) {
     is_dropped = row > 12 and rng.below(100) < damage
     step = if is_dropped {
@@ -542,7 +521,7 @@ fn anchor_names(reference: Logged, other: Logged) -> List<Text> {
 }
 
 fn uneven(from: Str, to: Str, ours: F64, theirs: F64) -> CommandResult {
-  refusal(
+  refused(
     "from {from} to {to} the reference is {ours.round()} m long, but the lap is {theirs.round()} m"
   )
 }
@@ -648,8 +627,8 @@ test "the printed gains add up, and just the sections with gaps are marked" (
   other = random_lap(edit rng, damage)
   with_tool(() => {
     ran = run_on(reference.csv, other.csv)
-    if first_uneven_stretch(reference, other) is some(refused) {
-      expect ran == refused
+    if first_uneven_stretch(reference, other) is some(refusal) {
+      expect ran == refusal
     } else {
       expect ran.exit_code == 0 and ran.stderr == ""
       check_report(ran.stdout, reference, other)
@@ -698,7 +677,7 @@ fn random_map(edit rng: random.Rng, reference: Logged) -> Mapped {
   }
 
   rng.shuffle(edit rows)
-  mapped.csv = "name,brake_m,turn_in_m,exit_m,line_m\n{rows.join("\n")}"
+  mapped.csv = map_csv(rows.join("\n"))
   mapped
 }
 
@@ -818,12 +797,11 @@ test "with a map, the printed rows are where it says, add up, and are 0 for the 
   mapped = random_map(edit rng, reference)
   with_tool(() => {
     plain = run_on(reference.csv, other.csv)
-    write_file("map", mapped.csv)
-    itself = run_command("--map map a a")
+    itself = run_on(reference.csv, reference.csv, mapped.csv)
     expect itself.exit_code == 0
     expect read_table(itself.stdout).all(row => row.last_items(5) == [0, 0, 0, 0, 0])
 
-    ran = run_command("--map map a b")
+    ran = run_on(reference.csv, other.csv, mapped.csv)
     if plain.exit_code != 0 {
       expect ran == plain
     } else {
@@ -887,15 +865,12 @@ test "--at-least keeps just the large or uncertain rows, as they were, and they 
   reference = random_lap(edit rng, damage)
   other = random_lap(edit rng, damage)
   mapped = random_map(edit rng, reference)
-  operands = if has_map { "--map map a b" } else { "a b" }
+  map: Str? = if has_map { mapped.csv } else { none }
   with_tool(() => {
-    write_lap("a", reference.csv)
-    write_lap("b", other.csv)
-    write_file("map", mapped.csv)
-    full = run_command(operands)
-    expect run_command("--at-least 0 {operands}") == full
+    full = run_on(reference.csv, other.csv, map)
+    expect run_on(reference.csv, other.csv, map, "--at-least 0") == full
     if full.exit_code != 0 {
-      expect run_command("--at-least 50 {operands}") == full
+      expect run_on(reference.csv, other.csv, map, "--at-least 50") == full
       return
     }
 
@@ -903,7 +878,7 @@ test "--at-least keeps just the large or uncertain rows, as they were, and they 
     rows = read_table(full.stdout)
     gain = rows[rng.below(rows.size)].last_items(2)[0].abs()
     for ms in [gain, gain + 1] {
-      ran = run_command("--at-least {ms} {operands}")
+      ran = run_on(reference.csv, other.csv, map, "--at-least {ms}")
       expect ran.exit_code == 0 and ran.stderr == ""
       check_shortened(ran.stdout, full.stdout, ms)
     }
@@ -922,7 +897,7 @@ fn straight_lap(edit rng: random.Rng, stretches: [Int], own_line: Str) -> Text {
     rows.add("{1000 * (k + 1)},{F64(at) / 100.0},0,0,{line}\n")
   }
 
-  rows
+  lap_csv(rows)
 }
 
 test "laps are refused just when a stretch differs by over 50 m plus 5%" (seed: u64)
@@ -948,8 +923,8 @@ test "laps are refused just when a stretch differs by over 50 m plus 5%" (seed: 
   other = straight_lap(edit rng, theirs, "B")
   with_tool(() => {
     ran = run_on(reference, other)
-    if refusals.first() is some(refused) {
-      expect ran == refused
+    if refusals.first() is some(refusal) {
+      expect ran == refusal
     } else {
       expect ran.exit_code == 0
     }
@@ -974,7 +949,7 @@ fn lined_lap(edit rng: random.Rng) -> (Text, Text?) {
     if 0 < row < 4 and end_names.has(name) and partway is none { partway = name }
   }
 
-  (rows, partway)
+  (lap_csv(rows), partway)
 }
 
 test "a log that crosses its start or finish partway round is refused for that first" (
@@ -985,15 +960,13 @@ test "a log that crosses its start or finish partway round is refused for that f
   var rng = random.new(seed)
   (reference, ours) = lined_lap(edit rng)
   (other, theirs) = lined_lap(edit rng)
+  map = map_csv("T1,0,5,10,\nfinish,,,,20")
   with_tool(() => {
-    write_lap("a", reference)
-    write_lap("b", other)
-    write_file("map", "name,brake_m,turn_in_m,exit_m,line_m\nT1,0,5,10,\nfinish,,,,20")
-    ran = run_command(if has_map { "--map map a b" } else { "a b" })
+    ran = run_on(reference, other, if has_map { map } else { none })
     if ours is some(line) {
-      expect ran == refusal("the reference crosses {line} partway round")
+      expect ran == refused("the reference crosses {line} partway round")
     } else if theirs is some(line) {
-      expect ran == refusal("the lap crosses {line} partway round")
+      expect ran == refused("the lap crosses {line} partway round")
     } else {
       expect not ran.stderr.contains(" crosses ")
     }
@@ -1024,7 +997,7 @@ fn winding_lap(edit rng: random.Rng, steering_sign: F64, force_sign: F64) -> Tex
     rows.add("{100 * row},{row},{cells},\n")
   }
 
-  rows
+  lap_csv(rows)
 }
 
 test "laps are refused just when one file's steering or force is counted the other way" (
@@ -1041,7 +1014,7 @@ test "laps are refused just when one file's steering or force is counted the oth
     if signs[0] * signs[1] == signs[2] * signs[3] {
       expect ran.exit_code == 0
     } else {
-      expect ran == refusal(opposite)
+      expect ran == refused(opposite)
     }
   })
 }

@@ -1,9 +1,7 @@
 // These tests run the real main with --at-least, on a simulated machine.
-import server/scenarios { CommandResult, run_command, write_file }
-import ./main
-import ./sketch { rows_of }
-
-fn with_tool(scene: fn()) { scenarios.run(main.main, autostart: false, scene) }
+import server/scenarios { CommandResult, run_command }
+import ./command { run_on_sketches, with_tool }
+import ./headers { map_header }
 
 const three_turns = """
   0,0,0,0,
@@ -24,22 +22,13 @@ const three_turns = """
   """
 
 const map = """
-  name,brake_m,turn_in_m,exit_m,line_m
+  {map_header}
   Old Station Hairpin,30,64,116,
   Quarry,156,184,236,
   Chapel,270,304,356,
   S1,,,,150
   finish,,,,420
   """
-
-// Compares a sketch with three_turns.
-fn run_on(options: Str, other: Str) -> CommandResult {
-  header = "time_ms,distance_m,steering_deg,lateral_g,timing_line\n"
-  write_file("map.csv", map)
-  write_file("reference.csv", header + rows_of(three_turns))
-  write_file("lap.csv", header + rows_of(other))
-  run_command("{options} reference.csv lap.csv")
-}
 
 test "a corner keeps its number, and the columns fit the rows that stay" with scenarios {
   with_tool(() => {
@@ -62,7 +51,7 @@ test "a corner keeps its number, and the columns fit the rows that stay" with sc
       5 to 18300,360,0,0,
       30 to 21300,420,0,0,
       """
-    expect run_on("--at-least 50", other) == CommandResult {
+    expect run_on_sketches(three_turns, other, options: "--at-least 50") == CommandResult {
       stdout: """
         Lap 0:21.300 against reference 0:21.000: 300 ms slower
 
@@ -78,7 +67,8 @@ test "a corner keeps its number, and the columns fit the rows that stay" with sc
     }
 
     // No whole number is too large.
-    expect run_on("--at-least 99999999999999999999", other) == run_on("--at-least 301", other)
+    expect run_on_sketches(three_turns, other, options: "--at-least 99999999999999999999")
+      == run_on_sketches(three_turns, other, options: "--at-least 301")
   })
 }
 
@@ -113,7 +103,7 @@ test "a gain or a loss of exactly MS stays" with scenarios {
       5 to 18150,360,0,0,
       30 to 21150,420,0,0,
       """
-    expect run_on("--at-least 100", other) == CommandResult {
+    expect run_on_sketches(three_turns, other, options: "--at-least 100") == CommandResult {
       stdout: """
         Lap 0:21.150 against reference 0:21.000: 150 ms slower
 
@@ -159,7 +149,7 @@ test "with a map, start and a corner's small loss are left out" with scenarios {
       5 to 18060,360,0,0,
       30 to 21060,420,0,0,
       """
-    expect run_on("--at-least 50 --map map.csv", other) == CommandResult {
+    expect run_on_sketches(three_turns, other, map, "--at-least 50") == CommandResult {
       stdout: """
         Lap 0:21.060 against reference 0:21.000: 60 ms slower
 
@@ -203,7 +193,7 @@ test "the headings and the totals are printed though no row stays" with scenario
       5 to 18000,360,0,0,
       30 to 21000,420,0,0,
       """
-    expect run_on("--at-least 41 --map map.csv", other) == CommandResult {
+    expect run_on_sketches(three_turns, other, map, "--at-least 41") == CommandResult {
       stdout: """
         Lap 0:21.000 against reference 0:21.000: a tie
 
@@ -220,7 +210,7 @@ test "the headings and the totals are printed though no row stays" with scenario
         """,
     }
 
-    expect run_on("--at-least 40 --map map.csv", other).stdout
+    expect run_on_sketches(three_turns, other, map, "--at-least 40").stdout
       .contains("Most lost: Old Station Hairpin 40 ms\n")
   })
 }
@@ -248,7 +238,7 @@ test "--at-least 0 leaves nothing out" with scenarios {
       5 to 17860,360,0,0,
       30 to 20860,420,0,0,
       """
-    expect run_on("--at-least 0 --map map.csv", other) == CommandResult {
+    expect run_on_sketches(three_turns, other, map, "--at-least 0") == CommandResult {
       stdout: """
         Lap 0:20.860 against reference 0:21.000: 140 ms faster
 
@@ -297,7 +287,7 @@ const small_losses = """
 
 test "an uncertain row stays, and rows that don't cancel are summed" with scenarios {
   with_tool(() => {
-    expect run_on("--at-least 50", small_losses) == CommandResult {
+    expect run_on_sketches(three_turns, small_losses, options: "--at-least 50") == CommandResult {
       stdout: """
         Lap 0:21.045 against reference 0:21.000: 45 ms slower
 
@@ -320,7 +310,7 @@ test "an uncertain row stays, and rows that don't cancel are summed" with scenar
 test "a large entry or turn keeps no row, and a small uncertain loss isn't among the most lost"
     with scenarios {
   with_tool(() => {
-    expect run_on("--at-least 50 --map map.csv", small_losses) == CommandResult {
+    expect run_on_sketches(three_turns, small_losses, map, "--at-least 50") == CommandResult {
       stdout: """
         Lap 0:21.045 against reference 0:21.000: 45 ms slower
 
@@ -345,7 +335,8 @@ test "MS has to be a whole number, 0 or more" with scenarios {
   with_tool(() => {
     stderr = "lapalign: --at-least has to be a whole number, 0 or more (see --help)\n"
     for ms in [" 0.5", " -1", " 1e3", " 50ms", " NaN", "="] {
-      expect run_on("--at-least{ms}", three_turns) == CommandResult { exit_code: 2, stderr }
+      expect run_on_sketches(three_turns, three_turns, options: "--at-least{ms}")
+        == CommandResult { exit_code: 2, stderr }
     }
 
     expect run_command("--help").stdout.contains("--at-least MS  leave out the rows")

@@ -1,19 +1,10 @@
 // These tests run the real main on the example laps and map, altered.
-import server/scenarios { CommandResult, run_command, write_file }
-import ./main
+import server/scenarios { CommandResult }
+import ./command { refused, run_on, with_tool }
 
 const clean: Str = embed "../examples/reference.csv"
 const wheelspin: Str = embed "../examples/wheelspin.csv"
 const map: Str = embed "../examples/map.csv"
-
-fn with_tool(scene: fn()) { scenarios.run(main.main, autostart: false, scene) }
-
-fn run_on(options: Str, reference: Str, other: Str, track: Str = map) -> CommandResult {
-  write_file("map.csv", track)
-  write_file("reference.csv", reference)
-  write_file("lap.csv", other)
-  run_command("{options} reference.csv lap.csv")
-}
 
 type Column = time | distance | steering | force | line
 
@@ -38,7 +29,7 @@ test "steering and force that freeze across a turn-in are marked, and move no ti
   frozen =
     filled(filled(clean, :steering, 16_500, 18_600, ["0.0"]), :force, 16_500, 18_600, ["-0.007"])
   with_tool(() => {
-    expect run_on("", clean, frozen) == CommandResult {
+    expect run_on(clean, frozen) == CommandResult {
       stdout: """
         Lap 0:47.106 against reference 0:47.106: a tie
 
@@ -66,7 +57,7 @@ test "steering and force that freeze across a turn-in are marked, and move no ti
 test "a reference whose steering reads 0 throughout is lined up by its force" with scenarios {
   set_time_limit(120s)
   with_tool(() => {
-    expect run_on("", filled(clean, :steering, 0, 47_106, ["0"]), wheelspin) == CommandResult {
+    expect run_on(filled(clean, :steering, 0, 47_106, ["0"]), wheelspin) == CommandResult {
       stdout: """
         Lap 0:47.578 against reference 0:47.106: 472 ms slower
 
@@ -109,7 +100,7 @@ test "a reading is only frozen after over 500 ms, and with a change of 0.5 g" wi
     "0.01", "-0.02", "0.02", "-0.249", "0.25", "0", "0.03", "-0.01",
   ])
   with_tool(() => {
-    expect run_on("", held, held) == CommandResult {
+    expect run_on(held, held) == CommandResult {
       stdout: """
         Lap 0:47.106 against reference 0:47.106: a tie
 
@@ -141,8 +132,8 @@ test "a lap that runs on past the finish is refused" with scenarios {
   }
 
   with_tool(() => {
-    expect run_on(each("", "--map map.csv"), clean, running_on)
-      == CommandResult { exit_code: 1, stderr: "lapalign: the lap crosses Finish partway round\n" }
+    expect run_on(clean, running_on, each(none, map))
+      == refused("the lap crosses Finish partway round")
   })
 }
 
@@ -151,10 +142,9 @@ test "a reference that begins before the start is refused" with scenarios {
   lines = clean.lines()
   early = filled(lines[..230].join("\n"), :line, 1600, 1600, ["start"])
   from_the_line = "{lines[0]}\n{lines[17..230].join("\n")}"
-  stderr = "lapalign: the reference crosses start partway round\n"
   with_tool(() => {
-    expect run_on(each("", "--map map.csv"), early, from_the_line)
-      == CommandResult { exit_code: 1, stderr }
+    expect run_on(early, from_the_line, each(none, map))
+      == refused("the reference crosses start partway round")
   })
 }
 
@@ -180,7 +170,7 @@ test "a distance that sticks on a straight is marked and moves no time, but a st
   set_time_limit(120s)
   stuck = filled(clean, :distance, 11_700, 13_000, ["504.75"])
   with_tool(() => {
-    expect run_on("--map map.csv", clean, with_a_stop(stuck)) == CommandResult {
+    expect run_on(clean, with_a_stop(stuck), map) == CommandResult {
       stdout: """
         Lap 0:48.106 against reference 0:47.106: 1000 ms slower
 
@@ -208,7 +198,7 @@ test "a gap in a corner's entry marks the row before it too" with scenarios {
   set_time_limit(120s)
   blank = filled(clean, :distance, 13_300, 19_300, [""])
   with_tool(() => {
-    expect run_on("--at-least 50 --map map.csv", blank, clean) == CommandResult {
+    expect run_on(blank, clean, map, "--at-least 50") == CommandResult {
       stdout: """
         Lap 0:47.106 against reference 0:47.106: a tie
 
@@ -234,7 +224,7 @@ test "a gap in a corner's entry doesn't mark the row before it from beyond an an
   set_time_limit(120s)
   blank = filled(clean, :distance, 26_200, 26_600, [""])
   with_tool(() => {
-    expect run_on("--map map.csv", clean, blank, map.replace("1030", "950")) == CommandResult {
+    expect run_on(clean, blank, map.replace("1030", "950")) == CommandResult {
       stdout: """
         Lap 0:47.106 against reference 0:47.106: a tie
 
@@ -263,7 +253,7 @@ test "wheel spin moves no time across an exit and a braking point out on the str
   set_time_limit(120s)
   joined = map.replace("255,370", "255,420").replace("Quarry,530", "Quarry,420")
   with_tool(() => {
-    expect run_on("--map map.csv", clean, wheelspin, joined) == CommandResult {
+    expect run_on(clean, wheelspin, joined) == CommandResult {
       stdout: """
         Lap 0:47.578 against reference 0:47.106: 472 ms slower
 
@@ -291,7 +281,7 @@ test "wheel spin moves no time between Turn and Exit, with an exit out on the st
     with scenarios {
   set_time_limit(120s)
   with_tool(() => {
-    stdout = run_on("--map map.csv", clean, wheelspin, map.replace("255,370", "255,400")).stdout
+    stdout = run_on(clean, wheelspin, map.replace("255,370", "255,400")).stdout
     paddock =
       stdout.lines().first_where(line => line.starts_with("Paddock")) else panic("a row is missing")
     [_, _, _, _, entry, turn, exit, gain, old_gain] =

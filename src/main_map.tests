@@ -1,22 +1,7 @@
 // These tests run the real main with a map, on a simulated machine.
-import server/scenarios { CommandResult, run_command, write_file }
-import ./main
-import ./sketch { rows_of }
-
-fn with_tool(scene: fn()) { scenarios.run(main.main, autostart: false, scene) }
-
-// The laps are sketches.
-fn run_on(map: Str, reference: Str, other: Str) -> CommandResult {
-  header = "time_ms,distance_m,steering_deg,lateral_g,timing_line\n"
-  write_file("map.csv", map)
-  write_file("reference.csv", header + rows_of(reference))
-  write_file("lap.csv", header + rows_of(other))
-  run_command("--map map.csv reference.csv lap.csv")
-}
-
-fn refusal(reason: Str) -> CommandResult {
-  CommandResult { exit_code: 1, stderr: "lapalign: {reason}\n" }
-}
+import server/scenarios { CommandResult, run_command }
+import ./command { refused, run_on_sketches, with_tool }
+import ./headers { map_header }
 
 const two_turns = """
   0,0,0,0,
@@ -63,7 +48,7 @@ test "each corner has its entry, its turn and its exit, up to the next braking p
       20 to 15590,380,0,0,
       10 to 16390,400,0,0,
       """
-    expect run_on(map, two_turns, other) == CommandResult {
+    expect run_on_sketches(two_turns, other, map) == CommandResult {
       stdout: """
         Lap 0:16.390 against reference 0:16.000: 390 ms slower
 
@@ -89,7 +74,7 @@ test "braking early lands on its corner, though the wheels spun on the straight 
     with scenarios {
   with_tool(() => {
     map = """
-      name,brake_m,turn_in_m,exit_m,line_m
+      {map_header}
       Hairpin,40,90,130,
       Mill Bend,240,290,330,
       finish,,,,400
@@ -109,7 +94,7 @@ test "braking early lands on its corner, though the wheels spun on the straight 
       5 to 13720,350,0,0,
       30 to 16120,410,0,0,
       """
-    expect run_on(map, two_turns.replace("S1", ""), other) == CommandResult {
+    expect run_on_sketches(two_turns.replace("S1", ""), other, map) == CommandResult {
       stdout: """
         Lap 0:16.120 against reference 0:16.000: 120 ms slower
 
@@ -134,7 +119,7 @@ test "braking early lands on its corner, though the wheels spun on the straight 
 test "the map is scaled between the lines that the reference crossed" with scenarios {
   with_tool(() => {
     map = """
-      name,brake_m,turn_in_m,exit_m,line_m
+      {map_header}
       Hairpin,0,108,156,
       Mill Bend,272,312,344,
       S1,,,,240
@@ -156,7 +141,7 @@ test "the map is scaled between the lines that the reference crossed" with scena
       5 to 13460,340,0,0,
       30 to 15860,400,0,0,
       """
-    expect run_on(map, two_turns, other) == CommandResult {
+    expect run_on_sketches(two_turns, other, map) == CommandResult {
       stdout: """
         Lap 0:15.860 against reference 0:16.000: 140 ms faster
 
@@ -181,7 +166,7 @@ test "the map is scaled between the lines that the reference crossed" with scena
 test "the three corners that lost most are listed, with ties in track order" with scenarios {
   with_tool(() => {
     map = """
-      name,brake_m,turn_in_m,exit_m,line_m
+      {map_header}
       T1,20,50,70,
       T2,100,130,150,
       T3,180,210,230,
@@ -239,7 +224,7 @@ test "the three corners that lost most are listed, with ties in track order" wit
       5 to 13500,320,0,0,
       20 to 15100,360,0,0,
       """
-    expect run_on(map, reference, other) == CommandResult {
+    expect run_on_sketches(reference, other, map) == CommandResult {
       stdout: """
         Lap 0:15.100 against reference 0:14.400: 700 ms slower
 
@@ -267,7 +252,7 @@ test "the three corners that lost most are listed, with ties in track order" wit
 test "a lock-up under braking moves time to the corner before" with scenarios {
   with_tool(() => {
     map = """
-      name,brake_m,turn_in_m,exit_m,line_m
+      {map_header}
       T1,40,90,130,
       T2,140,190,230,
       T3,280,330,370,
@@ -312,7 +297,7 @@ test "a lock-up under braking moves time to the corner before" with scenarios {
       5 to 15200,370,0,0,
       10 to 16000,390,0,0,
       """
-    expect run_on(map, reference, other) == CommandResult {
+    expect run_on_sketches(reference, other, map) == CommandResult {
       stdout: """
         Lap 0:16.000 against reference 0:16.000: a tie
 
@@ -346,14 +331,14 @@ const one_turn = """
   20 to 8000,200,0,0,
   """
 
-const hairpin = "name,brake_m,turn_in_m,exit_m,line_m\nHairpin,50,90,130,\n"
+const hairpin = "{map_header}\nHairpin,50,90,130,\n"
 
 test "a map that doesn't fit the reference is refused" with scenarios {
   with_tool(() => {
-    expect run_on("{hairpin}S1,,,,40\nfinish,,,,300\n", one_turn, one_turn)
-      == refusal("from S1 to finish the map is 260 m long, but the reference is 160 m")
-    expect run_on("{hairpin}S2,,,,90\nS1,,,,100\nfinish,,,,200\n", one_turn, one_turn)
-      == refusal("timing line S1 comes in a different order in the map and the reference")
+    expect run_on_sketches(one_turn, one_turn, "{hairpin}S1,,,,40\nfinish,,,,300\n")
+      == refused("from S1 to finish the map is 260 m long, but the reference is 160 m")
+    expect run_on_sketches(one_turn, one_turn, "{hairpin}S2,,,,90\nS1,,,,100\nfinish,,,,200\n")
+      == refused("timing line S1 comes in a different order in the map and the reference")
   })
 }
 
@@ -378,7 +363,7 @@ const three_turns_to_the_flag = """
 test "a reference that runs on past the finish is refused, with a map or without" with scenarios {
   with_tool(() => {
     map = """
-      name,brake_m,turn_in_m,exit_m,line_m
+      {map_header}
       Old Station Hairpin,30,64,116,
       Quarry,156,184,236,
       Chapel,270,304,356,
@@ -406,32 +391,37 @@ test "a reference that runs on past the finish is refused, with a map or without
       20 to 20100,400,0,0,finish
       10 to 21100,420,0,0,
       """
-    refused = refusal("the reference crosses finish partway round")
-    expect run_on(map, reference, other) == refused
-    expect run_command("--at-least 1 reference.csv lap.csv") == refused
+    overrun = refused("the reference crosses finish partway round")
+    expect run_on_sketches(reference, other, map) == overrun
+    expect run_on_sketches(reference, other, options: "--at-least 1") == overrun
 
     // This comes before the laps' other refusals, but after a fault in any file.
-    expect run_on(map, reference, three_turns_to_the_flag) == refused
-    expect run_on(map, reference, other.replace(",1.2,", ",-1.2,").replace("-60,-1.2", "-60,1.2"))
-      == refused
-    expect run_on(hairpin, reference, other) == refusal("map.csv: a map needs a line named finish")
-    expect run_on(map, reference, "0,0,0,0,") == refusal("lap.csv: a lap needs at least two rows")
+    expect run_on_sketches(reference, three_turns_to_the_flag, map) == overrun
+    expect run_on_sketches(
+      reference,
+      other.replace(",1.2,", ",-1.2,").replace("-60,-1.2", "-60,1.2"),
+      map,
+    ) == overrun
+    expect run_on_sketches(reference, other, hairpin)
+      == refused("map.csv: a map needs a line named finish")
+    expect run_on_sketches(reference, "0,0,0,0,", map)
+      == refused("lap.csv: a lap needs at least two rows")
 
     // The other lap mayn't run on either, but each may name the line at its ends.
-    expect run_on(map, reference.replace("finish", ""), other)
-      == refusal("the lap crosses finish partway round")
-    expect run_on(
-      map,
+    expect run_on_sketches(reference.replace("finish", ""), other, map)
+      == refused("the lap crosses finish partway round")
+    expect run_on_sketches(
       "0,0,0,0,finish{three_turns_to_the_flag[8..]}",
       three_turns_to_the_flag,
+      map,
     ).exit_code == 0
   })
 }
 
 test "a map that's faulty or missing is named" with scenarios {
   with_tool(() => {
-    expect run_on("{hairpin}Kink,129,150,170,\nfinish,,,,200\n", one_turn, one_turn)
-      == refusal("map.csv: Hairpin's exit_m is after Kink's brake_m")
+    expect run_on_sketches(one_turn, one_turn, "{hairpin}Kink,129,150,170,\nfinish,,,,200\n")
+      == refused("map.csv: Hairpin's exit_m is after Kink's brake_m")
     expect run_command("reference.csv lap.csv --map x")
       == CommandResult { exit_code: 2, stderr: "lapalign: x: no such file or folder\n" }
   })
@@ -442,22 +432,23 @@ test "the laps are refused before the map's pins are, but after a fault in its f
   with_tool(() => {
     misfit = "{hairpin}S2,,,,90\nS1,,,,100\nfinish,,,,900\n"
     short = "0,0,0,0,\n10 to 800,20,0,0,"
-    expect run_on(hairpin, one_turn, short) == refusal("map.csv: a map needs a line named finish")
-    expect run_on(misfit, one_turn, short)
-      == refusal("from start to finish the reference is 200 m long, but the lap is 20 m")
-    expect run_on(misfit, one_turn, one_turn.replace(",60,", ",-60,"))
-      == refusal("the two files count steering_deg or lateral_g in opposite directions")
+    expect run_on_sketches(one_turn, short, hairpin)
+      == refused("map.csv: a map needs a line named finish")
+    expect run_on_sketches(one_turn, short, misfit)
+      == refused("from start to finish the reference is 200 m long, but the lap is 20 m")
+    expect run_on_sketches(one_turn, one_turn.replace(",60,", ",-60,"), misfit)
+      == refused("the two files count steering_deg or lateral_g in opposite directions")
   })
 }
 
 test "a corner's name can't forge a line of the report or of a refusal" with scenarios {
   with_tool(() => {
     map = "{hairpin}finish,,,,200\n\"Kink\u{1b}[2J\nTotal\",140,150,"
-    stdout = run_on("{map}170,", one_turn, one_turn.replace("8000,", "8100,")).stdout
+    stdout = run_on_sketches(one_turn, one_turn.replace("8000,", "8100,"), "{map}170,").stdout
     expect stdout.contains("Most lost: Kink") and not stdout.has(0x1b)
     expect stdout.lines().count(line => line.starts_with("Total")) == 1
 
-    stderr = run_on("{map}201,", one_turn, one_turn).stderr
+    stderr = run_on_sketches(one_turn, one_turn, "{map}201,").stderr
     expect stderr.count("\n") == 1 and not stderr.has(0x1b)
   })
 }

@@ -3,11 +3,12 @@
 import random
 import ./corners { Cost }
 import ./driving { Drive, Lock, Stall }
+import ./headers { map_csv, map_header }
 import ./track_map
 
 // Each turn-in is 5 m into its bend. The last braking point is before the timing line.
 const map = """
-  name,brake_m,turn_in_m,exit_m,line_m
+  {map_header}
   T1,20,105,190,
   T2,225,325,400,
   T3,440,525,640,
@@ -73,7 +74,7 @@ test "the corners' gains are right at any pace, with up to 15 m of wheel spin" {
 test "wheel spin moves no time across an exit, wherever it is out on the straight" {
   set_time_limit(120s)
   var rng = random.new(u64(each(0..12)))
-  var spread = "name,brake_m,turn_in_m,exit_m,line_m\nS1,,,,460\nfinish,,,,760\n", brake = 20.0
+  var spread = map_csv("S1,,,,460\nfinish,,,,760\n"), brake = 20.0
   for bend in tidy.bends() {
     exit = bend.to + 20.0 + 60.0 * rng.float()
     spread.add("T{bend.from},{brake},{bend.from + 5.0},{exit},\n")

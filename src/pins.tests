@@ -12,7 +12,8 @@ fn pinned(lines: Str, rows: Str) -> Pinned {
 
 fn Pinned.times(self, places: [F64]) -> List<Int> { places.map(at => Int(@mark(at).time)) }
 
-fn refusal(lines: Str, rows: Str) -> Text {
+// Returns why the map doesn't fit, or "accepted".
+fn verdict(lines: Str, rows: Str) -> Text {
   _ = pinned(lines, rows) catch Misfit(e) { return "{e}" }
   "accepted"
 }
@@ -53,19 +54,19 @@ test "marks go by the distances as they're placed and estimated" {
 }
 
 test "pins that come in a different order are refused, before their lengths are looked at" {
-  expect refusal("S2,10 S1,20 finish,900", "0,0, 1000,10,S1 2000,20,S2 3000,30,")
+  expect verdict("S2,10 S1,20 finish,900", "0,0, 1000,10,S1 2000,20,S2 3000,30,")
     == "timing line S1 comes in a different order in the map and the reference"
 }
 
 test "the length limit applies between neighboring pins, and the first stretch is named" {
   rows = "0,0, 9000,400,S1 18000,800,"
-  expect refusal("S1,330 finish,660", rows) == "accepted"
-  expect refusal("S1,329.99 finish,900", rows)
+  expect verdict("S1,330 finish,660", rows) == "accepted"
+  expect verdict("S1,329.99 finish,900", rows)
     == "from start to S1 the map is 330 m long, but the reference is 400 m"
-  expect refusal("S1,400.1 finish,800.1", "0,0, 9000,330.095,S1 18000,660.095,") == "accepted"
-  expect refusal("S1,400.1 finish,800.11", "0,0, 9000,330.095,S1 18000,660.095,")
+  expect verdict("S1,400.1 finish,800.1", "0,0, 9000,330.095,S1 18000,660.095,") == "accepted"
+  expect verdict("S1,400.1 finish,800.11", "0,0, 9000,330.095,S1 18000,660.095,")
     == "from S1 to finish the map is 400 m long, but the reference is 330 m"
-  expect refusal("finish,1e300", rows).starts_with("from start to finish the map is 1000")
+  expect verdict("finish,1e300", rows).starts_with("from start to finish the map is 1000")
 }
 
 test "rounding doesn't carry a mark past a pin whose estimated distance is huge" {

@@ -1,8 +1,12 @@
 // Lets a test write a lap of hundreds of rows in a few lines.
+import ./headers { lap_csv }
+
+// Returns the file of the lap that's sketched.
+pub fn sketched(sketch: Str) -> Text { lap_csv(rows_of(sketch)) }
 
 // A sketch is a lap's rows, without those that can be filled in. "20 to ROW" stands for 20 rows
 // that go evenly from the one before to ROW. A cell that's empty at either end is empty in between.
-pub fn rows_of(sketch: Str) -> Text {
+fn rows_of(sketch: Str) -> Text {
   lines = sketch.lines()
   var rows = "{lines[0]}\n", from = lines[0]
   for line in lines[1..] {
