@@ -4,6 +4,7 @@ import server/scenarios { CommandResult, run_command, start_command, write_file 
 import ./command { refused, run_on, run_on_sketches, with_tool }
 import ./headers { lap_csv, map_csv }
 import ./models
+import ./printed { Line, Report, column_sums, read_report }
 import ./sketch { sketched }
 
 // Both laps take the same left turn. The second's wheels spin for 10 m before it, and the car
@@ -70,9 +71,9 @@ test "a faster lap, a tie, and laps without readings" with scenarios {
 test "a corner in which the distance sticks is still listed, and is marked" with scenarios {
   with_tool(() => {
     stuck = steady.replace(",60,", ",40,").replace(",80,", ",40,").replace(",100,", ",40,")
-    stdout = run_on(lap_csv(stuck), lap_csv(steady)).stdout
-    corners = stdout.lines().filter(line => line.starts_with("T1"))
-    expect corners.size == 1 and corners[0].ends_with("uncertain")
+    rows = read_report(run_on(lap_csv(stuck), lap_csv(steady)).stdout).rows
+    corners = rows.filter(row => row.name.starts_with("T1"))
+    expect corners.size == 1 and corners[0].is_marked
   })
 }
 
@@ -560,19 +561,11 @@ fn stuck_stretches(times: [Int], distances: [Int?], forces: [Int?]) -> List<(Int
   found
 }
 
-data Printed { reference: Int, other: Int, gain: Int, old_gain: Int, is_marked: Bool }
-
-fn read_printed(line: Str) -> Printed {
-  numbers = line.words().filter_map(word => word.to_int())
-  [reference, other, gain, old_gain] = numbers.last_items(4) else panic("a row lacks a number")
-  Printed { reference, other, gain, old_gain, is_marked: line.ends_with("  uncertain") }
-}
-
 fn Logged.has_gap(self, entry: Int, duration: Int) -> Bool {
   @gaps.any(((from, to)) => from <= entry + duration and entry <= to)
 }
 
-fn check_report(stdout: Str, reference: Logged, other: Logged) {
+fn check_sections(report: Report, reference: Logged, other: Logged) {
   gain = reference.duration - other.duration
   verdict = if gain == 0 {
     "a tie"
@@ -580,26 +573,17 @@ fn check_report(stdout: Str, reference: Logged, other: Logged) {
     "{gain.abs()} ms {if gain > 0 { "faster" } else { "slower" }}"
   }
 
-  [headline, listing, anchored, ..] =
-    stdout.split_text("\n\n").list() else panic("a part is missing")
-  expect headline.ends_with(": {verdict}")
+  expect report.headline.ends_with(": {verdict}")
 
   in_both = reference.crossings.keys().filter(name => other.crossings.has(name))
-  expect anchored.lines()[0] == "Anchored at: {anchor_names(reference, other).join(", ")}"
+  expect report.anchors.lines()[0] == "Anchored at: {anchor_names(reference, other).join(", ")}"
 
-  var rows = listing.lines()[1..].map(read_printed)
-  expect rows.pop() == Printed {
-    reference: reference.duration,
-    other: other.duration,
-    gain,
-    old_gain: gain,
-    is_marked: false,
-  }
-
-  expect rows.sum(row => row.gain) == gain and rows.sum(row => row.old_gain) == gain
+  totals = [reference.duration, other.duration, gain, gain]
+  expect report.total.figures() == totals and not report.total.is_marked
+  expect column_sums(report.rows, 4) == totals
 
   var ours = 0, theirs = 0
-  for row in rows {
+  for row in report.rows {
     expect row.reference >= 0 and row.other >= 0 and row.gain == row.reference - row.other
     expect row.is_marked
       == (reference.has_gap(ours, row.reference) or other.has_gap(theirs, row.other))
@@ -611,8 +595,6 @@ fn check_report(stdout: Str, reference: Logged, other: Logged) {
         >= 0
     }
   }
-
-  expect ours == reference.duration and theirs == other.duration
 }
 
 type Damage = Int where 0 <= it <= 4
@@ -631,7 +613,7 @@ test "the printed gains add up, and just the sections with gaps are marked" (
       expect ran == refusal
     } else {
       expect ran.exit_code == 0 and ran.stderr == ""
-      check_report(ran.stdout, reference, other)
+      check_sections(read_report(ran.stdout), reference, other)
     }
   })
 }
@@ -720,53 +702,43 @@ fn has_gap_in_entry(
   reference.has_gap(brake.0, end.0 - brake.0) or other.has_gap(brake.1, end.1 - brake.1)
 }
 
-// Returns the numbers on each row of the table, down to the totals.
-fn read_table(stdout: Str) -> List<List<Int>> {
-  listing = stdout.split_text("\n\n").get(1) else panic("there's no table")
-  listing.lines()[1..].map(line => line.words().filter_map(word => word.to_int()))
-}
+// `plain` is the report without the map.
+fn check_corners(report: Report, plain: Report, mapped: Mapped, reference: Logged, other: Logged) {
+  expect report.headline == plain.headline and report.mismatch == plain.mismatch
+  expect report.anchors
+    == "{plain.anchors}\nMap pinned at: {mapped.pins.map(pin => pin.0).join(", ")}"
 
-fn check_corners(stdout: Str, plain: Str, mapped: Mapped, reference: Logged, other: Logged) {
-  [headline, listing, most_lost, anchored, mismatch] =
-    stdout.split_text("\n\n").list() else panic("a part is missing")
-  unmapped = plain.split_text("\n\n").list()
-  expect headline == unmapped[0] and mismatch == unmapped[3]
-  expect anchored == "{unmapped[2]}\nMap pinned at: {mapped.pins.map(pin => pin.0).join(", ")}"
-
-  rows = read_table(stdout)
-  expect rows.size == mapped.corners.size + 1
-  totals = rows[mapped.corners.size]
-  expect totals == List.filled_by(7, at => rows[..mapped.corners.size].sum(row => row[at + 2]))
+  (rows, total) = (report.rows, report.total)
+  expect rows.map(row => row.name) == mapped.corners.map(corner => corner.0)
+  expect total.meters.is_empty() and total.figures() == column_sums(rows, 7)
   gain = reference.duration - other.duration
-  expect totals[..2] == [reference.duration, other.duration] and totals[5..] == [gain, gain]
+  expect total.reference == reference.duration and total.other == other.duration
+  expect total.gain == gain and total.old_gain == gain
 
   var ours = 0, theirs = 0, losses = List<(Int, Int, Text)>()
   for k, (name, begins) in mapped.corners {
-    [from, to, our_ms, their_ms, entry, turn, exit, gained, _] =
-      rows[k] else panic("a row lacks a number")
+    row = rows[k]
     ends = mapped.corners.get(k + 1)?.1 else mapped.pins[mapped.pins.size - 1].1
-    expect from == (begins + 2) / 4 and to == (ends + 2) / 4
-    expect our_ms >= 0 and their_ms >= 0
-    expect gained == our_ms - their_ms and gained == entry + turn + exit
-    if name == "start" { expect entry == 0 and turn == 0 }
+    expect row.meters == [(begins + 2) / 4, (ends + 2) / 4]
+    expect row.reference >= 0 and row.other >= 0
+    expect row.gain == row.reference - row.other and row.gain == row.phases.sum()
+    if name == "start" { expect row.phases[..2] == [0, 0] }
 
-    line = listing.lines()[k + 1]
-    is_marked = line.ends_with("  uncertain")
-    expect line.starts_with("{name} ")
-    if gained < 0 and name != "start" {
-      losses.push((gained, k, "{name} {-gained} ms{if is_marked { " (uncertain)" } else { "" }}"))
+    if row.gain < 0 and name != "start" {
+      mark = if row.is_marked { " (uncertain)" } else { "" }
+      losses.push((row.gain, k, "{name} {-row.gain} ms{mark}"))
     }
 
-    has_gap = reference.has_gap(ours, our_ms) or other.has_gap(theirs, their_ms)
-    ours += our_ms
-    theirs += their_ms
+    has_gap = reference.has_gap(ours, row.reference) or other.has_gap(theirs, row.other)
+    ours += row.reference
+    theirs += row.other
     if mapped.corners.get(k + 1) is some((next, _)) and not has_gap {
       expect reference.times_at(mapped, mapped.turn_ins[next]).any(time => {
-        turn_in = (time, theirs + (time - ours) - rows[k + 1][4])
-        is_marked == has_gap_in_entry(reference, other, (ours, theirs), turn_in)
+        turn_in = (time, theirs + (time - ours) - rows[k + 1].phases[0])
+        row.is_marked == has_gap_in_entry(reference, other, (ours, theirs), turn_in)
       })
     } else {
-      expect is_marked == has_gap
+      expect row.is_marked == has_gap
     }
 
     expect reference.times_at(mapped, ends).has(ours)
@@ -779,7 +751,7 @@ fn check_corners(stdout: Str, plain: Str, mapped: Mapped, reference: Logged, oth
 
   losses.sort_by(loss => (loss.0, loss.1))
   worst = losses.first_items(3).map(loss => loss.2).join(", ")
-  expect most_lost == "Most lost: {if worst.is_empty() { "none" } else { worst }}"
+  expect report.most_lost == "Most lost: {if worst.is_empty() { "none" } else { worst }}"
 }
 
 test "with a map, the printed rows are where it says, add up, and are 0 for the same lap" (
@@ -799,59 +771,51 @@ test "with a map, the printed rows are where it says, add up, and are 0 for the 
     plain = run_on(reference.csv, other.csv)
     itself = run_on(reference.csv, reference.csv, mapped.csv)
     expect itself.exit_code == 0
-    expect read_table(itself.stdout).all(row => row.last_items(5) == [0, 0, 0, 0, 0])
+    tied = read_report(itself.stdout)
+    expect (tied.rows + [tied.total]).all(row => row.gains() == [0, 0, 0, 0, 0])
 
     ran = run_on(reference.csv, other.csv, mapped.csv)
     if plain.exit_code != 0 {
       expect ran == plain
     } else {
       expect ran.exit_code == 0 and ran.stderr == ""
-      check_corners(ran.stdout, plain.stdout, mapped, reference, other)
-      expect read_table(ran.stdout).map(row => row.last_items(7)[0])
-        == read_table(itself.stdout).map(row => row.last_items(7)[0])
+      report = read_report(ran.stdout)
+      check_corners(report, read_report(plain.stdout), mapped, reference, other)
+      expect report.rows.map(row => row.reference) == tied.rows.map(row => row.reference)
+      expect report.total.reference == tied.total.reference
     }
   })
 }
 
-// The Gain ms of a row of either table.
-fn gain_on(line: Str) -> Int {
-  line.words().filter_map(word => word.to_int()).last_items(2)[0]
-}
-
-fn cells_of(line: Str) -> Text { line.words().list().join(" ") }
-
 // Checks the report for `--at-least ms` against the full one.
-fn check_shortened(stdout: Str, full: Str, ms: Int) {
-  (parts, full_parts) = (stdout.split_text("\n\n").list(), full.split_text("\n\n").list())
-  expect parts.size == full_parts.size
-  expect parts[0] == full_parts[0] and parts.last_items(2) == full_parts.last_items(2)
+fn check_shortened(report: Report, full: Report, ms: Int) {
+  expect report.headline == full.headline and report.headings == full.headings
+  expect report.total == full.total
+  expect report.anchors == full.anchors and report.mismatch == full.mismatch
 
-  lines = full_parts[1].lines()
-  has_map = lines[0].starts_with("Corner")
-  var expected = List<Text>(), others = List.filled(if has_map { 7 } else { 4 }, 0)
-  for line in lines[1..lines.size - 1] {
-    if gain_on(line) >= ms or gain_on(line) <= -ms or line.ends_with("uncertain") {
-      expected.push(cells_of(line))
+  var expected = List<Text>(), left_out = List<Line>()
+  for row in full.rows {
+    if row.gain >= ms or row.gain <= -ms or row.is_marked {
+      expected.push(row.cells)
     } else {
-      numbers = line.words().filter_map(word => word.to_int())
-      for at in 0..others.size { others[at] += numbers[at + 2] }
+      left_out.push(row)
     }
   }
 
-  if others[others.size - 2] != 0 {
+  if left_out.sum(row => row.gain) != 0 {
+    others = column_sums(left_out, full.total.figures().size)
     gains = others[2..].map(gain => if gain > 0 { "+{gain}" } else { "{gain}" })
     expected.push("Others {others[0]} {others[1]} {gains.join(" ")}")
   }
 
-  shown = parts[1].lines()
-  total = lines[lines.size - 1]
-  expect shown.map(cells_of) == [cells_of(lines[0])] + expected + [cells_of(total)]
-  expect shown[1..shown.size - 1].sum(gain_on) == gain_on(total)
+  expect report.rows.map(row => row.cells) == expected
+  expect report.rows.sum(row => row.gain) == full.total.gain
 
-  if has_map {
-    losses = full_parts[2].trim_prefix("Most lost: ").split_text(", ").list()
+  if full.most_lost is some(listed) {
+    losses = listed.trim_prefix("Most lost: ").split_text(", ").list()
     worst = losses.filter(loss => loss.words().any(word => word.to_int() is some(n) and n >= ms))
-    expect parts[2] == "Most lost: {if worst.is_empty() { "none" } else { worst.join(", ") }}"
+    expect report.most_lost
+      == "Most lost: {if worst.is_empty() { "none" } else { worst.join(", ") }}"
   }
 }
 
@@ -875,12 +839,13 @@ test "--at-least keeps just the large or uncertain rows, as they were, and they 
     }
 
     // MS is just at one row's gain, and then just over it.
-    rows = read_table(full.stdout)
-    gain = rows[rng.below(rows.size)].last_items(2)[0].abs()
+    whole = read_report(full.stdout)
+    rows = whole.rows + [whole.total]
+    gain = rows[rng.below(rows.size)].gain.abs()
     for ms in [gain, gain + 1] {
       ran = run_on(reference.csv, other.csv, map, "--at-least {ms}")
       expect ran.exit_code == 0 and ran.stderr == ""
-      check_shortened(ran.stdout, full.stdout, ms)
+      check_shortened(read_report(ran.stdout), whole, ms)
     }
   })
 }

@@ -1,6 +1,7 @@
 // These tests run the real main on the example laps and map, altered.
 import server/scenarios { CommandResult }
 import ./command { refused, run_on, with_tool }
+import ./printed { read_report }
 
 const clean: Str = embed "../examples/reference.csv"
 const wheelspin: Str = embed "../examples/wheelspin.csv"
@@ -283,9 +284,9 @@ test "wheel spin moves no time between Turn and Exit, with an exit out on the st
   with_tool(() => {
     stdout = run_on(clean, wheelspin, map.replace("255,370", "255,400")).stdout
     paddock =
-      stdout.lines().first_where(line => line.starts_with("Paddock")) else panic("a row is missing")
-    [_, _, _, _, entry, turn, exit, gain, old_gain] =
-      paddock.words().filter_map(word => word.to_int()) else panic("a row lacks a number")
-    expect entry == 0 and turn.abs() <= 10 and exit.abs() <= 10 and gain == 5 and old_gain == 154
+      read_report(stdout).rows.first_where(row => row.name == "Paddock") else panic("it's missing")
+    [entry, turn, exit] = paddock.phases else panic("a row lacks a number")
+    expect entry == 0 and turn.abs() <= 10 and exit.abs() <= 10
+    expect paddock.gain == 5 and paddock.old_gain == 154
   })
 }
