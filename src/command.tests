@@ -27,3 +27,10 @@ pub fn run_on_sketches(
 pub fn refused(reason: Str) -> CommandResult {
   CommandResult { exit_code: 1, stderr: "lapalign: {reason}\n" }
 }
+
+// The same, for laps whose lengths from one anchor to the next are these, in meters.
+pub fn refused_as_uneven(from: Str, to: Str, ours: F64, theirs: F64) -> CommandResult {
+  refused(
+    "from {from} to {to} the reference is {ours.round()} m long, but the lap is {theirs.round()} m"
+  )
+}

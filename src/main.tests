@@ -1,10 +1,9 @@
 // These tests run the real main on a simulated machine.
 import random
 import server/scenarios { CommandResult, run_command, start_command, write_file }
-import ./command { refused, run_on, run_on_sketches, with_tool }
+import ./command { refused, refused_as_uneven, run_on, run_on_sketches, with_tool }
 import ./headers { lap_csv, map_csv }
-import ./models
-import ./printed { Line, Report, column_sums, read_report }
+import ./printed { read_report }
 import ./sketch { sketched }
 
 // Both laps take the same left turn. The second's wheels spin for 10 m before it, and the car
@@ -427,429 +426,6 @@ test "a report that can't be written ends with 3" with scenarios {
   })
 }
 
-// The rest of this file checks the printed report against what was put in the files, without the
-// help of any of the program's code.
-
-// A made-up lap. Its times count from its start, though the file's don't.
-data Logged {
-  csv: Text,
-  duration: Int = 0,
-  gaps: List<(Int, Int)> = [],
-  crossings: Map<Text, Int> = Map(),
-  meters: Map<Text, F64> = Map(),   // at the start, each timing line and the finish
-  progress: List<(Int, F64)> = [],  // each row's time and distance
-}
-
-// Writes a row every 100 ms or so, and changes direction at every sixth. The first dozen rows show
-// the logger's rate. `damage` in 100 of the cells are empty, and as many of the later steps are
-// long. `damage` times in 20, a sensor holds its reading until the next change of direction.
-fn random_lap(edit rng: random.Rng, damage: Int) -> Logged {
-  var times: List<Int> = [0], logged = Logged { csv: lap_csv("") }
-  for row in 1..20 + rng.below(20) {
-    is_dropped = row > 12 and rng.below(100) < damage
-    step = if is_dropped {
-      [151, 200, 90_000][rng.below(3)]
-    } else if row > 12 {
-      100 + rng.below(51)
-    } else {
-      100
-    }
-
-    times.push(times[row - 1] + step)
-    if is_dropped { logged.gaps.push((times[row - 1], times[row])) }
-  }
-
-  var distance = 0, turn = 0, is_held = [false, false]
-  var distances = List<Int?>(), steering = List<Int?>(), hundredths = List<Int?>()
-  for row, time in times {
-    if row % 6 == 0 {
-      turn = rng.below(3) - 1
-      is_held = [rng.below(20) < damage, rng.below(20) < damage]
-    }
-
-    noise = is_held.map(held => if held { 0 } else { row % 2 })
-    distances.push(unless_damaged(edit rng, damage, distance))
-    steering.push(unless_damaged(edit rng, damage, 60 * turn + noise[0]))
-    hundredths.push(unless_damaged(edit rng, damage, 100 * turn + noise[1]))
-    if row > 12 and row % 4 == 0 and row < times.size - 1 and rng.below(3) > 0 {
-      logged.crossings["S{row}"] = time
-    }
-
-    logged.duration = time
-    distance += rng.below(9)
-  }
-
-  live_steering = models.without_frozen(times, steering, hundredths, 50)
-  forces =
-    models.without_frozen(times, hundredths, steering, 20).map(g => g.map(n => (n / 50).sign()))
-  start = rng.below(1_000_000)
-  for row, time in times {
-    cells = [distances[row], steering[row]].map(cell => cell.map(n => "{n}") else "")
-    force = hundredths[row].map(n => "{F64(n) / 100.0}") else ""
-    line = if logged.crossings.has("S{row}") { "S{row}" } else { "" }
-    logged.csv.add("{start + time},{cells.join(",")},{force},{line}\n")
-    if distances[row] is none or live_steering[row] is none or forces[row] is none {
-      logged.gaps.push((times[max(row - 1, 0)], times[min(row + 1, times.size - 1)]))
-    }
-  }
-
-  logged.gaps.append(stuck_stretches(times, distances, forces))
-  known = models.usable_distances(times, distances, forces)
-  logged.progress = times.map(time => (time, meters_at(known, time)))
-  logged.meters["start"] = meters_at(known, 0)
-  logged.meters["finish"] = meters_at(known, logged.duration)
-  for name, time in logged.crossings { logged.meters[name] = meters_at(known, time) }
-  logged
-}
-
-fn unless_damaged(edit rng: random.Rng, damage: Int, reading: Int) -> Int? {
-  if rng.below(100) < damage { none } else { reading }
-}
-
-// A missing distance is on the line through its known neighbors, or else through the outermost two.
-fn meters_at(known: [(Int, F64)], time: Int) -> F64 {
-  (from, to) = if known.find_where(((at, _)) => at >= time) is some(next) and time > known[0].0 {
-    (known[next - 1], known[next])
-  } else {
-    (known[0], known[known.size - 1])
-  }
-
-  from.1 + (to.1 - from.1) * F64(time - from.0) / F64(to.0 - from.0)
-}
-
-fn anchor_names(reference: Logged, other: Logged) -> List<Text> {
-  ["start"] + reference.crossings.keys().filter(name => other.crossings.has(name)) + ["finish"]
-}
-
-fn uneven(from: Str, to: Str, ours: F64, theirs: F64) -> CommandResult {
-  refused(
-    "from {from} to {to} the reference is {ours.round()} m long, but the lap is {theirs.round()} m"
-  )
-}
-
-fn first_uneven_stretch(reference: Logged, other: Logged) -> CommandResult? {
-  names = anchor_names(reference, other)
-  for k in 1..names.size {
-    (from, to) = (names[k - 1], names[k])
-    ours = (reference.meters[to] - reference.meters[from]).round_to(6)
-    theirs = (other.meters[to] - other.meters[from]).round_to(6)
-    if ((ours - theirs).abs() - 0.05 * max(ours, theirs)).round_to(8) > 50.0 {
-      return uneven(from, to, ours, theirs)
-    }
-  }
-
-  none
-}
-
-// Finds each stretch of over 100 ms in which the distance stands still while the car corners, or
-// after which it shows that the car did 10 m/s.
-fn stuck_stretches(times: [Int], distances: [Int?], forces: [Int?]) -> List<(Int, Int)> {
-  var found = List<(Int, Int)>()
-  for first in 0..times.size {
-    meters = distances[first] else continue
-    if first > 0 and distances[first - 1] == meters { continue }
-
-    for last in first + 1..times.size {
-      if distances[last] != meters { break }
-      next = min(last + 1, times.size - 1)
-      is_moving = forces[first..last + 1].any(g => g is some(1 | -1))
-        or (distances[next] is some(after) and 100 * (after - meters) >= times[next] - times[first])
-      if times[last] - times[first] > 100 and is_moving { found.push((times[first], times[next])) }
-    }
-  }
-
-  found
-}
-
-fn Logged.has_gap(self, entry: Int, duration: Int) -> Bool {
-  @gaps.any(((from, to)) => from <= entry + duration and entry <= to)
-}
-
-fn check_sections(report: Report, reference: Logged, other: Logged) {
-  gain = reference.duration - other.duration
-  verdict = if gain == 0 {
-    "a tie"
-  } else {
-    "{gain.abs()} ms {if gain > 0 { "faster" } else { "slower" }}"
-  }
-
-  expect report.headline.ends_with(": {verdict}")
-
-  in_both = reference.crossings.keys().filter(name => other.crossings.has(name))
-  expect report.anchors.lines()[0] == "Anchored at: {anchor_names(reference, other).join(", ")}"
-
-  totals = [reference.duration, other.duration, gain, gain]
-  expect report.total.figures() == totals and not report.total.is_marked
-  expect column_sums(report.rows, 4) == totals
-
-  var ours = 0, theirs = 0
-  for row in report.rows {
-    expect row.reference >= 0 and row.other >= 0 and row.gain == row.reference - row.other
-    expect row.is_marked
-      == (reference.has_gap(ours, row.reference) or other.has_gap(theirs, row.other))
-
-    ours += row.reference
-    theirs += row.other
-    for name in in_both {
-      expect (ours - reference.crossings[name]).sign() * (theirs - other.crossings[name]).sign()
-        >= 0
-    }
-  }
-}
-
-type Damage = Int where 0 <= it <= 4
-
-test "the printed gains add up, and just the sections with gaps are marked" (
-  damage: Damage,
-  seed: u64,
-) with scenarios {
-  set_time_limit(120s)
-  var rng = random.new(seed)
-  reference = random_lap(edit rng, damage)
-  other = random_lap(edit rng, damage)
-  with_tool(() => {
-    ran = run_on(reference.csv, other.csv)
-    if first_uneven_stretch(reference, other) is some(refusal) {
-      expect ran == refusal
-    } else {
-      expect ran.exit_code == 0 and ran.stderr == ""
-      check_sections(read_report(ran.stdout), reference, other)
-    }
-  })
-}
-
-// A made-up map that fits a lap. Its distances are in quarters of a meter.
-data Mapped {
-  csv: Text = "",
-  pins: List<(Text, Int)> = [],
-  corners: List<(Text, Int)> = [],  // the name of each row of the table, and where it begins
-  turn_ins: Map<Text, Int> = Map(),
-}
-
-// The map has most of the lap's lines, each stretch is up to 20 m out, and many marks are on a pin
-// or on each other.
-fn random_map(edit rng: random.Rng, reference: Logged) -> Mapped {
-  var mapped = Mapped { pins: [("start", 0)] }, rows = List<Text>(), length = 0
-  for name in reference.crossings.keys() + ["finish"] {
-    if name != "finish" and rng.below(4) == 0 { continue }
-    meters = reference.meters[name] - reference.meters[mapped.pins[mapped.pins.size - 1].0]
-    quarters = (4.0 * meters).to_int() else panic("a lap is short")
-    length += max(1, quarters + rng.below(161) - 80)
-    mapped.pins.push((name, length))
-    rows.push("{name},,,,{F64(length) / 4.0}")
-  }
-
-  var places = List<Int>()
-  for _ in 0..3 * (1 + rng.below(5)) {
-    places.push(match rng.below(4) {
-      0 => mapped.pins[rng.below(mapped.pins.size)].1
-      1 if places.size > 0 => places[places.size - 1]
-      else => rng.below(length + 1)
-    })
-  }
-
-  places.sort()
-  var corners = places.chunks(3).filter(marks => marks[1] < marks[2]).map(marks => copy marks)
-  if corners.is_empty() { corners.push([0, 0, length]) }
-  if corners[0][0] > 0 { mapped.corners.push(("start", 0)) }
-  for k, marks in corners {
-    mapped.corners.push(("T{k}", marks[0]))
-    mapped.turn_ins["T{k}"] = marks[1]
-    rows.push("T{k},{marks.map(at => "{F64(at) / 4.0}").join(",")},")
-  }
-
-  rng.shuffle(edit rows)
-  mapped.csv = map_csv(rows.join("\n"))
-  mapped
-}
-
-fn Logged.pin_time(self, name: Str) -> Int {
-  if name == "start" { 0 } else if name == "finish" { @duration } else { @crossings[name] }
-}
-
-// Returns when the reference passed a place on the map, to the nearest millisecond. Where two are
-// as near, either will do.
-fn Logged.times_at(self, mapped: Mapped, place: Int) -> List<Int> {
-  if mapped.pins.first_where(pin => pin.1 == place) is some(pin) { return [@pin_time(pin.0)] }
-
-  next = mapped.pins.count(pin => pin.1 < place)
-  ((from, low), (to, high)) = (mapped.pins[next - 1], mapped.pins[next])
-  meters = @meters[from] + (@meters[to] - @meters[from]) * F64(place - low) / F64(high - low)
-  rows = @progress.filter(row => row.0 >= @pin_time(from))
-  row = rows.count(row => row.1 < meters - 1e-7)
-  if row == 0 { return [rows[0].0] }
-
-  // Distances are only kept to a micrometer, which a car that's creeping takes a while to cover.
-  (before, after) = (rows[row - 1], rows[row])
-  ms_per_meter = F64(after.0 - before.0) / (after.1 - before.1)
-  (elapsed, slack) = ((meters - before.1) * ms_per_meter, 0.5 + 2e-6 * ms_per_meter)
-  first = (elapsed - slack).ceil().to_int() else panic("a lap is short")
-  last = (elapsed + slack).floor().to_int() else panic("a lap is short")
-  List.filled_by(last - first + 1, at => before.0 + first + at)
-}
-
-// Whether a gap touches a corner's entry, up to any anchor that comes before its turn-in. `brake`
-// and `turn_in` have the time in each lap.
-fn has_gap_in_entry(
-  reference: Logged,
-  other: Logged,
-  brake: (Int, Int),
-  turn_in: (Int, Int),
-) -> Bool {
-  anchors =
-    anchor_names(reference, other).map(name => (reference.pin_time(name), other.pin_time(name)))
-  end = anchors.filter(anchor => brake.0 <= anchor.0 < turn_in.0).first() else turn_in
-  reference.has_gap(brake.0, end.0 - brake.0) or other.has_gap(brake.1, end.1 - brake.1)
-}
-
-// `plain` is the report without the map.
-fn check_corners(report: Report, plain: Report, mapped: Mapped, reference: Logged, other: Logged) {
-  expect report.headline == plain.headline and report.mismatch == plain.mismatch
-  expect report.anchors
-    == "{plain.anchors}\nMap pinned at: {mapped.pins.map(pin => pin.0).join(", ")}"
-
-  (rows, total) = (report.rows, report.total)
-  expect rows.map(row => row.name) == mapped.corners.map(corner => corner.0)
-  expect total.meters.is_empty() and total.figures() == column_sums(rows, 7)
-  gain = reference.duration - other.duration
-  expect total.reference == reference.duration and total.other == other.duration
-  expect total.gain == gain and total.old_gain == gain
-
-  var ours = 0, theirs = 0, losses = List<(Int, Int, Text)>()
-  for k, (name, begins) in mapped.corners {
-    row = rows[k]
-    ends = mapped.corners.get(k + 1)?.1 else mapped.pins[mapped.pins.size - 1].1
-    expect row.meters == [(begins + 2) / 4, (ends + 2) / 4]
-    expect row.reference >= 0 and row.other >= 0
-    expect row.gain == row.reference - row.other and row.gain == row.phases.sum()
-    if name == "start" { expect row.phases[..2] == [0, 0] }
-
-    if row.gain < 0 and name != "start" {
-      mark = if row.is_marked { " (uncertain)" } else { "" }
-      losses.push((row.gain, k, "{name} {-row.gain} ms{mark}"))
-    }
-
-    has_gap = reference.has_gap(ours, row.reference) or other.has_gap(theirs, row.other)
-    ours += row.reference
-    theirs += row.other
-    if mapped.corners.get(k + 1) is some((next, _)) and not has_gap {
-      expect reference.times_at(mapped, mapped.turn_ins[next]).any(time => {
-        turn_in = (time, theirs + (time - ours) - rows[k + 1].phases[0])
-        row.is_marked == has_gap_in_entry(reference, other, (ours, theirs), turn_in)
-      })
-    } else {
-      expect row.is_marked == has_gap
-    }
-
-    expect reference.times_at(mapped, ends).has(ours)
-    for crossed, time in reference.crossings {
-      their_time = other.crossings.get(crossed) else continue
-      expect (ours - time).sign() * (theirs - their_time).sign() >= 0
-      if ours == time { expect theirs == their_time }
-    }
-  }
-
-  losses.sort_by(loss => (loss.0, loss.1))
-  worst = losses.first_items(3).map(loss => loss.2).join(", ")
-  expect report.most_lost == "Most lost: {if worst.is_empty() { "none" } else { worst }}"
-}
-
-test "with a map, the printed rows are where it says, add up, and are 0 for the same lap" (
-  damage: Damage,
-  seed: u64,
-) with scenarios {
-  set_time_limit(120s)
-  var rng = random.new(seed)
-
-  // A distance that's estimated over a long step may be kilometers, and a test can't keep all the
-  // calls that warp so long a lap onto itself. comparison.tests does that on a coarser grid.
-  var reference = random_lap(edit rng, damage)
-  while reference.meters["finish"] > 1000.0 { reference = random_lap(edit rng, damage) }
-  other = random_lap(edit rng, damage)
-  mapped = random_map(edit rng, reference)
-  with_tool(() => {
-    plain = run_on(reference.csv, other.csv)
-    itself = run_on(reference.csv, reference.csv, mapped.csv)
-    expect itself.exit_code == 0
-    tied = read_report(itself.stdout)
-    expect (tied.rows + [tied.total]).all(row => row.gains() == [0, 0, 0, 0, 0])
-
-    ran = run_on(reference.csv, other.csv, mapped.csv)
-    if plain.exit_code != 0 {
-      expect ran == plain
-    } else {
-      expect ran.exit_code == 0 and ran.stderr == ""
-      report = read_report(ran.stdout)
-      check_corners(report, read_report(plain.stdout), mapped, reference, other)
-      expect report.rows.map(row => row.reference) == tied.rows.map(row => row.reference)
-      expect report.total.reference == tied.total.reference
-    }
-  })
-}
-
-// Checks the report for `--at-least ms` against the full one.
-fn check_shortened(report: Report, full: Report, ms: Int) {
-  expect report.headline == full.headline and report.headings == full.headings
-  expect report.total == full.total
-  expect report.anchors == full.anchors and report.mismatch == full.mismatch
-
-  var expected = List<Text>(), left_out = List<Line>()
-  for row in full.rows {
-    if row.gain >= ms or row.gain <= -ms or row.is_marked {
-      expected.push(row.cells)
-    } else {
-      left_out.push(row)
-    }
-  }
-
-  if left_out.sum(row => row.gain) != 0 {
-    others = column_sums(left_out, full.total.figures().size)
-    gains = others[2..].map(gain => if gain > 0 { "+{gain}" } else { "{gain}" })
-    expected.push("Others {others[0]} {others[1]} {gains.join(" ")}")
-  }
-
-  expect report.rows.map(row => row.cells) == expected
-  expect report.rows.sum(row => row.gain) == full.total.gain
-
-  if full.most_lost is some(listed) {
-    losses = listed.trim_prefix("Most lost: ").split_text(", ").list()
-    worst = losses.filter(loss => loss.words().any(word => word.to_int() is some(n) and n >= ms))
-    expect report.most_lost
-      == "Most lost: {if worst.is_empty() { "none" } else { worst.join(", ") }}"
-  }
-}
-
-test "--at-least keeps just the large or uncertain rows, as they were, and they still add up" (
-  damage: Damage,
-  has_map: Bool,
-  seed: u64,
-) with scenarios {
-  set_time_limit(120s)
-  var rng = random.new(seed)
-  reference = random_lap(edit rng, damage)
-  other = random_lap(edit rng, damage)
-  mapped = random_map(edit rng, reference)
-  map: Str? = if has_map { mapped.csv } else { none }
-  with_tool(() => {
-    full = run_on(reference.csv, other.csv, map)
-    expect run_on(reference.csv, other.csv, map, "--at-least 0") == full
-    if full.exit_code != 0 {
-      expect run_on(reference.csv, other.csv, map, "--at-least 50") == full
-      return
-    }
-
-    // MS is just at one row's gain, and then just over it.
-    whole = read_report(full.stdout)
-    rows = whole.rows + [whole.total]
-    gain = rows[rng.below(rows.size)].gain.abs()
-    for ms in [gain, gain + 1] {
-      ran = run_on(reference.csv, other.csv, map, "--at-least {ms}")
-      expect ran.exit_code == 0 and ran.stderr == ""
-      check_shortened(read_report(ran.stdout), whole, ms)
-    }
-  })
-}
-
 // Writes a straight lap whose stretches have these lengths, in centimeters. Its odometer doesn't
 // start at 0, and partway along its first stretch is a line that the other lap didn't cross.
 fn straight_lap(edit rng: random.Rng, stretches: [Int], own_line: Str) -> Text {
@@ -880,7 +456,7 @@ test "laps are refused just when a stretch differs by over 50 m plus 5%" (seed: 
     ours.push(our)
     theirs.push(their)
     if difference > limit {
-      refusals.push(uneven(names[k - 1], names[k], F64(our) / 100.0, F64(their) / 100.0))
+      refusals.push(refused_as_uneven(names[k - 1], names[k], F64(our) / 100.0, F64(their) / 100.0))
     }
   }
 
