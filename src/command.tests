@@ -34,3 +34,6 @@ pub fn refused_as_uneven(from: Str, to: Str, ours: F64, theirs: F64) -> CommandR
     "from {from} to {to} the reference is {ours.round()} m long, but the lap is {theirs.round()} m"
   )
 }
+
+pub const opposite_directions =
+  "the two files count steering_deg or lateral_g in opposite directions"

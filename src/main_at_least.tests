@@ -1,34 +1,7 @@
-// These tests run the real main with --at-least, on a simulated machine.
+// Runs the command with --at-least.
 import server/scenarios { CommandResult, run_command }
 import ./command { run_on_sketches, with_tool }
-import ./headers { map_header }
-
-const three_turns = """
-  0,0,0,0,
-  30 to 3000,60,0,0,
-  5 to 3500,70,60,1.2,
-  20 to 5500,110,60,1.2,
-  5 to 6000,120,0,0,
-  15 to 7500,150,0,0,S1
-  15 to 9000,180,0,0,
-  5 to 9500,190,-60,-1.2,
-  20 to 11500,230,-60,-1.2,
-  5 to 12000,240,0,0,
-  30 to 15000,300,0,0,
-  5 to 15500,310,60,1.2,
-  20 to 17500,350,60,1.2,
-  5 to 18000,360,0,0,
-  30 to 21000,420,0,0,
-  """
-
-const map = """
-  {map_header}
-  Old Station Hairpin,30,64,116,
-  Quarry,156,184,236,
-  Chapel,270,304,356,
-  S1,,,,150
-  finish,,,,420
-  """
+import ./sample_laps { three_turns, three_turns_map }
 
 test "a corner keeps its number, and the columns fit the rows that stay" with scenarios {
   with_tool(() => {
@@ -149,7 +122,7 @@ test "with a map, start and a corner's small loss are left out" with scenarios {
       5 to 18060,360,0,0,
       30 to 21060,420,0,0,
       """
-    expect run_on_sketches(three_turns, other, map, "--at-least 50") == CommandResult {
+    expect run_on_sketches(three_turns, other, three_turns_map, "--at-least 50") == CommandResult {
       stdout: """
         Lap 0:21.060 against reference 0:21.000: 60 ms slower
 
@@ -193,7 +166,7 @@ test "the headings and the totals are printed though no row stays" with scenario
       5 to 18000,360,0,0,
       30 to 21000,420,0,0,
       """
-    expect run_on_sketches(three_turns, other, map, "--at-least 41") == CommandResult {
+    expect run_on_sketches(three_turns, other, three_turns_map, "--at-least 41") == CommandResult {
       stdout: """
         Lap 0:21.000 against reference 0:21.000: a tie
 
@@ -210,7 +183,7 @@ test "the headings and the totals are printed though no row stays" with scenario
         """,
     }
 
-    expect run_on_sketches(three_turns, other, map, "--at-least 40").stdout
+    expect run_on_sketches(three_turns, other, three_turns_map, "--at-least 40").stdout
       .contains("Most lost: Old Station Hairpin 40 ms\n")
   })
 }
@@ -238,7 +211,7 @@ test "--at-least 0 leaves nothing out" with scenarios {
       5 to 17860,360,0,0,
       30 to 20860,420,0,0,
       """
-    expect run_on_sketches(three_turns, other, map, "--at-least 0") == CommandResult {
+    expect run_on_sketches(three_turns, other, three_turns_map, "--at-least 0") == CommandResult {
       stdout: """
         Lap 0:20.860 against reference 0:21.000: 140 ms faster
 
@@ -310,24 +283,25 @@ test "an uncertain row stays, and rows that don't cancel are summed" with scenar
 test "a large entry or turn keeps no row, and a small uncertain loss isn't among the most lost"
     with scenarios {
   with_tool(() => {
-    expect run_on_sketches(three_turns, small_losses, map, "--at-least 50") == CommandResult {
-      stdout: """
-        Lap 0:21.045 against reference 0:21.000: 45 ms slower
+    expect run_on_sketches(three_turns, small_losses, three_turns_map, "--at-least 50")
+      == CommandResult {
+        stdout: """
+          Lap 0:21.045 against reference 0:21.000: 45 ms slower
 
-        Corner               From m  To m  Ref ms  Lap ms  Entry  Turn  Exit  Gain ms  Old gain ms
-        Old Station Hairpin      30   156    6300    6330      0   -30     0      -30          -30  uncertain
-        Others                              14700   14715   -100   +85     0      -15          -15
-        Total                               21000   21045   -100   +55     0      -45          -45
+          Corner               From m  To m  Ref ms  Lap ms  Entry  Turn  Exit  Gain ms  Old gain ms
+          Old Station Hairpin      30   156    6300    6330      0   -30     0      -30          -30  uncertain
+          Others                              14700   14715   -100   +85     0      -15          -15
+          Total                               21000   21045   -100   +55     0      -45          -45
 
-        Most lost: none
+          Most lost: none
 
-        Anchored at: start, S1, finish
-        Map pinned at: start, S1, finish
+          Anchored at: start, S1, finish
+          Map pinned at: start, S1, finish
 
-        Mismatch left: 0.00 by warping, 0.00 by the old even stretch
+          Mismatch left: 0.00 by warping, 0.00 by the old even stretch
 
-        """,
-    }
+          """,
+      }
   })
 }
 

@@ -1,9 +1,12 @@
-// These tests run the real main with a map, on a simulated machine.
-import server/scenarios { CommandResult, run_command }
-import ./command { refused, run_on_sketches, with_tool }
+// Runs the command with a map.
+import server/scenarios { CommandResult }
+import ./command { run_on, run_on_sketches, with_tool }
+import ./example_files { clean, example_map, filled, wheelspin }
 import ./headers { map_header }
+import ./printed { read_report }
+import ./sample_laps { hairpin_lap, hairpin_map }
 
-const two_turns = """
+const hairpin_and_mill_bend = """
   0,0,0,0,
   40 to 3200,80,0,0,
   5 to 3600,90,60,1.2,
@@ -48,7 +51,7 @@ test "each corner has its entry, its turn and its exit, up to the next braking p
       20 to 15590,380,0,0,
       10 to 16390,400,0,0,
       """
-    expect run_on_sketches(two_turns, other, map) == CommandResult {
+    expect run_on_sketches(hairpin_and_mill_bend, other, map) == CommandResult {
       stdout: """
         Lap 0:16.390 against reference 0:16.000: 390 ms slower
 
@@ -94,7 +97,7 @@ test "braking early lands on its corner, though the wheels spun on the straight 
       5 to 13720,350,0,0,
       30 to 16120,410,0,0,
       """
-    expect run_on_sketches(two_turns.replace("S1", ""), other, map) == CommandResult {
+    expect run_on_sketches(hairpin_and_mill_bend.replace("S1", ""), other, map) == CommandResult {
       stdout: """
         Lap 0:16.120 against reference 0:16.000: 120 ms slower
 
@@ -141,7 +144,7 @@ test "the map is scaled between the lines that the reference crossed" with scena
       5 to 13460,340,0,0,
       30 to 15860,400,0,0,
       """
-    expect run_on_sketches(two_turns, other, map) == CommandResult {
+    expect run_on_sketches(hairpin_and_mill_bend, other, map) == CommandResult {
       stdout: """
         Lap 0:15.860 against reference 0:16.000: 140 ms faster
 
@@ -320,135 +323,110 @@ test "a lock-up under braking moves time to the corner before" with scenarios {
   })
 }
 
-const one_turn = """
-  0,0,0,0,
-  20 to 1600,40,0,0,S1
-  20 to 3200,80,0,0,
-  5 to 3600,90,60,1.2,
-  20 to 5200,130,60,1.2,
-  5 to 5600,140,0,0,
-  10 to 6400,160,0,0,S2
-  20 to 8000,200,0,0,
-  """
-
-const hairpin = "{map_header}\nHairpin,50,90,130,\n"
-
-test "a map that doesn't fit the reference is refused" with scenarios {
+test "a gap in a corner's entry marks the row before it too" with scenarios {
+  set_time_limit(120s)
+  blank = filled(clean, :distance, 13_300, 19_300, [""])
   with_tool(() => {
-    expect run_on_sketches(one_turn, one_turn, "{hairpin}S1,,,,40\nfinish,,,,300\n")
-      == refused("from S1 to finish the map is 260 m long, but the reference is 160 m")
-    expect run_on_sketches(one_turn, one_turn, "{hairpin}S2,,,,90\nS1,,,,100\nfinish,,,,200\n")
-      == refused("timing line S1 comes in a different order in the map and the reference")
+    expect run_on(blank, clean, example_map, "--at-least 50") == CommandResult {
+      stdout: """
+        Lap 0:47.106 against reference 0:47.106: a tie
+
+        Corner   From m  To m  Ref ms  Lap ms  Entry  Turn  Exit  Gain ms  Old gain ms
+        Paddock      50   530   11107   11413      0     0  -306     -306            0  uncertain
+        Quarry      530  1030   12897   12591   +307    -1     0     +306            0  uncertain
+        Total                   47106   47106   +307    -1  -306        0            0
+
+        Most lost: Paddock 306 ms (uncertain)
+
+        Anchored at: start, S1, finish
+        Map pinned at: start, S1, finish
+
+        Mismatch left: 0.02 by warping, 1.67 by the old even stretch
+
+        """,
+    }
   })
 }
 
-const three_turns_to_the_flag = """
-  0,0,0,0,
-  30 to 3000,60,0,0,
-  5 to 3500,70,60,1.2,
-  20 to 5500,110,60,1.2,
-  5 to 6000,120,0,0,
-  15 to 7500,150,0,0,S1
-  15 to 9000,180,0,0,
-  5 to 9500,190,-60,-1.2,
-  20 to 11500,230,-60,-1.2,
-  5 to 12000,240,0,0,
-  30 to 15000,300,0,0,
-  5 to 15500,310,60,1.2,
-  20 to 17500,350,60,1.2,
-  5 to 18000,360,0,0,
-  20 to 20000,400,0,0,finish
-  """
-
-test "a reference that runs on past the finish is refused, with a map or without" with scenarios {
-  with_tool(() => {
-    map = """
-      {map_header}
-      Old Station Hairpin,30,64,116,
-      Quarry,156,184,236,
-      Chapel,270,304,356,
-      S1,,,,150
-      finish,,,,400
-      """
-    reference = "{three_turns_to_the_flag}\n10 to 21000,420,0,0,"
-    other = """
-      0,0,0,0,
-      30 to 3000,60,0,0,
-      5 to 3500,70,60,1.2,
-      20 to 5500,110,60,1.2,
-      5 to 6000,120,0,0,
-      15 to 7500,150,0,0,S1
-      15 to 9000,180,0,0,
-      5 to 9500,190,-60,-1.2,
-      4 to 9900,198,-60,-1.2,
-      10 to 11000,218,-60,-1.2,
-      6 to 11600,230,-60,-1.2,
-      5 to 12100,240,0,0,
-      30 to 15100,300,0,0,
-      5 to 15600,310,60,1.2,
-      20 to 17600,350,60,1.2,
-      5 to 18100,360,0,0,
-      20 to 20100,400,0,0,finish
-      10 to 21100,420,0,0,
-      """
-    overrun = refused("the reference crosses finish partway round")
-    expect run_on_sketches(reference, other, map) == overrun
-    expect run_on_sketches(reference, other, options: "--at-least 1") == overrun
-
-    // This comes before the laps' other refusals, but after a fault in any file.
-    expect run_on_sketches(reference, three_turns_to_the_flag, map) == overrun
-    expect run_on_sketches(
-      reference,
-      other.replace(",1.2,", ",-1.2,").replace("-60,-1.2", "-60,1.2"),
-      map,
-    ) == overrun
-    expect run_on_sketches(reference, other, hairpin)
-      == refused("map.csv: a map needs a line named finish")
-    expect run_on_sketches(reference, "0,0,0,0,", map)
-      == refused("lap.csv: a lap needs at least two rows")
-
-    // The other lap mayn't run on either, but each may name the line at its ends.
-    expect run_on_sketches(reference.replace("finish", ""), other, map)
-      == refused("the lap crosses finish partway round")
-    expect run_on_sketches(
-      "0,0,0,0,finish{three_turns_to_the_flag[8..]}",
-      three_turns_to_the_flag,
-      map,
-    ).exit_code == 0
-  })
-}
-
-test "a map that's faulty or missing is named" with scenarios {
-  with_tool(() => {
-    expect run_on_sketches(one_turn, one_turn, "{hairpin}Kink,129,150,170,\nfinish,,,,200\n")
-      == refused("map.csv: Hairpin's exit_m is after Kink's brake_m")
-    expect run_command("reference.csv lap.csv --map x")
-      == CommandResult { exit_code: 2, stderr: "lapalign: x: no such file or folder\n" }
-  })
-}
-
-test "the laps are refused before the map's pins are, but after a fault in its file"
+test "a gap in a corner's entry doesn't mark the row before it from beyond an anchor"
     with scenarios {
+  set_time_limit(120s)
+  blank = filled(clean, :distance, 26_200, 26_600, [""])
   with_tool(() => {
-    misfit = "{hairpin}S2,,,,90\nS1,,,,100\nfinish,,,,900\n"
-    short = "0,0,0,0,\n10 to 800,20,0,0,"
-    expect run_on_sketches(one_turn, short, hairpin)
-      == refused("map.csv: a map needs a line named finish")
-    expect run_on_sketches(one_turn, short, misfit)
-      == refused("from start to finish the reference is 200 m long, but the lap is 20 m")
-    expect run_on_sketches(one_turn, one_turn.replace(",60,", ",-60,"), misfit)
-      == refused("the two files count steering_deg or lateral_g in opposite directions")
+    expect run_on(clean, blank, example_map.replace("1030", "950")) == CommandResult {
+      stdout: """
+        Lap 0:47.106 against reference 0:47.106: a tie
+
+        Corner     From m  To m  Ref ms  Lap ms  Entry  Turn  Exit  Gain ms  Old gain ms
+        start           0    50     930     930      0     0     0        0            0
+        Paddock        50   530   11107   11107      0     0     0        0            0
+        Quarry        530   950   11325   11325      0     0     0        0            0
+        Mill Bend     950  1530   12374   12374      0     0     0        0            0  uncertain
+        Chapel       1530  2000   11370   11370      0     0     0        0            0
+        Total                     47106   47106      0     0     0        0            0
+
+        Most lost: none
+
+        Anchored at: start, S1, finish
+        Map pinned at: start, S1, finish
+
+        Mismatch left: 0.00 by warping, 0.00 by the old even stretch
+
+        """,
+    }
+  })
+}
+
+test "wheel spin moves no time across an exit and a braking point out on the straight"
+    with scenarios {
+  set_time_limit(120s)
+  joined = example_map.replace("255,370", "255,420").replace("Quarry,530", "Quarry,420")
+  with_tool(() => {
+    expect run_on(clean, wheelspin, joined) == CommandResult {
+      stdout: """
+        Lap 0:47.578 against reference 0:47.106: 472 ms slower
+
+        Corner     From m  To m  Ref ms  Lap ms  Entry  Turn  Exit  Gain ms  Old gain ms
+        start           0    50     930     930      0     0     0        0           -5
+        Paddock        50   420    8990    8984      0    +6     0       +6         +222
+        Quarry        420  1030   15014   15492     +2  -480     0     -478         -586
+        Mill Bend    1030  1530   10802   10802      0     0     0        0          -58
+        Chapel       1530  2000   11370   11370      0     0     0        0          -45  uncertain
+        Total                     47106   47578     +2  -474     0     -472         -472
+
+        Most lost: Quarry 478 ms
+
+        Anchored at: start, S1, finish
+        Map pinned at: start, S1, finish
+
+        Mismatch left: 2.34 by warping, 3.87 by the old even stretch
+
+        """,
+    }
+  })
+}
+
+test "wheel spin moves no time between Turn and Exit, with an exit out on the straight"
+    with scenarios {
+  set_time_limit(120s)
+  with_tool(() => {
+    stdout = run_on(clean, wheelspin, example_map.replace("255,370", "255,400")).stdout
+    paddock =
+      read_report(stdout).rows.first_where(row => row.name == "Paddock") else panic("it's missing")
+    [entry, turn, exit] = paddock.phases else panic("a row lacks a number")
+    expect entry == 0 and turn.abs() <= 10 and exit.abs() <= 10
+    expect paddock.gain == 5 and paddock.old_gain == 154
   })
 }
 
 test "a corner's name can't forge a line of the report or of a refusal" with scenarios {
   with_tool(() => {
-    map = "{hairpin}finish,,,,200\n\"Kink\u{1b}[2J\nTotal\",140,150,"
-    stdout = run_on_sketches(one_turn, one_turn.replace("8000,", "8100,"), "{map}170,").stdout
+    map = "{hairpin_map}finish,,,,200\n\"Kink\u{1b}[2J\nTotal\",140,150,"
+    stdout = run_on_sketches(hairpin_lap, hairpin_lap.replace("8000,", "8100,"), "{map}170,").stdout
     expect stdout.contains("Most lost: Kink") and not stdout.has(0x1b)
     expect stdout.lines().count(line => line.starts_with("Total")) == 1
 
-    stderr = run_on_sketches(one_turn, one_turn, "{map}201,").stderr
+    stderr = run_on_sketches(hairpin_lap, hairpin_lap, "{map}201,").stderr
     expect stderr.count("\n") == 1 and not stderr.has(0x1b)
   })
 }
