@@ -4,6 +4,7 @@ import server/scenarios { CommandResult, run_command, start_command, write_file 
 import ./command { refused, run_on, run_on_sketches, with_tool }
 import ./headers { lap_csv }
 import ./sample_laps { steady }
+import ./sketch { sketched }
 
 // This takes the same turn as `steady`. Its wheels spin for 10 m before it, and the car takes
 // 300 ms longer through it. Then the steering's sensor drops out.
@@ -110,6 +111,103 @@ test "45 m of drift that comes back moves no time" with scenarios {
         Anchored at: start, finish
 
         Mismatch left: 0.00 by warping, 20.99 by the old even stretch
+
+        """,
+    }
+  })
+}
+
+// Writes a file as another logger might, with its columns in reverse after one that isn't used.
+fn from_another_logger(csv: Str) -> Text {
+  var altered = ""
+  for at, line in csv.lines() {
+    altered.add(
+      "{if at == 0 { "rpm" } else { "9000" }},{line.split(',').list().reversed().join(",")}\n"
+    )
+  }
+
+  altered
+}
+
+test "a chicane and a double apex, against a logger that has other columns and loses readings"
+    with scenarios {
+  with_tool(() => {
+    reference = """
+      0,0,0,0,
+      20 to 2000,40,0,0,
+      5 to 2500,50,60,1.2,
+      10 to 3500,70,60,1.2,
+      10 to 4500,90,-60,-1.2,
+      10 to 5500,110,-60,-1.2,
+      5 to 6000,120,0,0,
+      15 to 7500,150,0,0,S1
+      15 to 9000,180,0,0,
+      5 to 9500,190,60,1.2,
+      10 to 10500,210,60,1.2,
+      5 to 11000,220,0,0,
+      3 to 11300,226,0,0,
+      5 to 11800,236,60,1.2,
+      10 to 12800,256,60,1.2,
+      5 to 13300,266,0,0,
+      27 to 16000,320,0,0,
+      5 to 16500,330,-60,-1.2,
+      15 to 18000,360,-60,-1.2,
+      5 to 18500,370,0,0,
+      25 to 21000,420,0,0,
+      """
+    other = """
+      500000,7000,0,0,
+      9 to 500900,7018,0,0,
+      1 to 501000,7020,0,NaN,
+      1 to 501100,7022,0,0,
+      9 to 502000,7040,0,0,
+      5 to 502500,7050,60,1.2,
+      10 to 503500,7070,60,1.2,
+      10 to 504500,7090,-60,-1.2,
+      1 to 504600,7092,-60,-1.2,
+      8 to 505480,7108,-60,-1.2,
+      1 to 505580,7110,-60,-1.2,
+      5 to 506080,7120,0,0,
+      15 to 507580,7150,0,0,S1
+      15 to 509080,7180,0,0,
+      5 to 509580,7190,60,1.2,
+      1 to 509680,7192,60,1.2,
+      8 to 510640,7208,60,1.2,
+      1 to 510740,7210,60,1.2,
+      5 to 511240,7220,0,0,
+      3 to 511540,7226,0,0,
+      5 to 512040,7236,60,1.2,
+      10 to 513040,7256,60,1.2,
+      5 to 513540,7266,0,0,
+      12 to 514740,7290,0,0,
+      1 to 515140,7298,0,0,
+      11 to 516240,7320,0,0,
+      5 to 516740,7330,-60,-1.2,
+      15 to 518240,7360,-60,-1.2,
+      5 to 518740,7370,0,0,
+      12 to 519940,7394,0,0,
+      1 to 520040,7396,-9999,0,
+      1 to 520140,7398,0,0,
+      11 to 521240,7420,0,0,
+      """
+    expect run_on(sketched(reference), from_another_logger(sketched(other))) == CommandResult {
+      stdout: """
+        Lap 0:21.240 against reference 0:21.000: 240 ms slower
+
+        Section   From m  To m  Ref ms  Lap ms  Gain ms  Old gain ms
+        straight       0    42    2113    2113        0            0  uncertain
+        T1 left       42    78    1775    1775        0            0
+        T2 right      78   118    2000    2080      -80          -80
+        straight     118   182    3225    3225        0            0
+        T3 left      182   264    4075    4235     -160         -160
+        straight     264   322    2925    2925        0            0  uncertain
+        T4 right     322   368    2275    2275        0            0
+        straight     368   420    2612    2612        0            0  uncertain
+        Total                    21000   21240     -240         -240
+
+        Anchored at: start, S1, finish
+
+        Mismatch left: 0.00 by warping, 0.00 by the old even stretch
 
         """,
     }

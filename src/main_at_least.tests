@@ -1,6 +1,7 @@
 // Runs the command with --at-least.
 import server/scenarios { CommandResult, run_command }
 import ./command { run_on_sketches, with_tool }
+import ./headers { map_header }
 import ./sample_laps { three_turns, three_turns_map }
 
 test "a corner keeps its number, and the columns fit the rows that stay" with scenarios {
@@ -302,6 +303,114 @@ test "a large entry or turn keeps no row, and a small uncertain loss isn't among
 
           """,
       }
+  })
+}
+
+test "a small gain on a straight and a small loss in a corner are summed" with scenarios {
+  with_tool(() => {
+    other = """
+      0,0,0,0,
+      30 to 3000,60,0,0,
+      5 to 3500,70,60,1.2,
+      5 to 4000,80,60,1.2,
+      4 to 4408,88,60,1.2,
+      1 to 4510,90,,1.2,
+      1 to 4612,92,60,1.2,
+      4 to 5020,100,60,1.2,
+      5 to 5520,110,60,1.2,
+      5 to 6020,120,0,0,
+      15 to 7520,150,0,0,S1
+      15 to 9020,180,0,0,
+      5 to 9520,190,-60,-1.2,
+      5 to 10020,200,-60,-1.2,
+      10 to 11050,220,-60,-1.2,
+      5 to 11550,230,-60,-1.2,
+      5 to 12050,240,0,0,
+      30 to 15050,300,0,0,
+      5 to 15550,310,60,1.2,
+      5 to 16050,320,60,1.2,
+      10 to 17200,340,60,1.2,
+      5 to 17700,350,60,1.2,
+      5 to 18200,360,0,0,
+      10 to 19200,380,0,0,
+      10 to 20190,400,0,0,
+      10 to 21190,420,0,0,
+      """
+    ran = run_on_sketches(three_turns, other, options: "--at-least 50")
+    expect ran == CommandResult {
+      stdout: """
+        Lap 0:21.190 against reference 0:21.000: 190 ms slower
+
+        Section  From m  To m  Ref ms  Lap ms  Gain ms  Old gain ms
+        T1 left      62   118    2775    2795      -20          -20  uncertain
+        T3 left     302   358    2775    2925     -150         -150
+        Others                  15450   15470      -20          -20
+        Total                   21000   21190     -190         -190
+
+        Anchored at: start, S1, finish
+
+        Mismatch left: 0.00 by warping, 0.00 by the old even stretch
+
+        """,
+    }
+  })
+}
+
+test "a corner named Start can be among the most lost, but the run to it can't" with scenarios {
+  with_tool(() => {
+    map = """
+      {map_header}
+      Start,30,70,110,
+      Quarry,160,190,230,
+      Chapel,270,310,350,
+      S1,,,,150
+      finish,,,,420
+      """
+    other = """
+      0,0,0,0,
+      2 to 200,4,0,0,
+      10 to 1500,24,0,0,
+      18 to 3300,60,0,0,
+      5 to 3800,70,60,1.2,
+      5 to 4300,80,60,1.2,
+      10 to 5380,100,60,1.2,
+      5 to 5880,110,60,1.2,
+      5 to 6380,120,0,0,
+      15 to 7880,150,0,0,S1
+      15 to 9380,180,0,0,
+      5 to 9880,190,-60,-1.2,
+      5 to 10380,200,-60,-1.2,
+      10 to 11410,220,-60,-1.2,
+      5 to 11910,230,-60,-1.2,
+      5 to 12410,240,0,0,
+      18 to 14210,276,0,0,
+      10 to 15330,296,0,0,
+      2 to 15530,300,0,0,
+      5 to 16030,310,60,1.2,
+      20 to 18030,350,60,1.2,
+      5 to 18530,360,0,0,
+      30 to 21530,420,0,0,
+      """
+    expect run_on_sketches(three_turns, other, map, "--at-least 50") == CommandResult {
+      stdout: """
+        Lap 0:21.530 against reference 0:21.000: 530 ms slower
+
+        Corner  From m  To m  Ref ms  Lap ms  Entry  Turn  Exit  Gain ms  Old gain ms
+        start        0    30    1500    1800      0     0  -300     -300         -300
+        Start       30   160    6500    6580      0   -80     0      -80          -80
+        Chapel     270   420    7500    7620   -120     0     0     -120         -120
+        Others                  5500    5530      0   -30     0      -30          -30
+        Total                  21000   21530   -120  -110  -300     -530         -530
+
+        Most lost: Chapel 120 ms, Start 80 ms
+
+        Anchored at: start, S1, finish
+        Map pinned at: start, S1, finish
+
+        Mismatch left: 0.00 by warping, 0.00 by the old even stretch
+
+        """,
+    }
   })
 }
 

@@ -1,10 +1,10 @@
 // Runs the command on laps whose readings are held, stuck, frozen or missing.
 import server/scenarios { CommandResult }
 import ./command { run_on, run_on_sketches, with_tool }
-import ./example_files { clean, example_map, filled, wheelspin }
+import ./example_files { Column, clean, example_map, filled, wheelspin }
 import ./headers { lap_csv }
 import ./printed { read_report }
-import ./sample_laps { steady }
+import ./sample_laps { steady, three_turns }
 import ./sketch { sketched }
 
 const fast_turn = """
@@ -102,6 +102,75 @@ test "a distance that sticks twice is marked twice, and moves no time" with scen
         Anchored at: start, finish
 
         Mismatch left: 0.96 by warping, 10.24 by the old even stretch
+
+        """,
+    }
+  })
+}
+
+test "a distance that's held, sticks in a corner and then catches up on a straight" with scenarios {
+  with_tool(() => {
+    other = """
+      0,0,0,0,
+      1 to 100,0,0,0,
+      1 to 200,4,0,0,
+      1 to 300,4,0,0,
+      1 to 400,8,0,0,
+      1 to 500,8,0,0,
+      1 to 600,12,0,0,
+      1 to 700,12,0,0,
+      1 to 800,16,0,0,
+      1 to 900,16,0,0,
+      1 to 1000,20,0,0,
+      1 to 1100,20,0,0,
+      1 to 1200,24,0,0,
+      1 to 1300,24,0,0,
+      1 to 1400,28,0,0,
+      1 to 1500,28,0,0,
+      1 to 1600,32,0,0,
+      1 to 1700,32,0,0,
+      1 to 1800,36,0,0,
+      1 to 1900,36,0,0,
+      1 to 2000,40,0,0,
+      10 to 3000,60,0,0,
+      5 to 3500,70,60,1.2,
+      5 to 4000,80,60,1.2,
+      8 to 4800,80,60,1.2,
+      7 to 5500,94,60,1.2,
+      5 to 6000,104,0,0,
+      15 to 7500,134,0,0,S1
+      15 to 9000,164,0,0,
+      5 to 9500,174,-60,-1.2,
+      20 to 11500,214,-60,-1.2,
+      5 to 12000,224,0,0,
+      10 to 13000,244,0,0,
+      8 to 13800,244,0,0,
+      1 to 13900,262,0,0,
+      11 to 15000,284,0,0,
+      5 to 15500,294,60,1.2,
+      5 to 16000,304,60,1.2,
+      10 to 17100,324,60,1.2,
+      5 to 17600,334,60,1.2,
+      5 to 18100,344,0,0,
+      30 to 21100,404,0,0,
+      """
+    expect run_on_sketches(three_turns, other) == CommandResult {
+      stdout: """
+        Lap 0:21.100 against reference 0:21.000: 100 ms slower
+
+        Section   From m  To m  Ref ms  Lap ms  Gain ms  Old gain ms
+        straight       0    62    3113    3113        0          +75
+        T1 left       62   118    2775    2775        0         -437  uncertain
+        straight     118   182    3225    3225        0          +75
+        T2 right     182   238    2775    2775        0          +75
+        straight     238   302    3225    3225        0          +75  uncertain
+        T3 left      302   358    2775    2875     -100          -38
+        straight     358   420    3112    3112        0          +75
+        Total                    21000   21100     -100         -100
+
+        Anchored at: start, S1, finish
+
+        Mismatch left: 0.22 by warping, 6.75 by the old even stretch
 
         """,
     }
@@ -206,6 +275,56 @@ test "a reference whose steering reads 0 throughout is lined up by its force" wi
         Anchored at: start, S1, finish
 
         Mismatch left: unknown, as too many readings are missing
+
+        """,
+    }
+  })
+}
+
+// Adds 0.1 degrees and 0.001 g to every second row, so that no reading repeats.
+fn wavering(csv: Str) -> Text {
+  var altered = ""
+  for at, line in csv.lines()[1..] {
+    var row = line.split(',').map(cell => "{cell}")
+    for (column, noise) in [(Column.steering, 0.1), (:force, 0.001)] {
+      reading = row[Int(column)].to_float() else panic("a reading is missing")
+      row[Int(column)] = (reading + noise * F64(at % 2)).to_fixed(3)
+    }
+
+    altered.add("{row.join(",")}\n")
+  }
+
+  lap_csv(altered)
+}
+
+test "a force that freezes across a turn-in is marked, though the steering doesn't" with scenarios {
+  with_tool(() => {
+    other = """
+      {three_turns.lines()[..12].join("\n")}
+      5 to 16000,320,60,1.2,
+      10 to 17100,340,60,1.2,
+      5 to 17600,350,60,1.2,
+      5 to 18100,360,0,0,
+      30 to 21100,420,0,0,
+      """
+    frozen = filled(wavering(sketched(other)), :force, 8500, 10_000, ["0.002"])
+    expect run_on(wavering(sketched(three_turns)), frozen) == CommandResult {
+      stdout: """
+        Lap 0:21.100 against reference 0:21.000: 100 ms slower
+
+        Section   From m  To m  Ref ms  Lap ms  Gain ms  Old gain ms
+        straight       0    62    3113    3113        0            0
+        T1 left       62   118    2775    2775        0            0
+        straight     118   182    3225    3225        0            0  uncertain
+        T2 right     182   238    2775    2775        0            0  uncertain
+        straight     238   302    3225    3225        0            0
+        T3 left      302   358    2775    2875     -100         -100
+        straight     358   420    3112    3112        0            0
+        Total                    21000   21100     -100         -100
+
+        Anchored at: start, S1, finish
+
+        Mismatch left: 0.00 by warping, 0.00 by the old even stretch
 
         """,
     }

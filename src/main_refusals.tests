@@ -14,6 +14,15 @@ test "timing lines that can't coincide are refused" with scenarios {
   })
 }
 
+test "the line that's named is the first of the reference's to come out of order" with scenarios {
+  with_tool(() => {
+    reference = lap_csv("0,0,0,0,\n100,2,0,0,S1\n200,4,0,0,S2\n300,6,0,0,")
+    other = lap_csv("0,0,0,0,\n100,2,0,0,S2\n200,4,0,0,S1\n300,6,0,0,")
+    expect run_on(reference, other)
+      == refused("timing line S2 comes in a different order in the two laps")
+  })
+}
+
 const into_second_turn = """
   0,0,0,0,
   20 to 4000,100,0,0,
@@ -100,6 +109,15 @@ test "laps whose steering is counted in opposite directions are refused" with sc
   })
 }
 
+test "straight ahead is halfway between the middle two angles, which shows a lap's direction"
+    with scenarios {
+  with_tool(() => {
+    reference = lap_csv("0,0,0,0,\n100,2,20,0,\n200,4,15,1,\n300,6,5,-1,")
+    other = lap_csv("0,0,0,0,\n100,2,0,0,\n200,4,-30,1,\n300,6,30,-1,")
+    expect run_on(reference, other) == refused(opposite_directions)
+  })
+}
+
 test "timing lines are checked first, then lengths, and then directions" with scenarios {
   with_tool(() => {
     reference = lap_csv("0,0,90,1,\n1000,10,90,1,S1\n2000,20,90,1,")
@@ -140,6 +158,16 @@ test "a reference that begins before the start is refused" with scenarios {
   with_tool(() => {
     expect run_on(early, from_the_line, each(none, example_map))
       == refused("the reference crosses start partway round")
+  })
+}
+
+test "a distance that falls across an empty cell is refused before a finish partway round"
+    with scenarios {
+  with_tool(() => {
+    reference = lap_csv("0,0,0,0,\n100,2,0,0,finish\n200,4,0,0,\n300,6,0,0,")
+    other = lap_csv("0,0,0,0,\n100,2,0,0,\n200,,0,0,\n300,1.9,0,0,")
+    expect run_on(reference, other)
+      == refused("lap.csv: line 5: distance_m is less than on an earlier row")
   })
 }
 
