@@ -2,7 +2,7 @@
 // README.md quotes these limits.
 import random
 import ./comparison { Split }
-import ./driving { Drive, Lock, Stall, Updates }
+import ./driving { Drive, Lock, Stall, Updates, tidy, true_time }
 import ./lengths { Uneven }
 import ./models
 
@@ -17,21 +17,15 @@ fn errors_in(splits: [Split], reference: Drive, other: Drive) -> List<Int> {
   ours = reference.positions()
   theirs = other.positions()
   splits.map(split => {
-    entry = time_at(theirs, ours[split.reference.entry])
-    exit = time_at(theirs, ours[split.reference.exit])
-    split.gain() - (split.reference.duration() - (exit - entry))
+    their_ms = true_time(theirs, ours[split.reference.entry], ours[split.reference.exit])
+    split.gain() - (split.reference.duration() - their_ms)
   })
-}
-
-fn time_at(positions: [F64], place: F64) -> Int {
-  min(positions.partition_point(at => at < place), positions.size - 1)
 }
 
 fn worst(found: [Int]) -> Int {
   found.map(error => error.abs()).max() else panic("a lap has a section")
 }
 
-const tidy = Drive { hairpin_radius: 18.0, noise_seed: 1 }
 const slow = Drive { ..tidy, slow_bend: 1, slowdown: 0.1, noise_seed: 2 }
 const spinning = Drive { ..slow, spin: 15.0, tire_error: 0.004 }
 
@@ -179,7 +173,7 @@ test "a late turn-in only moves time between a corner and the straight before it
   found = errors_against_tidy(drive)
   for number, bend in drive.bends() {
     (straight, corner) = (found[2 * number], found[2 * number + 1])
-    delay = drive.positions().count(at => bend.from <= at < bend.from + late_turn_in)
+    delay = true_time(drive.positions(), bend.from, bend.from + late_turn_in)
     expect corner.abs() <= delay + 40 and (straight + corner).abs() <= 40
   }
 }

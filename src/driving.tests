@@ -37,6 +37,9 @@ pub data Drive {
   force_error: F64 = 0.0,     // the g by which the sensor reads high
 }
 
+// The drive that tests of accuracy start from. Nothing is wrong with it but the sensors' noise.
+pub const tidy = Drive { hairpin_radius: 18.0, noise_seed: 1 }
+
 // The wheels lock from `from` to `to` on the track, and miss `slip` of that distance.
 pub data Lock { from: F64, to: F64, slip: F64 }
 
@@ -90,6 +93,16 @@ pub fn Drive.positions(self) -> List<F64> {
   }
 
   positions
+}
+
+// Returns how long a car really took from one place on the track to another, given its positions.
+pub fn true_time(positions: [F64], from: F64, to: F64) -> Int {
+  time_at(positions, to) - time_at(positions, from)
+}
+
+// Another drive's finish may be a few centimeters beyond this one's.
+fn time_at(positions: [F64], place: F64) -> Int {
+  min(positions.partition_point(at => at < place), positions.size - 1)
 }
 
 fn Drive.measured_distance(self, at: F64) -> F64 {

@@ -2,7 +2,7 @@
 // README.md quotes these limits.
 import random
 import ./corners { Cost }
-import ./driving { Drive, Lock, Stall }
+import ./driving { Drive, Lock, Stall, tidy, true_time }
 import ./headers { map_csv, map_header }
 import ./track_map
 
@@ -17,14 +17,9 @@ const map = """
   """
 
 const row_ends = [0.0, 20.0, 225.0, 440.0, 760.0]
-const tidy = Drive { hairpin_radius: 18.0, noise_seed: 1 }
 
 fn costs(reference: Drive, other: Drive) -> List<Cost> {
   corners.compare(track_map.parse(map), reference.lap(), other.lap()).costs
-}
-
-fn time_between(positions: [F64], from: F64, to: F64) -> Int {
-  positions.count(at => from <= at < to)
 }
 
 // Checks each row's gain, less what was really gained between its places on the map.
@@ -32,7 +27,7 @@ fn expect_errors(reference: Drive, other: Drive, expected: [Int]) {
   (ours, theirs) = (reference.positions(), other.positions())
   for k, cost in costs(reference, other) {
     (from, to) = (row_ends[k], row_ends[k + 1])
-    truth = time_between(ours, from, to) - time_between(theirs, from, to)
+    truth = true_time(ours, from, to) - true_time(theirs, from, to)
     expect (cost.gain() - truth - expected[k]).abs() <= 40
   }
 }
@@ -85,7 +80,7 @@ test "wheel spin moves no time across an exit, wherever it is out on the straigh
   (ours, theirs) = (tidy.positions(), other.positions())
   for cost in corners.compare(track_map.parse(spread), tidy.lap(), other.lap()).costs {
     [braked, turned, left, ended] = [cost.brake, cost.turn_in, cost.exit, cost.end].map(mark => {
-      mark.other - time_between(theirs, 0.0, ours[mark.reference])
+      mark.other - true_time(theirs, 0.0, ours[mark.reference])
     }) else panic("there are four marks")
 
     expect [left - turned, ended - left, ended - braked].all(error => error.abs() <= 40)
@@ -98,7 +93,7 @@ fn expect_right_or_marked(edit rng: random.Rng, damaged: Drive) {
   (ours, theirs) = (reference.positions(), other.positions())
   for cost in costs(reference, other) {
     (from, to) = (ours[cost.brake.reference], ours[cost.end.reference])
-    expect cost.is_uncertain or (cost.other_ms() - time_between(theirs, from, to)).abs() <= 40
+    expect cost.is_uncertain or (cost.other_ms() - true_time(theirs, from, to)).abs() <= 40
   }
 }
 
@@ -125,7 +120,7 @@ test "a lock-up charges its corner for the meters missed, unless an anchor comes
   bend = each(0..3)
   (brake, turn_in) = (row_ends[bend + 1], tidy.bends()[bend].from)
   lock = Lock { from: turn_in - 30.0, to: turn_in - 10.0, slip: 0.5 }
-  moved = if bend == 2 { 0 } else { time_between(tidy.positions(), brake - 10.0, brake) }
+  moved = if bend == 2 { 0 } else { true_time(tidy.positions(), brake - 10.0, brake) }
 
   var expected = [0; 4]
   expected[bend] = moved
@@ -136,7 +131,7 @@ test "a lock-up charges its corner for the meters missed, unless an anchor comes
 test "a late turn-in moves the braking point with it, unless an anchor comes first" {
   set_time_limit(120s)
   late_turn_in = each(2.0, 5.0)
-  moved = [20.0, 225.0].map(brake => time_between(tidy.positions(), brake, brake + late_turn_in))
+  moved = [20.0, 225.0].map(brake => true_time(tidy.positions(), brake, brake + late_turn_in))
   drive = Drive { ..tidy, late_turn_in, noise_seed: 2 }
   expect_errors(tidy, drive, [-moved[0], moved[0] - moved[1], moved[1], 0])
 }
@@ -149,6 +144,6 @@ test "15 m of wheel spin in the reference moves the marks by less, and in both l
   for k, cost in costs(reference, other) {
     (from, to) = (ours[cost.brake.reference], ours[cost.end.reference])
     expect (to - row_ends[k + 1]).abs() <= 8.0
-    expect (cost.other_ms() - time_between(theirs, from, to)).abs() <= 40
+    expect (cost.other_ms() - true_time(theirs, from, to)).abs() <= 40
   }
 }
