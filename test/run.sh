@@ -3,17 +3,23 @@
 set -eu
 examples=$(dirname "$0")/../examples
 
-# Checks the Gain column of the file `report`: the corner named $1 has the whole difference in lap
-# times and the other sections have none, each to within 40 ms, and they add up exactly.
+# Checks the Gain column of the file `report`, which compares the laps $2 and $3: the corner named
+# $1 has the whole difference in lap times and the other rows have none, each to within 40 ms, and
+# they add up exactly. With a map, so do each row's Entry, Turn and Exit.
 expect_loss_in() {
   difference=$(($(tail -n 1 "$2" | cut -d, -f1) - $(tail -n 1 "$3" | cut -d, -f1)))
   test "$difference" -lt -300
   awk -v corner="$1" -v difference="$difference" '
-    $1 == "straight" || $1 ~ /^T[0-9]/ {
-      gain = $1 == "straight" ? $6 : $7
+    $1 == "Corner" { has_map = 1 }
+    $1 == "straight" || $1 == "start" || $1 ~ /^T[0-9]/ {
+      sub(/ +uncertain$/, "")
+      gain = $(NF - 1)
       total += gain
       error = gain - ($1 == corner ? difference : 0)
-      if (error < -40 || error > 40) { print "wrong gain: " $0; is_wrong = 1 }
+      if (error < -40 || error > 40 || (has_map && $(NF - 4) + $(NF - 3) + $(NF - 2) != gain)) {
+        print "wrong gain: " $0
+        is_wrong = 1
+      }
     }
     END { exit is_wrong || total != difference }
   ' report
@@ -52,25 +58,13 @@ test "$status" = 1
 test ! -s report
 grep -q '^lapalign: from start to finish the reference is 25000 m long' refusal
 
-# With a map, checks the Gain column of `report` in the same way. The corners' names are one word.
-expect_cost_in() {
-  difference=$(($(tail -n 1 reference.csv | cut -d, -f1) - $(tail -n 1 lap.csv | cut -d, -f1)))
-  awk -v corner="$1" -v difference="$difference" '
-    $1 == "start" || $1 ~ /^T[0-9]/ {
-      total += $9
-      error = $9 - ($1 == corner ? difference : 0)
-      if (error < -40 || error > 40 || $6 + $7 + $8 != $9) { print "wrong gain: " $0; is_wrong = 1 }
-    }
-    END { exit is_wrong || total != difference }
-  ' report
-}
-
+# The large pair, with a map.
 awk 'BEGIN {
   print "name,brake_m,turn_in_m,exit_m,line_m\nfinish,,,,25000"
   for (n = 50; n >= 1; n--) printf "T%d,%d,%d,%d,\n", n, 500 * n - 450, 500 * n - 245, 500 * n - 130
 }' > map.csv
 "$PROGRAM" --map map.csv reference.csv lap.csv > report
-expect_cost_in T30
+expect_loss_in T30 reference.csv lap.csv
 test "$(grep -c '^T[0-9]' report)" = 50
 grep -q '^Most lost: T30 ' report
 
