@@ -62,11 +62,6 @@ spec fn Split.respects_line(self, ours: Int, theirs: Int) -> Bool {
     and not (@reference.exit > ours and @other.exit < theirs)
 }
 
-spec fn Split.lacks_reading(self, reference: Lap, other: Lap) -> Bool {
-  gaps.lacks_reading(reference, @reference.entry, @reference.exit)
-    or gaps.lacks_reading(other, @other.entry, @other.exit)
-}
-
 spec fn Visit.touches_gap(self, logged: Lap, longest_step: Int) -> Bool {
   gaps.touches_gap(logged, longest_step, @entry, @exit)
 }
@@ -84,11 +79,6 @@ pub fn compare(reference: Lap, other: Lap, most_steps: StepLimit = grid.usual_st
         and (fails lengths.Uneven) == lengths.differ(laps)
         and fails == (lengths.differ(laps) or direction.are_opposite(reference, other))
     }
-  }
-
-  // A log that has more than the lap in it never gets gains.
-  claim if succeeds {
-    not timing_lines.overruns(reference) and not timing_lines.overruns(other)
   }
 
   claim if succeeds {
@@ -123,13 +113,7 @@ pub fn compare(reference: Lap, other: Lap, most_steps: StepLimit = grid.usual_st
       and grid.has_same_ends(result.laps.other, other)
   }
 
-  claim if succeeds {
-    every split in result.splits {
-      if split.lacks_reading(reference, other) { split.is_uncertain }
-    }
-  }
-
-  // Dropped rows mark a section too, and nothing but a gap does.
+  // Empty cells and dropped rows mark a section, and nothing else does.
   claim if succeeds {
     every split in result.splits {
       split.is_uncertain
@@ -138,7 +122,7 @@ pub fn compare(reference: Lap, other: Lap, most_steps: StepLimit = grid.usual_st
     }
   }
 
-  timing_lines.check_overruns(reference, other)
+  timing_lines.refuse_overruns(reference, other)
   laps = Grid(reference, other, most_steps)
   lengths.check(laps, timing_lines.anchor_names(reference, other))
   if direction.are_opposite(reference, other) { fail direction.Opposite {} }

@@ -140,7 +140,7 @@ fn meters(logged: Lap, row: Int) -> F64 {
   logged.rows[row].distance else panic("no distance is missing")
 }
 
-// When the other lap passed a mark that's counted back from `turn_in`, in the ticket's words.
+// When the other lap passed a mark that's counted back from `turn_in`, by README.md's rule.
 // `previous` has the place and time of the mark before it. The reference doesn't drift.
 fn counted_back(other: Lap, lines: [Int], previous: (Int, Int), mark: Int, turn_in: Int) -> Int {
   if mark == previous.0 { return previous.1 }
@@ -158,7 +158,7 @@ fn counted_back(other: Lap, lines: [Int], previous: (Int, Int), mark: Int, turn_
   max(previous.1, from + ((share * F64(to - from)).to_int() else panic("a step is short")))
 }
 
-test "each mark is where the ticket says, wherever the wheels spin or lock" (seed: u64) {
+test "each mark is where a plain model puts it, wherever the wheels spin or lock" (seed: u64) {
   set_time_limit(120s)
   var rng = random.new(seed)
   lines = [10 + rng.below(20), 130 + rng.below(20)].filter(_ => rng.below(2) == 0)

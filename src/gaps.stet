@@ -65,7 +65,7 @@ fn is_gap(before: Row, after: Row, longest: Int) -> Bool {
 }
 
 // Whether a row from `entry` to `exit` has an empty cell.
-pub spec fn lacks_reading(logged: Lap, entry: Int, exit: Int) -> Bool {
+spec fn lacks_reading(logged: Lap, entry: Int, exit: Int) -> Bool {
   any row in logged.rows { entry <= row.time <= exit and has_empty_cell(row) }
 }
 

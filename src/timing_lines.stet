@@ -57,8 +57,8 @@ pub spec fn overruns(logged: Lap) -> Bool {
 
 // Whether no forward alignment could pair the laps' ends, and each line that they share.
 pub spec fn cannot_coincide(reference: Lap, other: Lap) -> Bool {
-  ends_partway_round(reference, other)
-    or ends_partway_round(other, reference)
+  has_an_end_inside(reference, other)
+    or has_an_end_inside(other, reference)
     or has_an_end_swapped(reference, other)
     or has_an_end_swapped(other, reference)
     or any i in 1..reference.rows.size - 1, j in i + 1..reference.rows.size - 1 {
@@ -68,7 +68,8 @@ pub spec fn cannot_coincide(reference: Lap, other: Lap) -> Bool {
     }
 }
 
-spec fn ends_partway_round(one: Lap, another: Lap) -> Bool {
+// Whether a line at an end of `one` is partway round `another`.
+spec fn has_an_end_inside(one: Lap, another: Lap) -> Bool {
   crossing(another, one.rows[0]) is not none
     or crossing(another, one.rows[one.rows.size - 1]) is not none
 }
@@ -92,14 +93,15 @@ spec fn crossing(logged: Lap, row: Row) -> Size? {
 
 // A lap's first and last rows are taken for its start and finish, so any more would count as time
 // lost.
-pub fn check_overruns(reference: Lap, other: Lap) {
+pub fn refuse_overruns(reference: Lap, other: Lap) {
   claim fails == (overruns(reference) or overruns(other))
 
-  if end_crossed_partway(reference) is some(line) { fail Overrun.reference(line) }
-  if end_crossed_partway(other) is some(line) { fail Overrun.other(line) }
+  if overrun_line(reference) is some(line) { fail Overrun.reference(line) }
+  if overrun_line(other) is some(line) { fail Overrun.other(line) }
 }
 
-fn end_crossed_partway(logged: Lap) -> Text? {
+// Returns the first line named start or finish that a lap crosses partway round.
+fn overrun_line(logged: Lap) -> Text? {
   for row in 1..logged.rows.size - 1 {
     name = logged.rows[row].line else continue
     if name.lower_ascii() is "start" | "finish" { return name }
@@ -120,10 +122,10 @@ pub fn anchors(reference: Lap, other: Lap) -> List<Anchor> {
     }
   }
 
-  check_ends(reference, other)
-  check_ends(other, reference)
-  check_follows(reference, other)
-  check_follows(other, reference)
+  refuse_an_end_inside(reference, other)
+  refuse_an_end_inside(other, reference)
+  refuse_swapped_ends(reference, other)
+  refuse_swapped_ends(other, reference)
 
   var found: List<Anchor> = [Anchor { reference: 0, other: 0 }]
   for row in 1..reference.rows.size - 1 {
@@ -139,7 +141,7 @@ pub fn anchors(reference: Lap, other: Lap) -> List<Anchor> {
 
 // A lap's ends are paired with the other's ends, so a line there can't be paired with anything
 // else.
-fn check_ends(one: Lap, another: Lap) {
+fn refuse_an_end_inside(one: Lap, another: Lap) {
   for row in [0, one.rows.size - 1] {
     if one.rows[row].line is some(name) and another.lines.has(name) {
       fail Conflict.at_an_end(name)
@@ -149,7 +151,7 @@ fn check_ends(one: Lap, another: Lap) {
 
 // One lap may start where another finishes if that line is both start and finish, but not if either
 // lap has a different line at its other end.
-fn check_follows(first: Lap, second: Lap) {
+fn refuse_swapped_ends(first: Lap, second: Lap) {
   line = first.rows[first.rows.size - 1].line else return
   if second.rows[0].line != line { return }
 
