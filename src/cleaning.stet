@@ -1,9 +1,12 @@
 // Has the old C module clean a lap's readings.
 import ./lap { Lap }
 import ./legacy { Legacy }
+import ./units { Micrometers, micrometers }
 
-// A row after cleaning. Its distance is known or estimated, and counts from the start line.
+// A row after cleaning. Its distance is known or estimated, in meters from the start line.
 pub data Sample { time: lap.Millis, distance: F64, steering: F64?, sideways: F64? }
+
+pub fn Sample.position(self) -> Micrometers { micrometers(@distance) }
 
 pub fn clean(raw: Lap) -> List<Sample> {
   claim result.size == raw.rows.size
@@ -21,7 +24,7 @@ pub fn clean(raw: Lap) -> List<Sample> {
   })
 }
 
-// Returns each row's distance, known or estimated, counted from the start line.
+// Returns each row's distance, known or estimated, in meters from the start line.
 pub fn distances(raw: Lap) -> List<F64> {
   claim result.size == raw.rows.size
 

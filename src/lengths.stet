@@ -1,22 +1,19 @@
 // Refuses laps whose lengths differ by more than drift explains, as when a log stops early.
 import ./cleaning { Sample }
 import ./grid { Grid }
-
-// Lengths are in whole micrometers, so that the rounding of a file's decimals can't put a stretch
-// that's just at the limit over it.
-const meter = 1e6
+import ./units { Micrometers, micrometers }
 
 // Two stretches may differ by this much, and by a meter more for every 20 m of the longer.
-const leeway = 50.0 * meter
+const leeway = micrometers(50.0)
 const length_per_drift = 20.0
 
 // A stretch between two neighboring anchors, and its length in each lap.
-pub data Uneven { from: Text, to: Text, reference: F64, other: F64 }
+pub data Uneven { from: Text, to: Text, reference: Micrometers, other: Micrometers }
 
 Uneven is Shown {
   fn text(self) -> Text {
-    "from {@from} to {@to} the reference is {whole_meters(@reference)} m long, "
-      + "but the lap is {whole_meters(@other)} m"
+    "from {@from} to {@to} the reference is {@reference.whole_meters()} m long, "
+      + "but the lap is {@other.whole_meters()} m"
   }
 }
 
@@ -26,7 +23,7 @@ pub spec fn differ(laps: Grid) -> Bool {
     (start, end) = (laps.anchors[k - 1], laps.anchors[k])
     ours = length(laps.reference[start.reference], laps.reference[end.reference])
     theirs = length(laps.other[start.other], laps.other[end.other])
-    (ours - theirs).abs() > 50.0 * meter + max(ours, theirs) / 20.0
+    (ours - theirs).abs() > micrometers(50.0) + max(ours, theirs) / 20.0
   }
 }
 
@@ -45,13 +42,9 @@ pub fn check(laps: Grid, names: [Text]) {
   }
 }
 
-// Whether two lengths of one stretch, in micrometers, differ by more than the limit.
-pub fn are_uneven(one: F64, another: F64) -> Bool {
+// Whether two lengths of one stretch differ by more than the limit.
+pub fn are_uneven(one: Micrometers, another: Micrometers) -> Bool {
   (one - another).abs() > leeway + max(one, another) / length_per_drift
 }
 
-fn length(start: Sample, end: Sample) -> F64 { micrometers(end.distance - start.distance) }
-
-pub fn micrometers(meters: F64) -> F64 { (meters * meter).round() }
-
-pub fn whole_meters(distance: F64) -> Text { (distance / meter).to_fixed(0) }
+fn length(start: Sample, end: Sample) -> Micrometers { micrometers(end.distance - start.distance) }

@@ -1,6 +1,6 @@
 // Finds where the measured distance can't be what the car did.
 import ./lap { Lap, Row }
-import ./lengths
+import ./units { micrometers }
 
 // No wheel does 300 m/s. The leeway, in meters, is for a distance that's only updated now and then.
 const most_meters_per_ms = 0.3
@@ -82,8 +82,7 @@ fn catches_up(first: Row, next: read Row?) -> Bool {
   next is some(row)
     and first.distance is some(before)
     and row.distance is some(after)
-    and lengths.micrometers(after - before)
-      >= lengths.micrometers(least_meters_per_ms * F64(row.time - first.time))
+    and micrometers(after - before) >= micrometers(least_meters_per_ms * F64(row.time - first.time))
 }
 
 // The car may also have been parked for some of the pause, as after a spin.

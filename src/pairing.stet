@@ -1,14 +1,13 @@
 // Finds when the other lap passed the places that the map marks in the reference.
-import ./cleaning { Sample }
 import ./comparison { Comparison }
 import ./grid { Grid }
 import ./lap { Millis }
-import ./lengths
 import ./progress { Mark }
 import ./timing_lines { Anchor }
+import ./units { Micrometers, micrometers }
 
-// An exit that's further than this into a straight, in meters, isn't left to the alignment.
-const exit_reach = 20.0
+// An exit that's further than this into a straight isn't left to the alignment.
+const exit_reach_meters = 20.0
 
 // When each lap passed one place, by its own clock.
 pub data Passing {
@@ -38,14 +37,14 @@ pub data Pairing { whole: read Comparison, rows: [Mark] }
 
 // A turn-in is where the alignment pairs it.
 pub fn Pairing.aligned(self, mark: Mark, previous: Passing) -> Passing {
-  @passing(mark, partner(@whole.laps, @whole.warped, mark.distance), previous)
+  @passing(mark, partner(@whole.laps, @whole.warped, mark.position), previous)
 }
 
 // So is an exit, unless it's out on a straight.
 pub fn Pairing.exit(self, exit: Mark, next_turn_in: Mark, previous: Passing) -> Passing {
   splits = @whole.splits
-  split = splits[splits.partition_point(split => lengths.micrometers(split.to) < exit.distance)]
-  if split.shape == :straight and exit.distance > lengths.micrometers(split.from + exit_reach) {
+  split = splits[splits.partition_point(split => micrometers(split.to) < exit.position)]
+  if split.shape == :straight and exit.position > micrometers(split.from + exit_reach_meters) {
     @counted_back(exit, next_turn_in, previous)
   } else {
     @aligned(exit, previous)
@@ -59,12 +58,12 @@ pub fn Pairing.counted_back(self, mark: Mark, turn_in: Mark, previous: Passing) 
   laps = @whole.laps
   (_, next) = anchors_around(laps, mark.time)
   drift = if laps.reference[next.reference].time <= turn_in.time {
-    distance_of(laps.other[next.other]) - distance_of(laps.reference[next.reference])
+    laps.other[next.other].position() - laps.reference[next.reference].position()
   } else {
-    partner(laps, @whole.warped, turn_in.distance) - turn_in.distance
+    partner(laps, @whole.warped, turn_in.position) - turn_in.position
   }
 
-  @passing(mark, mark.distance + drift, previous)
+  @passing(mark, mark.position + drift, previous)
 }
 
 // Returns when each lap got to the place that a braking point is counted back from.
@@ -77,9 +76,9 @@ pub fn Pairing.counted_from(self, brake: Passing, turn_in: Passing) -> (Millis, 
   )
 }
 
-// The other lap passes a mark when it first gets to `distance`, but never before the previous mark,
+// The other lap passes a mark when it first gets to `position`, but never before the previous mark,
 // nor on the other side of an anchor.
-fn Pairing.passing(self, mark: Mark, distance: F64, previous: Passing) -> Passing {
+fn Pairing.passing(self, mark: Mark, position: Micrometers, previous: Passing) -> Passing {
   require previous.reference <= mark.time
   claim result.reference == mark.time and previous.precedes(result)
   claim if previous.respects_anchors(@whole.laps) { result.respects_anchors(@whole.laps) }
@@ -93,7 +92,7 @@ fn Pairing.passing(self, mark: Mark, distance: F64, previous: Passing) -> Passin
 
   laps = @whole.laps
   (from, to) = anchors_around(laps, mark.time)
-  arrival = progress.arrival(@rows, distance)
+  arrival = progress.arrival(@rows, position)
   Passing {
     reference: mark.time,
     other: max(
@@ -108,13 +107,11 @@ fn Pairing.passing(self, mark: Mark, distance: F64, previous: Passing) -> Passin
 // which moment is meant, where the car stood still on the line.
 fn Pairing.by_stretching(self, mark: Mark) -> Millis {
   laps = @whole.laps
-  distance = partner(laps, @whole.stretched, mark.distance)
+  position = partner(laps, @whole.stretched, mark.position)
   (from, to) = anchors_around(laps, mark.time)
-  if from == to and distance == distance_of(laps.other[to.other]) {
-    return laps.other[to.other].time
-  }
+  if from == to and position == laps.other[to.other].position() { return laps.other[to.other].time }
 
-  progress.arrival(@rows, distance)
+  progress.arrival(@rows, position)
 }
 
 // Returns the anchors on each side of a time in the reference. At an anchor, that one is both.
@@ -124,16 +121,14 @@ fn anchors_around(laps: Grid, time: Int) -> (Anchor, Anchor) {
   (if laps.reference[to.reference].time == time { to } else { laps.anchors[next - 1] }, to)
 }
 
-// Returns the other lap's distance that's paired with one of the reference's. A place between two
+// Returns the other lap's position that's paired with one of the reference's. A place between two
 // points is as far between their partners.
-fn partner(laps: Grid, partners: [Int], distance: F64) -> F64 {
-  next = laps.reference.partition_point(point => distance_of(point) < distance)
-  (to, their_to) = (distance_of(laps.reference[next]), distance_of(laps.other[partners[next]]))
-  if to == distance { return their_to }
+fn partner(laps: Grid, partners: [Int], position: Micrometers) -> Micrometers {
+  next = laps.reference.partition_point(point => point.position() < position)
+  (to, their_to) = (laps.reference[next].position(), laps.other[partners[next]].position())
+  if to == position { return their_to }
 
-  from = distance_of(laps.reference[next - 1])
-  their_from = distance_of(laps.other[partners[next - 1]])
-  their_from + ((distance - from) * ((their_to - their_from) / (to - from))).round()
+  from = laps.reference[next - 1].position()
+  their_from = laps.other[partners[next - 1]].position()
+  their_from + (position - from).scaled((their_to - their_from) / (to - from))
 }
-
-fn distance_of(point: Sample) -> F64 { lengths.micrometers(point.distance) }

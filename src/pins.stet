@@ -4,12 +4,15 @@ import ./lap { Lap }
 import ./lengths
 import ./progress { Mark }
 import ./track_map { TrackMap }
+import ./units { Micrometers, micrometers }
 
 // A place that's known both on the map, in meters, and as a row of the reference.
 data Pin { name: Text, at: F64, row: Size }
 
-// Why a map doesn't fit the reference. The lengths are in micrometers.
-pub type Misfit = out_of_order(line: Text) | uneven(from: Text, to: Text, map: F64, reference: F64)
+// Why a map doesn't fit the reference.
+pub type Misfit =
+  | out_of_order(line: Text)
+  | uneven(from: Text, to: Text, map: Micrometers, reference: Micrometers)
 
 Misfit is Shown {
   fn text(self) -> Text {
@@ -17,8 +20,8 @@ Misfit is Shown {
       :out_of_order(line) =>
         "timing line {line} comes in a different order in the map and the reference"
       :uneven(from, to, map, reference) =>
-        "from {from} to {to} the map is {lengths.whole_meters(map)} m long, "
-          + "but the reference is {lengths.whole_meters(reference)} m"
+        "from {from} to {to} the map is {map.whole_meters()} m long, "
+          + "but the reference is {reference.whole_meters()} m"
     }
   }
 }
@@ -67,8 +70,8 @@ pub fn Pinned.new(track: TrackMap, reference: Lap) -> Pinned {
   rows = progress.of(reference)
   for k in 1..pins.size {
     (from, to) = (pins[k - 1], pins[k])
-    mapped = lengths.micrometers(to.at - from.at)
-    measured = rows[to.row].distance - rows[from.row].distance
+    mapped = micrometers(to.at - from.at)
+    measured = rows[to.row].position - rows[from.row].position
     if lengths.are_uneven(mapped, measured) {
       fail Misfit.uneven(from.name, to.name, mapped, measured)
     }
@@ -88,9 +91,9 @@ pub fn Pinned.mark(self, at: F64) -> Mark {
   if to.at == at { return @rows[to.row] }
 
   from = @pins[next - 1]
-  (start, end) = (@rows[from.row].distance, @rows[to.row].distance)
+  (start, end) = (@rows[from.row].position, @rows[to.row].position)
 
   // Without `min`, rounding could carry a mark past the pin, where an estimated distance is huge.
-  distance = min(start + ((at - from.at) / (to.at - from.at) * (end - start)).round(), end)
-  Mark { time: progress.arrival(@rows[from.row..to.row + 1], distance), distance }
+  position = min(start + (end - start).scaled((at - from.at) / (to.at - from.at)), end)
+  Mark { time: progress.arrival(@rows[from.row..to.row + 1], position), position }
 }

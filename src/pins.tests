@@ -74,5 +74,5 @@ test "rounding doesn't carry a mark past a pin whose estimated distance is huge"
     "S1,15754419267.839998 finish,34288953655.679996",
     "0,0, 1,0.48, 32821706808,,S1 71435320116,,",
   )
-  expect found.mark(34288953655.679993).distance == found.rows[3].distance
+  expect found.mark(34288953655.679993).position == found.rows[3].position
 }

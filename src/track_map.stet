@@ -1,7 +1,7 @@
 // The circuit's own corners and timing lines. Its distances are in meters from the start line.
 import csv
 import ./cells { BadFile, bad_line, cell, reading }
-import ./lengths
+import ./units { micrometers }
 
 pub data Corner { name: Text, brake: F64, turn_in: F64, exit: F64 }
 
@@ -60,9 +60,7 @@ fn read_rows(text: Str) -> (List<Corner>, List<Line>) {
 // Lengths are compared in micrometers, so a distance mustn't overflow as one.
 fn meters(reader: csv.Reader, column: Str) -> F64? {
   distance = try reading(reader, column)
-  if not lengths.micrometers(distance).is_finite() {
-    fail bad_line(reader.line, "{column} is too large")
-  }
+  if not micrometers(distance).is_finite() { fail bad_line(reader.line, "{column} is too large") }
 
   distance
 }
