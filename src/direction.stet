@@ -1,9 +1,10 @@
 // Finds whether two files count their steering and force in opposite directions. The warp would
 // pair such laps' corners with each other's straights.
+import ./force
 import ./lap { Lap }
+import ./medians
 
-// A row is running straight with up to the first of these forces, and cornering from the second.
-const straight_g = 0.25
+// A row is cornering from this force on.
 const cornering_g = 0.5
 
 // With less steering than this, a row doesn't show which way it's counted.
@@ -27,8 +28,8 @@ pub fn are_opposite(reference: Lap, other: Lap) -> Bool {
 // one.
 fn direction(logged: Lap) -> Direction? {
   readings = logged.rows.filter_map(row => (try row.steering, try row.sideways))
-  straights = readings.filter(((_, g)) => g.abs() <= straight_g)
-  ahead = median(straights.map(((angle, _)) => angle)) else 0.0
+  straights = readings.filter(((_, g)) => force.is_straight(g))
+  ahead = medians.midway(straights.map(((angle, _)) => angle)) else 0.0
 
   // Without the rounding, 8.2 degrees would be less than 5 from 3.2.
   with_force = readings
@@ -41,11 +42,4 @@ fn direction(logged: Lap) -> Direction? {
   } else {
     none
   }
-}
-
-// An even count has the mean of its middle two, so that neither sign is favored.
-fn median(angles: [F64]) -> F64? {
-  if angles.is_empty() { return none }
-  sorted = angles.sorted_by(angle => angle)
-  (sorted[(sorted.size - 1) / 2] + sorted[sorted.size / 2]) / 2.0
 }

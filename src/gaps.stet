@@ -1,5 +1,6 @@
 // Finds where a lap's readings are missing: an empty cell, or rows that the logger dropped.
 import ./lap { Lap, Row }
+import ./medians
 
 // A logger shows its rate by keeping it up for this many steps. Over fewer, jitter would count for
 // too much.
@@ -49,10 +50,8 @@ spec fn has_no_step_under(rows: [Row], step: Int) -> Bool {
 }
 
 fn median_step(logged: Lap) -> Int {
-  var steps =
-    List.filled_by(logged.rows.size - 1, i => logged.rows[i + 1].time - logged.rows[i].time)
-  steps.sort()
-  steps[(steps.size - 1) / 2]
+  rows = logged.rows
+  medians.lower(List.filled_by(rows.size - 1, i => rows[i + 1].time - rows[i].time))
 }
 
 fn is_complete(row: Row) -> Bool {

@@ -1,4 +1,5 @@
 // Finds where the measured distance can't be what the car did.
+import ./force
 import ./lap { Lap, Row }
 import ./units { micrometers }
 
@@ -6,9 +7,7 @@ import ./units { micrometers }
 const most_meters_per_ms = 0.3
 const leeway = 100.0
 
-// A car with this much sideways force is moving. A pause that's no longer than this may just be a
-// coarse reading.
-const moving_g = 0.25
+// A pause that's no longer than this may just be a coarse reading.
 const longest_pause_ms = 100
 
 // A car that corners is taken to do at least 10 m/s, and to be moving for half a second longer. One
@@ -75,7 +74,7 @@ fn distance_between(before: Row, after: Row, time: Int) -> F64? {
   start + ((try after.distance) - start) * F64(time - before.time) / F64(after.time - before.time)
 }
 
-fn is_cornering(row: Row) -> Bool { row.sideways is some(g) and g.abs() >= moving_g }
+fn is_cornering(row: Row) -> Bool { row.sideways is some(g) and force.is_turning(g) }
 
 // Whether the row after a pause shows that the car kept moving, given the pause's first row.
 fn catches_up(first: Row, next: read Row?) -> Bool {

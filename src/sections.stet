@@ -1,8 +1,8 @@
 // Divides a lap into corners and straights, by its sideways force.
+import ./force
 
-// A corner lasts for as long as the force stays at or above `turning_g` on one side. It has to
-// reach `peak_g` and last `shortest_corner` meters, so that a kink or a curb doesn't count.
-const turning_g = 0.25
+// A corner lasts for as long as the car is turning to one side. It has to reach `peak_g` and last
+// `shortest_corner` meters, so that a kink or a curb doesn't count.
 const peak_g = 0.5
 const shortest_corner = 10.0
 
@@ -80,7 +80,7 @@ fn corners(spots: [Spot]) -> List<Section> {
 
 fn shape_at(spot: Spot) -> Shape {
   g = spot.sideways else return :straight
-  if g >= turning_g { :left } else if g <= -turning_g { :right } else { :straight }
+  if not force.is_turning(g) { :straight } else if g > 0.0 { :left } else { :right }
 }
 
 fn length(spots: [Spot], from: Size, to: Size) -> F64 { spots[to].distance - spots[from].distance }

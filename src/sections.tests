@@ -1,5 +1,5 @@
 // Each character is a spot, 5 m after the one before.
-table force(letter: u8) -> F64? {
+table force_of(letter: u8) -> F64? {
   'L'  => 1.5
   'l'  => 0.3
   'R'  => -1.5
@@ -9,7 +9,7 @@ table force(letter: u8) -> F64? {
 
 fn divided(track: Str) -> Text {
   spots =
-    List.filled_by(track.size, i => Spot { distance: 5.0 * F64(i), sideways: force(track[i]) })
+    List.filled_by(track.size, i => Spot { distance: 5.0 * F64(i), sideways: force_of(track[i]) })
   divide(spots).map(section => "{section.shape.name} {section.from}-{section.to}").join(", ")
 }
 

@@ -1,8 +1,7 @@
 // Takes out of a lap's readings what says nothing of where the car was, before they're warped.
 import ./cleaning { Sample }
-
-// With no more sideways force than this, in g, the car is taken to be running straight.
-const straight_g = 0.25
+import ./force
+import ./medians
 
 // What a lap's sensors read where the car runs straight.
 pub data Center { steering: F64, sideways: F64 }
@@ -11,15 +10,11 @@ pub data Center { steering: F64, sideways: F64 }
 pub fn center(points: [Sample]) -> Center? {
   straight = points
     .filter_map(point => Center { steering: try point.steering, sideways: try point.sideways })
-    .filter(readings => readings.sideways.abs() <= straight_g)
+    .filter(readings => force.is_straight(readings.sideways))
   Center {
-    steering: try median(straight.map(readings => readings.steering)),
-    sideways: try median(straight.map(readings => readings.sideways)),
+    steering: try medians.upper(straight.map(readings => readings.steering)),
+    sideways: try medians.upper(straight.map(readings => readings.sideways)),
   }
-}
-
-fn median(readings: [F64]) -> F64? {
-  readings.sorted_by(reading => reading).get(readings.size / 2)
 }
 
 // Shifts a lap's steering and force so that they read as the reference's do on the straights. A
@@ -49,5 +44,5 @@ pub fn without_opposite_lock(points: [Sample], zero: Center) -> List<Sample> {
 // Is positive if the steering has the sign of the force, and none if the car isn't turning.
 fn agreement(point: Sample, zero: Center) -> F64? {
   g = (try point.sideways) - zero.sideways
-  if g.abs() <= straight_g { none } else { g * ((try point.steering) - zero.steering) }
+  if force.is_straight(g) { none } else { g * ((try point.steering) - zero.steering) }
 }
