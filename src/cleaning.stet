@@ -8,16 +8,16 @@ pub data Sample { time: lap.Millis, distance: F64, steering: F64?, sideways: F64
 
 pub fn Sample.position(self) -> Micrometers { micrometers(@distance) }
 
-pub fn clean(raw: Lap) -> List<Sample> {
-  claim result.size == raw.rows.size
-  claim every i in 0..result.size { result[i].time == raw.rows[i].time }
+pub fn clean(logged: Lap) -> List<Sample> {
+  claim result.size == logged.rows.size
+  claim every i in 0..result.size { result[i].time == logged.rows[i].time }
 
-  times = raw.rows.map(row => Int(row.time))
-  meters = distances(raw)
-  steering = Legacy.clean(times, raw.rows.map(row => legacy.to_c(row.steering)))
-  sideways = Legacy.clean(times, raw.rows.map(row => legacy.to_c(row.sideways)))
-  List.filled_by(raw.rows.size, i => Sample {
-    time: raw.rows[i].time,
+  times = logged.rows.map(row => Int(row.time))
+  meters = distances(logged)
+  steering = Legacy.clean(times, logged.rows.map(row => legacy.to_c(row.steering)))
+  sideways = Legacy.clean(times, logged.rows.map(row => legacy.to_c(row.sideways)))
+  List.filled_by(logged.rows.size, i => Sample {
+    time: logged.rows[i].time,
     distance: meters[i],
     steering: legacy.from_c(steering[i]),
     sideways: legacy.from_c(sideways[i]),
@@ -25,12 +25,12 @@ pub fn clean(raw: Lap) -> List<Sample> {
 }
 
 // Returns each row's distance, known or estimated, in meters from the start line.
-pub fn distances(raw: Lap) -> List<F64> {
-  claim result.size == raw.rows.size
+pub fn distances(logged: Lap) -> List<F64> {
+  claim result.size == logged.rows.size
 
   filled = Legacy.fill_distances(
-    raw.rows.map(row => Int(row.time)),
-    raw.rows.map(row => legacy.to_c(row.distance)),
+    logged.rows.map(row => Int(row.time)),
+    logged.rows.map(row => legacy.to_c(row.distance)),
   )
   filled.map(meters => meters - filled[0])
 }

@@ -1,6 +1,7 @@
 // Finds where the logger kept repeating its last steering or force while the car's turn changed.
 // The warp would take the jump at the end for a turn-in or an exit.
 import ./lap { Row }
+import ./runs
 
 // A reading that's repeated for no longer than this may just be slow to update.
 const longest_repeat_ms = 500
@@ -26,18 +27,15 @@ fn frozen_rows(
   other: fn(Row) -> F64?,
   least: F64,
 ) -> List<Int> {
-  var found = List<Int>(), from = 0
-  for to, last in rows {
-    if rows.get(to + 1) is some(next) and reading(next) == reading(last) { continue }
-
-    if last.time - rows[from].time > longest_repeat_ms
-        and spread(rows[from..min(to + 2, rows.size)].filter_map(other)) is some(change)
+  var found = List<Int>()
+  runs.walk(rows, reading, run => {
+    end = run.start + run.rows.size
+    if run.duration() > longest_repeat_ms
+        and spread(rows[run.start..min(end + 1, rows.size)].filter_map(other)) is some(change)
         and change >= least {
-      for at in from..=to { found.push(at) }
+      for at in run.start..end { found.push(at) }
     }
-
-    from = to + 1
-  }
+  })
 
   found
 }

@@ -1,4 +1,5 @@
-// One lap's readings, as the logger wrote them.
+// One lap's rows. In a lap that lap_file.parse returns, frozen readings have been discarded and
+// held or stuck distances repaired, but nothing has been smoothed or estimated yet.
 
 // A time on the logger's clock, which needn't start at zero.
 pub type Millis = Int where 0 <= it <= 1_000_000_000_000_000

@@ -25,7 +25,7 @@ pub fn parse(text: Str) -> Lap {
     fail bad_line(line_numbers[row], "distance_m rises faster than a car can go")
   }
 
-  odometer.unstuck(logged)
+  odometer.repaired(logged)
 }
 
 // Also returns the line of the file that each row is on.

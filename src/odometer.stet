@@ -1,6 +1,7 @@
-// Finds where the measured distance can't be what the car did.
+// Finds where the measured distance can't be what the car did, and repairs what it can.
 import ./force
 import ./lap { Lap, Row }
+import ./runs { Run }
 import ./units { micrometers }
 
 // No wheel does 300 m/s. The leeway, in meters, is for a distance that's only updated now and then.
@@ -10,9 +11,11 @@ const leeway = 100.0
 // A pause that's no longer than this may just be a coarse reading.
 const longest_pause_ms = 100
 
-// A car that corners is taken to do at least 10 m/s, and to be moving for half a second longer. One
-// that averages as much over a pause can't have been standing still.
-const least_meters_per_ms = 0.01
+// A car that averages 10 m/s over a pause can't have been standing still.
+const catch_up_meters_per_ms = 0.01
+
+// A car that corners is taken to do at least 10 m/s, and to be moving for half a second longer.
+const cornering_meters_per_ms = 0.01
 const margin_ms = 500
 
 // Returns the first row whose distance is further on than a car could get since it last changed.
@@ -31,65 +34,89 @@ pub fn find_leap(logged: Lap) -> Size? {
   none
 }
 
-// If the wheels stop dead or their sensor sticks, all those rows fall between two points of the
-// grid. This makes their distances missing, so that they're estimated and marked. If the distance
-// doesn't catch up afterward, the later ones are raised, to leave the warp room for what was
-// driven. A brief pause is only a wait for the next update, so its rows are placed by their time.
-pub fn unstuck(logged: Lap) -> Lap {
-  var rows = List<Row>(), from = 0, added = 0.0
-  for to, last in logged.rows {
-    next = logged.rows.get(to + 1)?.distance
-    if next is not none and next == last.distance { continue }
+// Why the distance stayed the same over a run of rows, which is called a pause.
+type Cause =
+  | held       // it was waiting for its next update, if it was repeated at all
+  | caught_up  // its sensor stuck, and then made up the distance
+  | stuck      // the wheels or their sensor stopped in a corner, and meters may have been lost
+  | parked     // the car stood still
 
-    pause = logged.rows[from..to + 1]
-    is_brief = duration(pause) <= longest_pause_ms
-    is_stuck =
-      not is_brief and (pause.any(is_cornering) or catches_up(pause[0], logged.rows.get(to + 1)))
-    for at, row in pause {
-      distance = if is_stuck and at > 0 {
-        none
-      } else if is_brief and next is not none {
-        distance_between(pause[0], logged.rows[to + 1], row.time)
-      } else {
-        row.distance
+fn cause_of(pause: Run) -> Cause {
+  if pause.duration() <= longest_pause_ms {
+    :held
+  } else if catches_up(pause) {
+    :caught_up
+  } else if pause.rows.any(is_cornering) {
+    :stuck
+  } else {
+    :parked
+  }
+}
+
+// Returns the lap with each pause's distances repaired, and the later ones raised by what was lost.
+pub fn repaired(logged: Lap) -> Lap {
+  var rows = List<Row>(), raised_by = 0.0
+  runs.walk(
+    logged.rows,
+    row => row.distance,
+    pause => {
+      cause = cause_of(pause)
+      for row in pause.rows {
+        distance = distance_during(pause, cause, row)
+        rows.push(Row { ..row, distance: distance.map(meters => meters + raised_by) })
       }
 
-      rows.push(Row { ..row, distance: distance.map(meters => meters + added) })
-    }
-
-    if is_stuck and next is some(after) and last.distance is some(before) {
-      added += max(0.0, least_travel(pause) - (after - before))
-    }
-
-    from = to + 1
-  }
+      if cause == :stuck { raised_by += meters_lost(pause) }
+    },
+  )
 
   Lap(rows) catch _ { panic("the distances still rise") }
 }
 
-fn duration(rows: [Row]) -> Int { rows[rows.size - 1].time - rows[0].time }
+// Left as they are, all of a pause's rows would fall between two points of the grid. So where the
+// car kept moving, they're placed by their time, or made missing to be estimated and marked.
+fn distance_during(pause: Run, cause: Cause, row: Row) -> F64? {
+  match cause {
+    :held => placed_by_time(pause, row.time) else row.distance
+    :caught_up | :stuck => if row.time == pause.first().time { row.distance } else { none }
+    :parked => row.distance
+  }
+}
 
-fn distance_between(before: Row, after: Row, time: Int) -> F64? {
-  start = try before.distance
-  start + ((try after.distance) - start) * F64(time - before.time) / F64(after.time - before.time)
+// Returns how far the distance rose on the row after a pause, if that row has one.
+fn rise_after(pause: Run) -> F64? { (try pause.next?.distance) - (try pause.first().distance) }
+
+// Returns the distance on a straight line from a pause's first row to the row after it.
+fn placed_by_time(pause: Run, time: Int) -> F64? {
+  (first, next) = (pause.first(), try pause.next)
+  (try first.distance)
+    + (try rise_after(pause)) * F64(time - first.time) / F64(next.time - first.time)
+}
+
+// Whether the row after a pause shows that the car kept moving.
+fn catches_up(pause: Run) -> Bool {
+  pause.next is some(next)
+    and rise_after(pause) is some(rise)
+    and micrometers(rise)
+      >= micrometers(catch_up_meters_per_ms * F64(next.time - pause.first().time))
 }
 
 fn is_cornering(row: Row) -> Bool { row.sideways is some(g) and force.is_turning(g) }
 
-// Whether the row after a pause shows that the car kept moving, given the pause's first row.
-fn catches_up(first: Row, next: read Row?) -> Bool {
-  next is some(row)
-    and first.distance is some(before)
-    and row.distance is some(after)
-    and micrometers(after - before) >= micrometers(least_meters_per_ms * F64(row.time - first.time))
+// Returns how far the distance after a pause falls short of the least that the car can have driven.
+// The warp needs room for those meters.
+fn meters_lost(pause: Run) -> F64 {
+  rise = rise_after(pause) else return 0.0
+  max(0.0, least_travel(pause) - rise)
 }
 
 // The car may also have been parked for some of the pause, as after a spin.
-fn least_travel(pause: [Row]) -> F64 {
+fn least_travel(pause: Run) -> F64 {
+  rows = pause.rows
   var moving_ms = margin_ms
-  for i in 1..pause.size {
-    if is_cornering(pause[i]) { moving_ms += pause[i].time - pause[i - 1].time }
+  for i in 1..rows.size {
+    if is_cornering(rows[i]) { moving_ms += rows[i].time - rows[i - 1].time }
   }
 
-  least_meters_per_ms * F64(min(moving_ms, duration(pause)))
+  cornering_meters_per_ms * F64(min(moving_ms, pause.duration()))
 }

@@ -5,7 +5,7 @@ import ./models
 fn distances(readings: [(lap.Millis, F64?, F64)]) -> List<F64?> {
   rows =
     readings.map(((time, distance, sideways)) => Row { time, distance, steering: 0.0, sideways })
-  unstuck(Lap(rows)).rows.map(row => row.distance)
+  repaired(Lap(rows)).rows.map(row => row.distance)
 }
 
 test "a distance that stands still for over 100 ms while the car corners is missing" {
@@ -80,11 +80,11 @@ test "the distances agree with a plain model, however often they pause" (seed: u
     sideways: forces[i].map(g => F64(g)),
   })
 
-  repaired = unstuck(Lap(rows)).rows
-  expect repaired.map(row => Row { ..row, distance: none })
+  kept = repaired(Lap(rows)).rows
+  expect kept.map(row => Row { ..row, distance: none })
     == rows.map(row => Row { ..row, distance: none })
 
-  found = repaired.filter_map(row => (Int(row.time), try row.distance))
+  found = kept.filter_map(row => (Int(row.time), try row.distance))
   expected = models.usable_distances(times, meters, forces)
   expect found.map(known => known.0) == expected.map(known => known.0)
   for k, known in found { expect (known.1 - expected[k].1).abs() <= 1e-9 }
