@@ -17,8 +17,8 @@ fn errors_in(splits: [Split], reference: Drive, other: Drive) -> List<Int> {
   ours = reference.positions()
   theirs = other.positions()
   splits.map(split => {
-    their_ms = true_time(theirs, ours[split.reference.entry], ours[split.reference.exit])
-    split.gain() - (split.reference.duration() - their_ms)
+    their_ms = true_time(theirs, ours[split.span.start.reference], ours[split.span.end.reference])
+    split.span.gain() - (split.span.reference_ms() - their_ms)
   })
 }
 

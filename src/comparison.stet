@@ -1,35 +1,24 @@
 // Works out where one lap gained and lost time on another.
 import ./alignment
 import ./direction
-import ./gaps
+import ./gaps { Gaps }
 import ./grid { Grid, StepLimit }
-import ./lap { Lap, Millis }
+import ./lap { Lap }
 import ./lengths
 import ./scoring { Mismatch }
 import ./sections { Section, Shape, Spot }
 import ./sensors
+import ./spans { Passing, Span }
 import ./timing_lines
-
-// When a lap entered and left a section, by its own clock.
-pub data Visit { entry: Millis, exit: Millis }
-
-pub fn Visit.duration(self) -> Int { @exit - @entry }
 
 // How the laps did in one corner or straight.
 pub data Split {
   shape: Shape,
   from: F64,  // in meters along the reference lap
   to: F64,
-  reference: Visit,
-  other: Visit,
-  stretched: Visit,            // the other lap's visit, according to the old method
-  is_uncertain: Bool = false,  // either lap has readings missing here
+  span: Span,
+  is_uncertain: Bool,  // either lap has readings missing here
 }
-
-// The milliseconds that the other lap gained here. A loss is negative.
-pub fn Split.gain(self) -> Int { @reference.duration() - @other.duration() }
-
-pub fn Split.stretched_gain(self) -> Int { @reference.duration() - @stretched.duration() }
 
 pub data Comparison {
   splits: List<Split>,
@@ -43,27 +32,18 @@ pub data Comparison {
 // back.
 spec fn account_for(splits: [Split], reference: Lap, other: Lap) -> Bool {
   splits.size >= 1
-    and splits[0].reference.entry == reference.rows[0].time
-    and splits[0].other.entry == other.rows[0].time
-    and splits[splits.size - 1].reference.exit == reference.rows[reference.rows.size - 1].time
-    and splits[splits.size - 1].other.exit == other.rows[other.rows.size - 1].time
+    and splits[0].span.start.reference == reference.rows[0].time
+    and splits[0].span.start.other == other.rows[0].time
+    and splits[splits.size - 1].span.end.reference == reference.rows[reference.rows.size - 1].time
+    and splits[splits.size - 1].span.end.other == other.rows[other.rows.size - 1].time
     and (every split in splits {
-      split.reference.entry <= split.reference.exit and split.other.entry <= split.other.exit
+      split.span.start.reference <= split.span.end.reference
+        and split.span.start.other <= split.span.end.other
     })
     and every i in 1..splits.size {
-      splits[i - 1].reference.exit == splits[i].reference.entry
-        and splits[i - 1].other.exit == splits[i].other.entry
+      splits[i - 1].span.end.reference == splits[i].span.start.reference
+        and splits[i - 1].span.end.other == splits[i].span.start.other
     }
-}
-
-// Whether a split ends on the same side of a timing line in both laps, given when each crossed it.
-spec fn Split.respects_line(self, ours: Int, theirs: Int) -> Bool {
-  not (@reference.exit < ours and @other.exit > theirs)
-    and not (@reference.exit > ours and @other.exit < theirs)
-}
-
-spec fn Visit.touches_gap(self, logged: Lap, longest_step: Int) -> Bool {
-  gaps.touches_gap(logged, longest_step, @entry, @exit)
 }
 
 pub fn compare(reference: Lap, other: Lap, most_steps: StepLimit = grid.usual_steps) -> Comparison {
@@ -82,11 +62,12 @@ pub fn compare(reference: Lap, other: Lap, most_steps: StepLimit = grid.usual_st
   }
 
   claim if succeeds {
-    result.splits.sum(split => split.gain()) == reference.duration() - other.duration()
+    result.splits.sum(split => split.span.gain()) == reference.duration() - other.duration()
   }
 
   claim if succeeds {
-    result.splits.sum(split => split.stretched_gain()) == reference.duration() - other.duration()
+    result.splits.sum(split => split.span.stretched_gain())
+      == reference.duration() - other.duration()
   }
 
   claim if succeeds { account_for(result.splits, reference, other) }
@@ -95,7 +76,7 @@ pub fn compare(reference: Lap, other: Lap, most_steps: StepLimit = grid.usual_st
   claim if succeeds {
     every i in 1..reference.rows.size - 1, j in 1..other.rows.size - 1, split in result.splits {
       if timing_lines.is_same_line(reference.rows[i], other.rows[j]) {
-        split.respects_line(reference.rows[i].time, other.rows[j].time)
+        split.span.end.respects_line(reference.rows[i].time, other.rows[j].time)
       }
     }
   }
@@ -116,9 +97,7 @@ pub fn compare(reference: Lap, other: Lap, most_steps: StepLimit = grid.usual_st
   // Empty cells and dropped rows mark a section, and nothing else does.
   claim if succeeds {
     every split in result.splits {
-      split.is_uncertain
-        == (split.reference.touches_gap(reference, gaps.longest_step(reference))
-          or split.other.touches_gap(other, gaps.longest_step(other)))
+      split.is_uncertain == gaps.in_either(reference, other, split.span)
     }
   }
 
@@ -130,28 +109,34 @@ pub fn compare(reference: Lap, other: Lap, most_steps: StepLimit = grid.usual_st
   warped = alignment.by_warping(laps)
   stretched = alignment.by_stretching(laps)
 
-  our_step = gaps.longest_step(reference)
-  their_step = gaps.longest_step(other)
+  missing = Gaps(reference, other)
   var splits = List<Split>()
   parts = sections.divide(track(laps, warped))
   for k, section in parts {
     invariant splits.size == k
     invariant every i in 0..k {
-      splits[i].reference.entry == laps.reference[parts[i].from].time
-        and splits[i].reference.exit == laps.reference[parts[i].to].time
-        and splits[i].other.entry == laps.other[warped[parts[i].from]].time
-        and splits[i].other.exit == laps.other[warped[parts[i].to]].time
+      splits[i].span.start.reference == laps.reference[parts[i].from].time
+        and splits[i].span.end.reference == laps.reference[parts[i].to].time
+        and splits[i].span.start.other == laps.other[warped[parts[i].from]].time
+        and splits[i].span.end.other == laps.other[warped[parts[i].to]].time
     }
 
-    invariant splits.sum(split => split.gain()) == gain_until(laps, warped, end_of(parts[..k]))
-    invariant splits.sum(split => split.stretched_gain())
+    invariant splits.sum(split => split.span.gain()) == gain_until(laps, warped, end_of(parts[..k]))
+    invariant splits.sum(split => split.span.stretched_gain())
       == gain_until(laps, stretched, end_of(parts[..k]))
 
-    split = measure(laps, section, warped, stretched)
-    is_uncertain = gaps.any_between(
-      reference, our_step, split.reference.entry, split.reference.exit,
-    ) or gaps.any_between(other, their_step, split.other.entry, split.other.exit)
-    splits.push(Split { ..split, is_uncertain })
+    span = Span {
+      start: passing_at(laps, warped, stretched, section.from),
+      end: passing_at(laps, warped, stretched, section.to),
+    }
+
+    splits.push(Split {
+      shape: section.shape,
+      from: laps.reference[section.from].distance,
+      to: laps.reference[section.to].distance,
+      span,
+      is_uncertain: missing.touch(span),
+    })
   }
 
   mismatch = scoring.mismatch_left(laps, warped, stretched)
@@ -181,17 +166,11 @@ fn track(laps: Grid, partners: [Int]) -> List<Spot> {
   })
 }
 
-fn measure(laps: Grid, section: Section, warped: [Int], stretched: [Int]) -> Split {
-  Section { shape, from, to } = section
-  Split {
-    shape,
-    from: laps.reference[from].distance,
-    to: laps.reference[to].distance,
-    reference: Visit { entry: laps.reference[from].time, exit: laps.reference[to].time },
-    other: Visit { entry: laps.other[warped[from]].time, exit: laps.other[warped[to]].time },
-    stretched: Visit {
-      entry: laps.other[stretched[from]].time,
-      exit: laps.other[stretched[to]].time,
-    },
+// Returns when each lap passed the reference's point `at`.
+fn passing_at(laps: Grid, warped: [Int], stretched: [Int], at: Int) -> Passing {
+  Passing {
+    reference: laps.reference[at].time,
+    other: laps.other[warped[at]].time,
+    stretched: laps.other[stretched[at]].time,
   }
 }

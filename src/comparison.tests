@@ -6,7 +6,7 @@ import ./lap { Row }
 import ./models
 import ./track_map { TrackMap }
 
-fn gains(found: Comparison) -> List<Int> { found.splits.map(split => split.gain()) }
+fn gains(found: Comparison) -> List<Int> { found.splits.map(split => split.span.gain()) }
 
 test "a lap gains nothing on itself" {
   driven = Drive { noise_seed: 1 }.lap()
@@ -46,16 +46,20 @@ test "time lost lands in the right corner, wherever either car's wheels spin" {
   found = compare(reference, other)
   expect found.splits.size == 7 and gains(found).sum() == total
   expect worst_error(gains(found), slow_bend, total) <= 40
-  expect worst_error(found.splits.map(split => split.stretched_gain()), slow_bend, total) > 100
+  expect worst_error(found.splits.map(split => split.span.stretched_gain()), slow_bend, total) > 100
   expect found.mismatch is some(mismatch) and mismatch.warped < mismatch.stretched
+}
+
+fn reference_times(split: Split) -> (Int, Int) {
+  (split.span.start.reference, split.span.end.reference)
 }
 
 test "a force sensor that's off center doesn't move the corners" {
   set_time_limit(120s)
   level = Drive {}.lap()
   tilted = Drive { force_error: each(0.2, -0.2) }.lap()
-  expect compare(tilted, level).splits.map(split => split.reference)
-    == compare(level, level).splits.map(split => split.reference)
+  expect compare(tilted, level).splits.map(reference_times)
+    == compare(level, level).splits.map(reference_times)
 }
 
 test "loggers may run at different rates" {
@@ -101,7 +105,7 @@ test "a corner that one lap lost is still listed, and the others are still right
   found = if each(true, false) { compare(whole, patchy) } else { compare(patchy, whole) }
   expect found.splits.size == 7 and uncertain_sections(found) == [2, 3, 4]
 
-  certain = found.splits.map(split => if split.is_uncertain { 0 } else { split.gain() })
+  certain = found.splits.map(split => if split.is_uncertain { 0 } else { split.span.gain() })
   expect worst_error(certain, 2, gains(found).sum()) <= 40
 }
 
@@ -184,9 +188,9 @@ fn odd_lap(steps: Steps) -> Lap {
   Lap(rows)
 }
 
-fn is_missing_during(logged: Lap, visit: Visit) -> Bool {
+fn is_missing_during(logged: Lap, from: Int, to: Int) -> Bool {
   logged.rows.any(row => {
-    visit.entry <= row.time <= visit.exit and (row.distance is none or row.steering is none)
+    from <= row.time <= to and (row.distance is none or row.steering is none)
   })
 }
 
@@ -215,7 +219,9 @@ test "the rules hold on odd laps" (ours: Steps, theirs: Steps) {
   found = compare(reference, other, most_steps)
   expect gains(found).sum() == reference.duration() - other.duration()
   for split in found.splits {
-    if is_missing_during(reference, split.reference) or is_missing_during(other, split.other) {
+    Span { start, end } = split.span
+    if is_missing_during(reference, start.reference, end.reference)
+        or is_missing_during(other, start.other, end.other) {
       expect split.is_uncertain
     }
   }
@@ -253,8 +259,9 @@ test "the map's rules hold on odd laps" (ours: Steps, theirs: Steps, has_every_l
   other = odd_lap(theirs)
   if models.differ_in_length(reference, other) { return }
   costs = corners.compare(track, reference, other, most_steps: 300).costs
-  expect costs.map(cost => cost.reference_ms()) == itself.map(cost => cost.reference_ms())
-  expect costs.sum(cost => cost.gain()) == reference.duration() - other.duration()
+  expect costs.map(cost => cost.span().reference_ms())
+    == itself.map(cost => cost.span().reference_ms())
+  expect costs.sum(cost => cost.span().gain()) == reference.duration() - other.duration()
 
   marks = costs.flat_map(cost => copy [cost.brake, cost.turn_in, cost.exit, cost.end][..])
   expect marks.map(mark => mark.other).is_sorted() and marks.map(mark => mark.stretched).is_sorted()

@@ -1,12 +1,13 @@
 // Gives each of a map's corners all the time that was gained or lost from its braking point to the
 // next.
 import ./comparison { Comparison }
-import ./gaps
+import ./gaps { Gaps }
 import ./grid { Grid, StepLimit }
 import ./lap { Lap }
-import ./pairing { Pairing, Passing }
+import ./pairing { Pairing }
 import ./pins { Pinned }
 import ./progress
+import ./spans { Passing, Span }
 import ./timing_lines
 import ./track_map { Corner, TrackMap }
 
@@ -22,24 +23,14 @@ pub data Cost {
   is_uncertain: Bool,  // either lap has readings missing here, or where `end` is counted back
 }
 
-// The milliseconds that the other lap gained from one place to another. A loss is negative.
-fn gain_between(from: Passing, to: Passing) -> Int {
-  (to.reference - from.reference) - (to.other - from.other)
-}
+pub fn Cost.span(self) -> Span { Span { start: @brake, end: @end } }
 
-pub fn Cost.reference_ms(self) -> Int { @end.reference - @brake.reference }
+// These three are the report's Entry, Turn and Exit.
+pub fn Cost.way_in(self) -> Span { Span { start: @brake, end: @turn_in } }
 
-pub fn Cost.other_ms(self) -> Int { @end.other - @brake.other }
+pub fn Cost.turn(self) -> Span { Span { start: @turn_in, end: @exit } }
 
-pub fn Cost.entry_gain(self) -> Int { gain_between(@brake, @turn_in) }
-
-pub fn Cost.turn_gain(self) -> Int { gain_between(@turn_in, @exit) }
-
-pub fn Cost.exit_gain(self) -> Int { gain_between(@exit, @end) }
-
-pub fn Cost.gain(self) -> Int { gain_between(@brake, @end) }
-
-pub fn Cost.stretched_gain(self) -> Int { @reference_ms() - (@end.stretched - @brake.stretched) }
+pub fn Cost.way_out(self) -> Span { Span { start: @exit, end: @end } }
 
 // `whole` is the comparison that's made without a map, and `pins` has the pins' names.
 pub data Breakdown { whole: Comparison, costs: List<Cost>, pins: List<Text> }
@@ -56,28 +47,22 @@ spec fn Cost.respects_line(self, ours: Int, theirs: Int) -> Bool {
 }
 
 spec fn Cost.touches_gap(self, reference: Lap, other: Lap) -> Bool {
-  gaps.touches_gap(reference, gaps.longest_step(reference), @brake.reference, @end.reference)
-    or gaps.touches_gap(other, gaps.longest_step(other), @brake.other, @end.other)
+  gaps.in_either(reference, other, Span { start: @brake, end: @end })
 }
 
 // Whether a gap touches the entry, as far as the first anchor that isn't before the braking point.
 spec fn Cost.entry_touches_gap(self, laps: Grid, reference: Lap, other: Lap) -> Bool {
   any k, anchor in laps.anchors {
     (ours, theirs) = (laps.reference[anchor.reference].time, laps.other[anchor.other].time)
+    end = Passing {
+      ..@turn_in,
+      reference: min(@turn_in.reference, ours),
+      other: min(@turn_in.other, theirs),
+    }
+
     @brake.reference <= ours
       and (k == 0 or laps.reference[laps.anchors[k - 1].reference].time < @brake.reference)
-      and (gaps.touches_gap(
-        reference,
-        gaps.longest_step(reference),
-        @brake.reference,
-        min(@turn_in.reference, ours),
-      )
-        or gaps.touches_gap(
-          other,
-          gaps.longest_step(other),
-          @brake.other,
-          min(@turn_in.other, theirs),
-        ))
+      and gaps.in_either(reference, other, Span { start: @brake, end })
   }
 }
 
@@ -99,11 +84,12 @@ pub fn compare(
 ) -> Breakdown {
   claim if succeeds { account_for(result.costs, reference, other) }
   claim if succeeds {
-    result.costs.sum(cost => cost.gain()) == reference.duration() - other.duration()
+    result.costs.sum(cost => cost.span().gain()) == reference.duration() - other.duration()
   }
 
   claim if succeeds {
-    result.costs.sum(cost => cost.stretched_gain()) == reference.duration() - other.duration()
+    result.costs.sum(cost => cost.span().stretched_gain())
+      == reference.duration() - other.duration()
   }
 
   // No time is moved across a timing line.
@@ -142,8 +128,7 @@ pub fn compare(
   rows = progress.of(other)
   paired = Pairing { whole, rows }
 
-  our_step = gaps.longest_step(reference)
-  their_step = gaps.longest_step(other)
+  missing = Gaps(reference, other)
   corners = from_start(track)
   start = level(reference.rows[0], other.rows[0])
   finish = level(reference.rows[reference.rows.size - 1], other.rows[other.rows.size - 1])
@@ -157,9 +142,9 @@ pub fn compare(
     invariant if k > 0 { costs[0].brake == start }
     invariant every cost in costs { cost.runs_forward() }
     invariant every i in 1..k { costs[i - 1].end == costs[i].brake }
-    invariant costs.sum(cost => cost.stretched_gain())
+    invariant costs.sum(cost => cost.span().stretched_gain())
       == (brake.reference - start.reference) - (brake.stretched - start.stretched)
-    invariant costs.sum(cost => cost.gain()) == gain_between(start, brake)
+    invariant costs.sum(cost => cost.span().gain()) == Span { start, end: brake }.gain()
 
     turn_in = paired.aligned(pinned.mark(corner.turn_in), brake)
     next_turn_in = pinned.mark(corners.get(k + 1)?.turn_in else track.length)
@@ -171,10 +156,7 @@ pub fn compare(
     }
 
     // The row before ends at this braking point, so it rests on the readings of this entry too.
-    (ours, theirs) = paired.counted_from(brake, turn_in)
-    if k > 0
-        and (gaps.any_between(reference, our_step, brake.reference, ours)
-          or gaps.any_between(other, their_step, brake.other, theirs)) {
+    if k > 0 and missing.touch(paired.counted_across(brake, turn_in)) {
       costs[k - 1].is_uncertain = true
     }
 
@@ -186,8 +168,7 @@ pub fn compare(
       turn_in,
       exit,
       end,
-      is_uncertain: gaps.any_between(reference, our_step, brake.reference, end.reference)
-        or gaps.any_between(other, their_step, brake.other, end.other),
+      is_uncertain: missing.touch(Span { start: brake, end }),
     })
 
     brake = end

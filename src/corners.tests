@@ -104,8 +104,8 @@ test "a mark on an anchor takes its time, though the cars stood there" {
   map = "{each("T2,100,140,170,", "T2,90,100,170,", "T2,10,20,100,")}\nS1,,,,100"
   expect last_marks(map, with_line(), two_turns(waiting)).has(4400)
   for cost in costs(map, two_turns(waiting), two_turns(waiting)) {
-    expect cost.entry_gain() == 0 and cost.turn_gain() == 0 and cost.exit_gain() == 0
-    expect cost.stretched_gain() == 0
+    expect cost.way_in().gain() == 0 and cost.turn().gain() == 0 and cost.way_out().gain() == 0
+    expect cost.span().stretched_gain() == 0
   }
 }
 

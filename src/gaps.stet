@@ -1,6 +1,7 @@
 // Finds where a lap's readings are missing: an empty cell, or rows that the logger dropped.
 import ./lap { Lap, Row }
 import ./medians
+import ./spans { Span }
 
 // A logger shows its rate by keeping it up for this many steps. Over fewer, jitter would count for
 // too much.
@@ -74,7 +75,7 @@ spec fn has_empty_cell(row: Row) -> Bool {
 
 // Whether the time from `entry` to `exit` touches a step that's over `longest`, or that has an
 // empty cell at either end.
-pub spec fn touches_gap(logged: Lap, longest: Int, entry: Int, exit: Int) -> Bool {
+spec fn touches_gap(logged: Lap, longest: Int, entry: Int, exit: Int) -> Bool {
   any i in 1..logged.rows.size {
     logged.rows[i - 1].time <= exit
       and entry <= logged.rows[i].time
@@ -85,7 +86,7 @@ pub spec fn touches_gap(logged: Lap, longest: Int, entry: Int, exit: Int) -> Boo
 }
 
 // Whether a gap touches the time from `entry` to `exit`. `longest` is the lap's longest step.
-pub fn any_between(logged: Lap, longest: Int, entry: Int, exit: Int) -> Bool {
+fn any_between(logged: Lap, longest: Int, entry: Int, exit: Int) -> Bool {
   claim result == touches_gap(logged, longest, entry, exit)
   claim if lacks_reading(logged, entry, exit) { result }
 
@@ -97,4 +98,23 @@ pub fn any_between(logged: Lap, longest: Int, entry: Int, exit: Int) -> Bool {
   }
 
   false
+}
+
+// What the claims about marks mean by a gap in either lap.
+pub spec fn in_either(reference: Lap, other: Lap, span: Span) -> Bool {
+  touches_gap(reference, longest_step(reference), span.start.reference, span.end.reference)
+    or touches_gap(other, longest_step(other), span.start.other, span.end.other)
+}
+
+// The gaps in two laps. It keeps each lap's longest step, which takes a while to work out.
+pub type Gaps { reference: read Lap, other: read Lap, our_step: Int, their_step: Int }
+
+pub fn Gaps.new(reference: Lap, other: Lap) -> Gaps {
+  Gaps { reference, other, our_step: longest_step(reference), their_step: longest_step(other) }
+}
+
+// Whether a gap in either lap touches a span.
+pub fn Gaps.touch(self, span: Span) -> Bool {
+  any_between(@reference, @our_step, span.start.reference, span.end.reference)
+    or any_between(@other, @their_step, span.start.other, span.end.other)
 }

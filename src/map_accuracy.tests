@@ -28,7 +28,7 @@ fn expect_errors(reference: Drive, other: Drive, expected: [Int]) {
   for k, cost in costs(reference, other) {
     (from, to) = (row_ends[k], row_ends[k + 1])
     truth = true_time(ours, from, to) - true_time(theirs, from, to)
-    expect (cost.gain() - truth - expected[k]).abs() <= 40
+    expect (cost.span().gain() - truth - expected[k]).abs() <= 40
   }
 }
 
@@ -41,7 +41,7 @@ test "time lost braking early or leaving slowly lands on that corner, wherever t
   expect lost > 250
 
   for k, cost in costs(tidy, Drive { ..drive, spin_bend: Size(each(0..3)), spin: 15.0 }) {
-    expect (cost.gain() + if k == slow_bend + 1 { lost } else { 0 }).abs() <= 40
+    expect (cost.span().gain() + if k == slow_bend + 1 { lost } else { 0 }).abs() <= 40
   }
 }
 
@@ -93,7 +93,7 @@ fn expect_right_or_marked(edit rng: random.Rng, damaged: Drive) {
   (ours, theirs) = (reference.positions(), other.positions())
   for cost in costs(reference, other) {
     (from, to) = (ours[cost.brake.reference], ours[cost.end.reference])
-    expect cost.is_uncertain or (cost.other_ms() - true_time(theirs, from, to)).abs() <= 40
+    expect cost.is_uncertain or (cost.span().other_ms() - true_time(theirs, from, to)).abs() <= 40
   }
 }
 
@@ -144,6 +144,6 @@ test "15 m of wheel spin in the reference moves the marks by less, and in both l
   for k, cost in costs(reference, other) {
     (from, to) = (ours[cost.brake.reference], ours[cost.end.reference])
     expect (to - row_ends[k + 1]).abs() <= 8.0
-    expect (cost.other_ms() - true_time(theirs, from, to)).abs() <= 40
+    expect (cost.span().other_ms() - true_time(theirs, from, to)).abs() <= 40
   }
 }

@@ -3,34 +3,12 @@ import ./comparison { Comparison }
 import ./grid { Grid }
 import ./lap { Millis }
 import ./progress { Mark }
+import ./spans { Passing, Span }
 import ./timing_lines { Anchor }
 import ./units { Micrometers, micrometers }
 
 // An exit that's further than this into a straight isn't left to the alignment.
 const exit_reach_meters = 20.0
-
-// When each lap passed one place, by its own clock.
-pub data Passing {
-  reference: Millis,
-  other: Millis,
-  stretched: Millis,  // the other lap's time, according to the old method
-}
-
-// Whether no lap gets to `next` before it gets here.
-pub spec fn Passing.precedes(self, next: Passing) -> Bool {
-  @reference <= next.reference and @other <= next.other and @stretched <= next.stretched
-}
-
-// Whether this is on the same side of a timing line in both laps, given when each crossed it.
-pub spec fn Passing.respects_line(self, ours: Int, theirs: Int) -> Bool {
-  not (@reference < ours and @other > theirs) and not (@reference > ours and @other < theirs)
-}
-
-pub spec fn Passing.respects_anchors(self, laps: Grid) -> Bool {
-  every anchor in laps.anchors {
-    @respects_line(laps.reference[anchor.reference].time, laps.other[anchor.other].time)
-  }
-}
 
 // `rows` is the other lap's progress.
 pub data Pairing { whole: read Comparison, rows: [Mark] }
@@ -66,14 +44,17 @@ pub fn Pairing.counted_back(self, mark: Mark, turn_in: Mark, previous: Passing) 
   @passing(mark, mark.position + drift, previous)
 }
 
-// Returns when each lap got to the place that a braking point is counted back from.
-pub fn Pairing.counted_from(self, brake: Passing, turn_in: Passing) -> (Millis, Millis) {
+// Returns the stretch across which a braking point is counted back.
+pub fn Pairing.counted_across(self, brake: Passing, turn_in: Passing) -> Span {
   laps = @whole.laps
   (_, next) = anchors_around(laps, brake.reference)
-  (
-    min(turn_in.reference, laps.reference[next.reference].time),
-    min(turn_in.other, laps.other[next.other].time),
-  )
+  end = Passing {
+    ..turn_in,
+    reference: min(turn_in.reference, laps.reference[next.reference].time),
+    other: min(turn_in.other, laps.other[next.other].time),
+  }
+
+  Span { start: brake, end }
 }
 
 // The other lap passes a mark when it first gets to `position`, but never before the previous mark,

@@ -116,25 +116,26 @@ fn splits_table(splits: [Split], least_ms: Int) -> Text {
 // Unless the splits that are left out cancel, they share a row, so that the gains still add up.
 fn shown_split_rows(splits: [Split], least_ms: Int) -> List<List<Text>> {
   spec whole = table_rows(splits)
-  spec needed = splits.map(split => must_show(split.gain(), split.is_uncertain, least_ms))
+  spec needed = splits.map(split => must_show(split.span.gain(), split.is_uncertain, least_ms))
   claim is_shortened(result, whole, needed)
   claim if least_ms == 0 { result == whole }
-  claim result[1..result.size - 1].sum(row => gain_in(row, 5)) == splits.sum(split => split.gain())
+  claim result[1..result.size - 1].sum(row => gain_in(row, 5))
+    == splits.sum(split => split.span.gain())
 
   full = table_rows(splits)
-  staying = splits.map(split => stays(split.gain(), split.is_uncertain, least_ms))
-  left_out = splits.filter(split => not stays(split.gain(), split.is_uncertain, least_ms))
+  staying = splits.map(split => stays(split.span.gain(), split.is_uncertain, least_ms))
+  left_out = splits.filter(split => not stays(split.span.gain(), split.is_uncertain, least_ms))
   prove staying == needed
   prove if least_ms == 0 { left_out.is_empty() }
   prove every n in 0..=splits.size {
     gain_staying(full, staying, 5, n)
         + splits[..n]
-          .filter(split => not stays(split.gain(), split.is_uncertain, least_ms))
-          .sum(split => split.gain())
-      == splits[..n].sum(split => split.gain())
+          .filter(split => not stays(split.span.gain(), split.is_uncertain, least_ms))
+          .sum(split => split.span.gain())
+      == splits[..n].sum(split => split.span.gain())
   }
 
-  cancel = left_out.sum(split => split.gain()) == 0
+  cancel = left_out.sum(split => split.span.gain()) == 0
   shorten(full, staying, if cancel { none } else { summed_splits("Others", left_out) })
 }
 
@@ -148,9 +149,9 @@ spec fn shows(row: [Text], reference: Int, other: Int, gain: Int, old_gain: Int)
 }
 
 spec fn shows_split(row: [Text], split: Split) -> Bool {
-  reference = split.reference.exit - split.reference.entry
-  other = split.other.exit - split.other.entry
-  stretched = split.stretched.exit - split.stretched.entry
+  reference = split.span.end.reference - split.span.start.reference
+  other = split.span.end.other - split.span.start.other
+  stretched = split.span.end.stretched - split.span.start.stretched
   shows(row, reference, other, reference - other, reference - stretched)
     and if split.is_uncertain { row.size == 8 and row[7] == "uncertain" } else { row.size == 7 }
 }
@@ -161,10 +162,10 @@ fn table_rows(splits: [Split]) -> List<List<Text>> {
   claim every i in 0..splits.size { shows_split(result[i + 1], splits[i]) }
   claim shows(
     result[splits.size + 1],
-    splits.sum(split => split.reference.duration()),
-    splits.sum(split => split.other.duration()),
-    splits.sum(split => split.gain()),
-    splits.sum(split => split.stretched_gain()),
+    splits.sum(split => split.span.reference_ms()),
+    splits.sum(split => split.span.other_ms()),
+    splits.sum(split => split.span.gain()),
+    splits.sum(split => split.span.stretched_gain()),
   )
 
   var rows: List<List<Text>> = [
@@ -185,10 +186,10 @@ fn summed_splits(name: Str, splits: [Split]) -> List<Text> {
     name,
     "",
     "",
-    "{splits.sum(split => split.reference.duration())}",
-    "{splits.sum(split => split.other.duration())}",
-    signed(splits.sum(split => split.gain())),
-    signed(splits.sum(split => split.stretched_gain())),
+    "{splits.sum(split => split.span.reference_ms())}",
+    "{splits.sum(split => split.span.other_ms())}",
+    signed(splits.sum(split => split.span.gain())),
+    signed(splits.sum(split => split.span.stretched_gain())),
   ]
 }
 
@@ -199,10 +200,10 @@ fn split_row(split: Split, corner: Int) -> List<Text> {
     if split.shape == :straight { "straight" } else { "T{corner} {split.shape.name}" },
     split.from.to_fixed(0),
     split.to.to_fixed(0),
-    "{split.reference.duration()}",
-    "{split.other.duration()}",
-    signed(split.gain()),
-    signed(split.stretched_gain()),
+    "{split.span.reference_ms()}",
+    "{split.span.other_ms()}",
+    signed(split.span.gain()),
+    signed(split.span.stretched_gain()),
   ]
   if split.is_uncertain { row.push("uncertain") }
   row
@@ -226,25 +227,26 @@ fn costs_table(costs: [Cost], least_ms: Int) -> Text {
 // Unless the costs that are left out cancel, they share a row, so that the gains still add up.
 fn shown_cost_rows(costs: [Cost], least_ms: Int) -> List<List<Text>> {
   spec whole = cost_rows(costs)
-  spec needed = costs.map(cost => must_show(cost.gain(), cost.is_uncertain, least_ms))
+  spec needed = costs.map(cost => must_show(cost.span().gain(), cost.is_uncertain, least_ms))
   claim is_shortened(result, whole, needed)
   claim if least_ms == 0 { result == whole }
-  claim result[1..result.size - 1].sum(row => gain_in(row, 8)) == costs.sum(cost => cost.gain())
+  claim result[1..result.size - 1].sum(row => gain_in(row, 8))
+    == costs.sum(cost => cost.span().gain())
 
   full = cost_rows(costs)
-  staying = costs.map(cost => stays(cost.gain(), cost.is_uncertain, least_ms))
-  left_out = costs.filter(cost => not stays(cost.gain(), cost.is_uncertain, least_ms))
+  staying = costs.map(cost => stays(cost.span().gain(), cost.is_uncertain, least_ms))
+  left_out = costs.filter(cost => not stays(cost.span().gain(), cost.is_uncertain, least_ms))
   prove staying == needed
   prove if least_ms == 0 { left_out.is_empty() }
   prove every n in 0..=costs.size {
     gain_staying(full, staying, 8, n)
         + costs[..n]
-          .filter(cost => not stays(cost.gain(), cost.is_uncertain, least_ms))
-          .sum(cost => cost.gain())
-      == costs[..n].sum(cost => cost.gain())
+          .filter(cost => not stays(cost.span().gain(), cost.is_uncertain, least_ms))
+          .sum(cost => cost.span().gain())
+      == costs[..n].sum(cost => cost.span().gain())
   }
 
-  cancel = left_out.sum(cost => cost.gain()) == 0
+  cancel = left_out.sum(cost => cost.span().gain()) == 0
   shorten(full, staying, if cancel { none } else { summed_costs("Others", left_out) })
 }
 
@@ -291,12 +293,12 @@ fn cost_rows(costs: [Cost]) -> List<List<Text>> {
   claim every i in 0..costs.size { shows_cost(result[i + 1], costs[i]) }
   claim shows_gains(
     result[costs.size + 1],
-    costs.sum(cost => cost.reference_ms()),
-    costs.sum(cost => cost.other_ms()),
-    costs.sum(cost => cost.entry_gain()),
-    costs.sum(cost => cost.turn_gain()),
-    costs.sum(cost => cost.exit_gain()),
-    costs.sum(cost => cost.stretched_gain()),
+    costs.sum(cost => cost.span().reference_ms()),
+    costs.sum(cost => cost.span().other_ms()),
+    costs.sum(cost => cost.way_in().gain()),
+    costs.sum(cost => cost.turn().gain()),
+    costs.sum(cost => cost.way_out().gain()),
+    costs.sum(cost => cost.span().stretched_gain()),
   )
 
   var rows: List<List<Text>> = [
@@ -316,13 +318,13 @@ fn summed_costs(name: Str, costs: [Cost]) -> List<Text> {
     name,
     "",
     "",
-    "{costs.sum(cost => cost.reference_ms())}",
-    "{costs.sum(cost => cost.other_ms())}",
-    signed(costs.sum(cost => cost.entry_gain())),
-    signed(costs.sum(cost => cost.turn_gain())),
-    signed(costs.sum(cost => cost.exit_gain())),
-    signed(costs.sum(cost => cost.gain())),
-    signed(costs.sum(cost => cost.stretched_gain())),
+    "{costs.sum(cost => cost.span().reference_ms())}",
+    "{costs.sum(cost => cost.span().other_ms())}",
+    signed(costs.sum(cost => cost.way_in().gain())),
+    signed(costs.sum(cost => cost.turn().gain())),
+    signed(costs.sum(cost => cost.way_out().gain())),
+    signed(costs.sum(cost => cost.span().gain())),
+    signed(costs.sum(cost => cost.span().stretched_gain())),
   ]
 }
 
@@ -333,13 +335,13 @@ fn cost_row(cost: Cost) -> List<Text> {
     cost.name,
     cost.from.to_fixed(0),
     cost.to.to_fixed(0),
-    "{cost.reference_ms()}",
-    "{cost.other_ms()}",
-    signed(cost.entry_gain()),
-    signed(cost.turn_gain()),
-    signed(cost.exit_gain()),
-    signed(cost.gain()),
-    signed(cost.stretched_gain()),
+    "{cost.span().reference_ms()}",
+    "{cost.span().other_ms()}",
+    signed(cost.way_in().gain()),
+    signed(cost.turn().gain()),
+    signed(cost.way_out().gain()),
+    signed(cost.span().gain()),
+    signed(cost.span().stretched_gain()),
   ]
   if cost.is_uncertain { row.push("uncertain") }
   row
@@ -348,12 +350,14 @@ fn cost_row(cost: Cost) -> List<Text> {
 fn most_lost(costs: [Cost], least_ms: Int) -> Text {
   // The sort is stable, so ties stay in track order.
   losses = costs
-    .filter(cost => cost.name != "start" and cost.gain() < 0 and -cost.gain() >= least_ms)
-    .sorted_by(cost => cost.gain())
+    .filter(
+      cost => cost.name != "start" and cost.span().gain() < 0 and -cost.span().gain() >= least_ms
+    )
+    .sorted_by(cost => cost.span().gain())
   if losses.is_empty() { return "Most lost: none\n" }
 
   worst = losses.first_items(3).map(cost => {
-    "{cost.name} {-cost.gain()} ms{if cost.is_uncertain { " (uncertain)" } else { "" }}"
+    "{cost.name} {-cost.span().gain()} ms{if cost.is_uncertain { " (uncertain)" } else { "" }}"
   })
 
   "Most lost: {names(worst)}\n"
