@@ -245,13 +245,17 @@ fn odd_map(logged: Lap, has_every_line: Bool) -> TrackMap {
   track_map.parse(map)
 }
 
+fn marks_of(cost: corners.Cost) -> List<Passing> {
+  [cost.times.brake, cost.times.turn_in, cost.times.exit, cost.times.end]
+}
+
 test "the map's rules hold on odd laps" (ours: Steps, theirs: Steps, has_every_line: Bool) {
   set_time_limit(120s)
   reference = odd_lap(ours)
   track = odd_map(reference, has_every_line)
   itself = corners.compare(track, reference, reference, most_steps: 300).costs
   for cost in itself {
-    for mark in [cost.brake, cost.turn_in, cost.exit, cost.end] {
+    for mark in marks_of(cost) {
       expect mark.other == mark.reference and mark.stretched == mark.reference
     }
   }
@@ -263,6 +267,6 @@ test "the map's rules hold on odd laps" (ours: Steps, theirs: Steps, has_every_l
     == itself.map(cost => cost.span().reference_ms())
   expect costs.sum(cost => cost.span().gain()) == reference.duration() - other.duration()
 
-  marks = costs.flat_map(cost => copy [cost.brake, cost.turn_in, cost.exit, cost.end][..])
+  marks = costs.flat_map(marks_of)
   expect marks.map(mark => mark.other).is_sorted() and marks.map(mark => mark.stretched).is_sorted()
 }

@@ -11,53 +11,60 @@ import ./spans { Passing, Span }
 import ./timing_lines
 import ./track_map { Corner, TrackMap }
 
+// When the laps passed one corner's marks.
+pub data Times {
+  brake: Passing,
+  turn_in: Passing,
+  exit: Passing,
+  end: Passing,  // the next braking point, or the finish
+}
+
+pub fn Times.span(self) -> Span { Span { start: @brake, end: @end } }
+
+// These three are the report's Entry, Turn and Exit.
+pub fn Times.way_in(self) -> Span { Span { start: @brake, end: @turn_in } }
+
+pub fn Times.turn(self) -> Span { Span { start: @turn_in, end: @exit } }
+
+pub fn Times.way_out(self) -> Span { Span { start: @exit, end: @end } }
+
 // How the laps did in one corner, or on the run to the first.
 pub data Cost {
   name: Text,
   from: F64,  // in meters on the map
   to: F64,
-  brake: Passing,
-  turn_in: Passing,
-  exit: Passing,
-  end: Passing,        // the next braking point, or the finish
-  is_uncertain: Bool,  // either lap has readings missing here, or where `end` is counted back
+  times: Times,
+  is_uncertain: Bool,  // either lap has readings missing here, or where its end is counted back
 }
 
-pub fn Cost.span(self) -> Span { Span { start: @brake, end: @end } }
-
-// These three are the report's Entry, Turn and Exit.
-pub fn Cost.way_in(self) -> Span { Span { start: @brake, end: @turn_in } }
-
-pub fn Cost.turn(self) -> Span { Span { start: @turn_in, end: @exit } }
-
-pub fn Cost.way_out(self) -> Span { Span { start: @exit, end: @end } }
+pub fn Cost.span(self) -> Span { @times.span() }
 
 // `whole` is the comparison that's made without a map, and `pins` has the pins' names.
 pub data Breakdown { whole: Comparison, costs: List<Cost>, pins: List<Text> }
 
-spec fn Cost.runs_forward(self) -> Bool {
+spec fn Times.runs_forward(self) -> Bool {
   @brake.precedes(@turn_in) and @turn_in.precedes(@exit) and @exit.precedes(@end)
 }
 
-spec fn Cost.respects_line(self, ours: Int, theirs: Int) -> Bool {
+spec fn Times.respects_line(self, ours: Int, theirs: Int) -> Bool {
   @brake.respects_line(ours, theirs)
     and @turn_in.respects_line(ours, theirs)
     and @exit.respects_line(ours, theirs)
     and @end.respects_line(ours, theirs)
 }
 
-spec fn Cost.touches_gap(self, reference: Lap, other: Lap) -> Bool {
+spec fn Times.touches_gap(self, reference: Lap, other: Lap) -> Bool {
   gaps.in_either(reference, other, Span { start: @brake, end: @end })
 }
 
 // Whether a gap touches the entry, as far as the first anchor that isn't before the braking point.
-spec fn Cost.entry_touches_gap(self, laps: Grid, reference: Lap, other: Lap) -> Bool {
+spec fn Times.entry_touches_gap(self, laps: Grid, reference: Lap, other: Lap) -> Bool {
   any k, anchor in laps.anchors {
     (ours, theirs) = (laps.reference[anchor.reference].time, laps.other[anchor.other].time)
-    end = Passing {
-      ..@turn_in,
-      reference: min(@turn_in.reference, ours),
-      other: min(@turn_in.other, theirs),
+    end = if ours <= @turn_in.reference {
+      Passing { ..@turn_in, reference: ours, other: theirs }
+    } else {
+      @turn_in
     }
 
     @brake.reference <= ours
@@ -69,11 +76,11 @@ spec fn Cost.entry_touches_gap(self, laps: Grid, reference: Lap, other: Lap) -> 
 // Whether the costs take each lap from its start to its finish, with no hole, overlap or step back.
 spec fn account_for(costs: [Cost], reference: Lap, other: Lap) -> Bool {
   costs.size >= 1
-    and costs[0].brake == level(reference.rows[0], other.rows[0])
-    and costs[costs.size - 1].end
+    and costs[0].times.brake == level(reference.rows[0], other.rows[0])
+    and costs[costs.size - 1].times.end
       == level(reference.rows[reference.rows.size - 1], other.rows[other.rows.size - 1])
-    and (every cost in costs { cost.runs_forward() })
-    and every i in 1..costs.size { costs[i - 1].end == costs[i].brake }
+    and (every cost in costs { cost.times.runs_forward() })
+    and every i in 1..costs.size { costs[i - 1].times.end == costs[i].times.brake }
 }
 
 pub fn compare(
@@ -96,7 +103,7 @@ pub fn compare(
   claim if succeeds {
     every i in 1..reference.rows.size - 1, j in 1..other.rows.size - 1, cost in result.costs {
       if timing_lines.is_same_line(reference.rows[i], other.rows[j]) {
-        cost.respects_line(reference.rows[i].time, other.rows[j].time)
+        cost.times.respects_line(reference.rows[i].time, other.rows[j].time)
       }
     }
   }
@@ -105,9 +112,9 @@ pub fn compare(
   claim if succeeds {
     every k, cost in result.costs {
       cost.is_uncertain
-        == (cost.touches_gap(reference, other)
+        == (cost.times.touches_gap(reference, other)
           or (k + 1 < result.costs.size
-            and result.costs[k + 1].entry_touches_gap(result.whole.laps, reference, other)))
+            and result.costs[k + 1].times.entry_touches_gap(result.whole.laps, reference, other)))
     }
   }
 
@@ -127,54 +134,56 @@ pub fn compare(
   pinned = Pinned(track, reference)
   rows = progress.of(other)
   paired = Pairing { whole, rows }
-
   missing = Gaps(reference, other)
   corners = from_start(track)
-  start = level(reference.rows[0], other.rows[0])
-  finish = level(reference.rows[reference.rows.size - 1], other.rows[other.rows.size - 1])
-  var costs = List<Cost>(), brake = start
-  for k, corner in corners {
-    invariant costs.size == k
-    invariant brake == if k == 0 { start } else { costs[k - 1].end }
-    invariant brake.respects_anchors(whole.laps)
-    invariant brake.precedes(finish)
-    invariant if k == corners.size { brake == finish }
-    invariant if k > 0 { costs[0].brake == start }
-    invariant every cost in costs { cost.runs_forward() }
-    invariant every i in 1..k { costs[i - 1].end == costs[i].brake }
-    invariant costs.sum(cost => cost.span().stretched_gain())
-      == (brake.reference - start.reference) - (brake.stretched - start.stretched)
-    invariant costs.sum(cost => cost.span().gain()) == Span { start, end: brake }.gain()
+  whole_lap = Span {
+    start: level(reference.rows[0], other.rows[0]),
+    end: level(reference.rows[reference.rows.size - 1], other.rows[other.rows.size - 1]),
+  }
 
+  times = place_marks(corners, track.length, pinned, paired, whole_lap)
+  costs = List.filled_by(corners.size, k => Cost {
+    name: corners[k].name,
+    from: corners[k].brake,
+    to: corners.get(k + 1)?.brake else track.length,
+    times: times[k],
+    is_uncertain: rests_on_gap(times[k], times.get(k + 1), paired, missing),
+  })
+
+  Breakdown { whole, costs, pins: pinned.names() }
+}
+
+// Returns when the laps passed each corner's marks. `length` is the track's, in meters.
+fn place_marks(
+  corners: [Corner],
+  length: F64,
+  pinned: Pinned,
+  paired: Pairing,
+  whole_lap: Span,
+) -> List<Times> {
+  var placed = List<Times>(), brake = whole_lap.start
+  for k, corner in corners {
     turn_in = paired.aligned(pinned.mark(corner.turn_in), brake)
-    next_turn_in = pinned.mark(corners.get(k + 1)?.turn_in else track.length)
+    next_turn_in = pinned.mark(corners.get(k + 1)?.turn_in else length)
     exit = paired.exit(pinned.mark(corner.exit), next_turn_in, turn_in)
     end = match corners.get(k + 1) {
-      none => finish
+      none => whole_lap.end
       some(next) if next.brake == corner.exit => exit
       some(next) => paired.counted_back(pinned.mark(next.brake), next_turn_in, exit)
     }
 
-    // The row before ends at this braking point, so it rests on the readings of this entry too.
-    if k > 0 and missing.touch(paired.counted_across(brake, turn_in)) {
-      costs[k - 1].is_uncertain = true
-    }
-
-    costs.push(Cost {
-      name: corner.name,
-      from: corner.brake,
-      to: corners.get(k + 1)?.brake else track.length,
-      brake,
-      turn_in,
-      exit,
-      end,
-      is_uncertain: missing.touch(Span { start: brake, end }),
-    })
-
+    placed.push(Times { brake, turn_in, exit, end })
     brake = end
   }
 
-  Breakdown { whole, costs, pins: pinned.names() }
+  placed
+}
+
+// A row ends at the next corner's braking point, so it also rests on the readings that this is
+// counted back across.
+fn rests_on_gap(times: Times, next: read Times?, paired: Pairing, missing: Gaps) -> Bool {
+  missing.touch(times.span())
+    or (next is some(corner) and missing.touch(paired.counted_across(corner.brake, corner.turn_in)))
 }
 
 // Any run to the first braking point counts as the way out of a corner that ends at the start line.

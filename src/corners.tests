@@ -13,8 +13,8 @@ fn costs(map: Str, reference: Str, other: Str) -> List<Cost> {
 
 // Returns when the other lap braked, turned in and left the last corner.
 fn last_marks(map: Str, reference: Str, other: Str) -> List<Int> {
-  cost = costs(map, reference, other).last() else panic("a map has a corner")
-  [cost.brake.other, cost.turn_in.other, cost.exit.other]
+  times = costs(map, reference, other).last()?.times else panic("a map has a corner")
+  [times.brake.other, times.turn_in.other, times.exit.other]
 }
 
 // Two turns at 25 m/s, with `straight` from 70 m to 130 m. It adds `drift` meters.
@@ -77,8 +77,8 @@ test "an exit is only counted back if it's over 20 m into a straight" {
   weave = "5 to 3200,80,40,0,\n5 to 3600,90,-40,0,\n5 to 4000,100,0,0,"
   reference = two_turns("{weave}\n15 to 5200,130,0,0,")
   spinning = two_turns("{weave}\n15 to 5200,140,0,0,", drift: 10)
-  expect costs("T1,0,30,87.75,\nT2,120,140,170,", reference, spinning)[0].exit.other == 3510
-  expect costs("T1,0,30,87.8,\nT2,120,140,170,", reference, spinning)[0].exit.other == 3912
+  expect costs("T1,0,30,87.75,\nT2,120,140,170,", reference, spinning)[0].times.exit.other == 3510
+  expect costs("T1,0,30,87.8,\nT2,120,140,170,", reference, spinning)[0].times.exit.other == 3912
 }
 
 test "the last corner's exit on a straight is counted back from the finish, or a sooner anchor" {
@@ -93,10 +93,11 @@ test "the last corner's exit on a straight is counted back from the finish, or a
 test "an exit that's counted back is never before its turn-in, or the anchor that precedes it" {
   locked = two_turns("30 to 5200,100,0,0,", drift: -30)
   cost = costs("T1,0,65,88,\nT2,120,140,170,", steady(), locked)[0]
-  expect cost.exit.other == 2600 and cost.turn_in.other == 2600
+  expect cost.times.exit.other == 2600 and cost.times.turn_in.other == 2600
 
   locked_later = two_turns("15 to 4000,100,0,0,S1\n15 to 5200,110,0,0,", drift: -20)
-  expect costs("T1,0,30,105,\nT2,120,140,170,", with_line(), locked_later)[0].exit.other == 4000
+  expect costs("T1,0,30,105,\nT2,120,140,170,", with_line(), locked_later)[0].times.exit.other
+    == 4000
 }
 
 test "a mark on an anchor takes its time, though the cars stood there" {
@@ -104,7 +105,9 @@ test "a mark on an anchor takes its time, though the cars stood there" {
   map = "{each("T2,100,140,170,", "T2,90,100,170,", "T2,10,20,100,")}\nS1,,,,100"
   expect last_marks(map, with_line(), two_turns(waiting)).has(4400)
   for cost in costs(map, two_turns(waiting), two_turns(waiting)) {
-    expect cost.way_in().gain() == 0 and cost.turn().gain() == 0 and cost.way_out().gain() == 0
+    expect cost.times.way_in().gain() == 0
+      and cost.times.turn().gain() == 0
+      and cost.times.way_out().gain() == 0
     expect cost.span().stretched_gain() == 0
   }
 }
@@ -112,7 +115,9 @@ test "a mark on an anchor takes its time, though the cars stood there" {
 test "a row for the start covers any run to the first braking point" {
   expect costs("T1,0,30,200,", steady(), steady()).map(cost => cost.name) == ["T1"]
   [start, _] = costs("T1,0.1,30,200,", steady(), steady()) else panic("there are two rows")
-  expect start.name == "start" and start.exit == start.brake and start.end.reference == 4
+  expect start.name == "start"
+    and start.times.exit == start.times.brake
+    and start.times.end.reference == 4
 }
 
 // The rest of this file checks the marks against a track whose corners can't be mistaken. It has a
@@ -191,6 +196,7 @@ test "each mark is where a plain model puts it, wherever the wheels spin or lock
 
   found = compare(track_map.parse(map), reference, other).costs.last_items(3)
   for k, cost in found {
-    expect [Int(cost.brake.other), cost.turn_in.other, cost.exit.other] == expected[k]
+    expect [Int(cost.times.brake.other), cost.times.turn_in.other, cost.times.exit.other]
+      == expected[k]
   }
 }

@@ -79,9 +79,10 @@ test "wheel spin moves no time across an exit, wherever it is out on the straigh
   other = Drive { ..random_drive(edit rng), spin: 15.0, tire_error: 0.0 }
   (ours, theirs) = (tidy.positions(), other.positions())
   for cost in corners.compare(track_map.parse(spread), tidy.lap(), other.lap()).costs {
-    [braked, turned, left, ended] = [cost.brake, cost.turn_in, cost.exit, cost.end].map(mark => {
-      mark.other - true_time(theirs, 0.0, ours[mark.reference])
-    }) else panic("there are four marks")
+    times = cost.times
+    [braked, turned, left, ended] = [times.brake, times.turn_in, times.exit, times.end].map(
+      mark => { mark.other - true_time(theirs, 0.0, ours[mark.reference]) }
+    ) else panic("there are four marks")
 
     expect [left - turned, ended - left, ended - braked].all(error => error.abs() <= 40)
   }
@@ -92,7 +93,7 @@ fn expect_right_or_marked(edit rng: random.Rng, damaged: Drive) {
   (reference, other) = if rng.below(2) == 0 { (tidy, damaged) } else { (damaged, tidy) }
   (ours, theirs) = (reference.positions(), other.positions())
   for cost in costs(reference, other) {
-    (from, to) = (ours[cost.brake.reference], ours[cost.end.reference])
+    (from, to) = (ours[cost.times.brake.reference], ours[cost.times.end.reference])
     expect cost.is_uncertain or (cost.span().other_ms() - true_time(theirs, from, to)).abs() <= 40
   }
 }
@@ -142,7 +143,7 @@ test "15 m of wheel spin in the reference moves the marks by less, and in both l
   other = Drive { ..tidy, slow_bend: 1, early_braking: 0.3, noise_seed: 2 }
   (ours, theirs) = (reference.positions(), other.positions())
   for k, cost in costs(reference, other) {
-    (from, to) = (ours[cost.brake.reference], ours[cost.end.reference])
+    (from, to) = (ours[cost.times.brake.reference], ours[cost.times.end.reference])
     expect (to - row_ends[k + 1]).abs() <= 8.0
     expect (cost.span().other_ms() - true_time(theirs, from, to)).abs() <= 40
   }

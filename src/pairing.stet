@@ -34,9 +34,8 @@ pub fn Pairing.exit(self, exit: Mark, next_turn_in: Mark, previous: Passing) -> 
 // sooner.
 pub fn Pairing.counted_back(self, mark: Mark, turn_in: Mark, previous: Passing) -> Passing {
   laps = @whole.laps
-  (_, next) = anchors_around(laps, mark.time)
-  drift = if laps.reference[next.reference].time <= turn_in.time {
-    laps.other[next.other].position() - laps.reference[next.reference].position()
+  drift = if anchor_counted_from(laps, mark.time, turn_in.time) is some(anchor) {
+    laps.other[anchor.other].position() - laps.reference[anchor.reference].position()
   } else {
     partner(laps, @whole.warped, turn_in.position) - turn_in.position
   }
@@ -47,14 +46,22 @@ pub fn Pairing.counted_back(self, mark: Mark, turn_in: Mark, previous: Passing) 
 // Returns the stretch across which a braking point is counted back.
 pub fn Pairing.counted_across(self, brake: Passing, turn_in: Passing) -> Span {
   laps = @whole.laps
-  (_, next) = anchors_around(laps, brake.reference)
+  anchor = anchor_counted_from(laps, brake.reference, turn_in.reference)
+    else return Span { start: brake, end: turn_in }
   end = Passing {
-    ..turn_in,
-    reference: min(turn_in.reference, laps.reference[next.reference].time),
-    other: min(turn_in.other, laps.other[next.other].time),
+    reference: laps.reference[anchor.reference].time,
+    other: laps.other[anchor.other].time,
+    stretched: laps.other[@whole.stretched[anchor.reference]].time,
   }
 
   Span { start: brake, end }
+}
+
+// Returns the anchor that a mark is counted back from, or none if the next turn-in comes sooner.
+// Both times are the reference's.
+fn anchor_counted_from(laps: Grid, mark: Millis, turn_in: Millis) -> Anchor? {
+  (_, next) = anchors_around(laps, mark)
+  if laps.reference[next.reference].time <= turn_in { next } else { none }
 }
 
 // The other lap passes a mark when it first gets to `position`, but never before the previous mark,

@@ -273,7 +273,8 @@ spec fn shows_gains(
 }
 
 spec fn shows_cost(row: [Text], cost: Cost) -> Bool {
-  (brake, turn_in, exit, end) = (cost.brake, cost.turn_in, cost.exit, cost.end)
+  (brake, turn_in, exit, end) =
+    (cost.times.brake, cost.times.turn_in, cost.times.exit, cost.times.end)
   shows_gains(
     row,
     end.reference - brake.reference,
@@ -295,9 +296,9 @@ fn cost_rows(costs: [Cost]) -> List<List<Text>> {
     result[costs.size + 1],
     costs.sum(cost => cost.span().reference_ms()),
     costs.sum(cost => cost.span().other_ms()),
-    costs.sum(cost => cost.way_in().gain()),
-    costs.sum(cost => cost.turn().gain()),
-    costs.sum(cost => cost.way_out().gain()),
+    costs.sum(cost => cost.times.way_in().gain()),
+    costs.sum(cost => cost.times.turn().gain()),
+    costs.sum(cost => cost.times.way_out().gain()),
     costs.sum(cost => cost.span().stretched_gain()),
   )
 
@@ -320,9 +321,9 @@ fn summed_costs(name: Str, costs: [Cost]) -> List<Text> {
     "",
     "{costs.sum(cost => cost.span().reference_ms())}",
     "{costs.sum(cost => cost.span().other_ms())}",
-    signed(costs.sum(cost => cost.way_in().gain())),
-    signed(costs.sum(cost => cost.turn().gain())),
-    signed(costs.sum(cost => cost.way_out().gain())),
+    signed(costs.sum(cost => cost.times.way_in().gain())),
+    signed(costs.sum(cost => cost.times.turn().gain())),
+    signed(costs.sum(cost => cost.times.way_out().gain())),
     signed(costs.sum(cost => cost.span().gain())),
     signed(costs.sum(cost => cost.span().stretched_gain())),
   ]
@@ -337,9 +338,9 @@ fn cost_row(cost: Cost) -> List<Text> {
     cost.to.to_fixed(0),
     "{cost.span().reference_ms()}",
     "{cost.span().other_ms()}",
-    signed(cost.way_in().gain()),
-    signed(cost.turn().gain()),
-    signed(cost.way_out().gain()),
+    signed(cost.times.way_in().gain()),
+    signed(cost.times.turn().gain()),
+    signed(cost.times.way_out().gain()),
     signed(cost.span().gain()),
     signed(cost.span().stretched_gain()),
   ]
