@@ -31,7 +31,8 @@ pub fn Times.way_out(self) -> Span { Span { start: @exit, end: @end } }
 // How the laps did in one corner, or on the run to the first.
 pub data Cost {
   name: Text,
-  from: F64,  // in meters on the map
+  is_corner: Bool,  // false for the run to the first
+  from: F64,        // in meters on the map
   to: F64,
   times: Times,
   is_uncertain: Bool,  // either lap has readings missing here, or where its end is counted back
@@ -144,6 +145,7 @@ pub fn compare(
   times = place_marks(corners, track.length, pinned, paired, whole_lap)
   costs = List.filled_by(corners.size, k => Cost {
     name: corners[k].name,
+    is_corner: k > 0 or not has_run_up(track),
     from: corners[k].brake,
     to: corners.get(k + 1)?.brake else track.length,
     times: times[k],
@@ -186,9 +188,12 @@ fn rests_on_gap(times: Times, next: read Times?, paired: Pairing, missing: Gaps)
     or (next is some(corner) and missing.touch(paired.counted_across(corner.brake, corner.turn_in)))
 }
 
-// Any run to the first braking point counts as the way out of a corner that ends at the start line.
+// Whether there's any track before the first braking point.
+fn has_run_up(track: TrackMap) -> Bool { track.corners[0].brake != 0.0 }
+
+// That run counts as the way out of a corner that ends at the start line.
 fn from_start(track: TrackMap) -> List<Corner> {
-  if track.corners[0].brake == 0.0 { return track.corners }
+  if not has_run_up(track) { return track.corners }
   [Corner { name: "start", brake: 0.0, turn_in: 0.0, exit: 0.0 }] + track.corners
 }
 

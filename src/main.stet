@@ -65,7 +65,7 @@ fn run(options: Options) {
   // order.
   claim if succeeds and options.map is none {
     any comparison.compare(ours, theirs, _) returned compared {
-      io.printed() == report.text(ours, theirs, compared, options.least_ms()).bytes
+      io.printed() == report.by_section(ours, theirs, compared, options.least_ms()).bytes
     }
   }
 
@@ -89,7 +89,7 @@ fn run(options: Options) {
       fail Failure.bad_input("{refusal}")
     }
 
-    report.text(reference, other, found, options.least_ms())
+    report.by_section(reference, other, found, options.least_ms())
   }
 
   io.write_stdout(text) catch e { fail Failure.write_failed("the output is incomplete: {e}") }
