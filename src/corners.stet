@@ -54,6 +54,12 @@ spec fn Times.respects_line(self, ours: Int, theirs: Int) -> Bool {
     and @end.respects_line(ours, theirs)
 }
 
+spec fn Times.respects_anchors(self, laps: Grid) -> Bool {
+  every anchor in laps.anchors {
+    @respects_line(laps.reference[anchor.reference].time, laps.other[anchor.other].time)
+  }
+}
+
 spec fn Times.touches_gap(self, reference: Lap, other: Lap) -> Bool {
   gaps.in_either(reference, other, Span { start: @brake, end: @end })
 }
@@ -152,7 +158,31 @@ pub fn compare(
     is_uncertain: rests_on_gap(times[k], times.get(k + 1), paired, missing),
   })
 
+  proof gains_add_up(costs)
   Breakdown { whole, costs, pins: pinned.names() }
+}
+
+// Rows that follow on from each other gain as much as the span from the first to the last.
+proof fn gains_add_up(costs: [Cost]) {
+  require costs.size >= 1
+  require every i in 1..costs.size { costs[i - 1].times.end == costs[i].times.brake }
+
+  spec joined = Span { start: costs[0].times.brake, end: costs[costs.size - 1].times.end }
+  claim costs.sum(cost => cost.span().gain()) == joined.gain()
+  claim costs.sum(cost => cost.span().stretched_gain()) == joined.stretched_gain()
+
+  if costs.size > 1 { gains_add_up(costs[..costs.size - 1]) }
+}
+
+// Whether all that the marks are placed by ends at the finish, so that none can be beyond it.
+spec fn all_end_at(finish: Passing, pinned: Pinned, paired: Pairing) -> Bool {
+  (points, rows) = (paired.whole.laps.other, paired.rows)
+  pinned.rows[pinned.rows.size - 1].time == finish.reference
+    and points[points.size - 1].time == finish.other
+    and finish.stretched == finish.other
+    and rows.size >= 1
+    and rows[rows.size - 1].time == finish.stretched
+    and progress.is_in_time_order(rows)
 }
 
 // Returns when the laps passed each corner's marks. `length` is the track's, in meters.
@@ -163,8 +193,27 @@ fn place_marks(
   paired: Pairing,
   whole_lap: Span,
 ) -> List<Times> {
+  spec laps = paired.whole.laps
+  spec start = whole_lap.start
+  spec finish = whole_lap.end
+  proved require corners.size >= 1 and start.precedes(finish)
+  proved require start.respects_anchors(laps) and finish.respects_anchors(laps)
+  proved require all_end_at(finish, pinned, paired)
+  claim result.size == corners.size
+  claim result[0].brake == start and result[result.size - 1].end == finish
+  claim every i in 1..result.size { result[i - 1].end == result[i].brake }
+  claim every times in result { times.runs_forward() and times.respects_anchors(laps) }
+
   var placed = List<Times>(), brake = whole_lap.start
   for k, corner in corners {
+    invariant placed.size == k
+    invariant brake == if k == 0 { start } else { placed[k - 1].end }
+    invariant brake.respects_anchors(laps) and brake.precedes(finish)
+    invariant if k == corners.size { brake == finish }
+    invariant if k > 0 { placed[0].brake == start }
+    invariant every times in placed { times.runs_forward() and times.respects_anchors(laps) }
+    invariant every i in 1..k { placed[i - 1].end == placed[i].brake }
+
     turn_in = paired.aligned(pinned.mark(corner.turn_in), brake)
     next_turn_in = pinned.mark(corners.get(k + 1)?.turn_in else length)
     exit = paired.exit(pinned.mark(corner.exit), next_turn_in, turn_in)

@@ -43,7 +43,17 @@ fn cells(shown: Table, least_ms: Int) -> List<List<Text>> {
 
   chosen = selection.choose(shown.rows, least_ms)
   var lines: List<List<Text>> = [headings(shown)]
-  for row in chosen.kept { lines.push(row_cells(shown.columns, row)) }
+  for at, row in chosen.kept {
+    invariant lines.size == at + 1
+    invariant every k, column in shown.columns {
+      if column == :gain {
+        lines[1..].sum(line => figure_in(line, k)) == chosen.kept[..at].sum(kept => kept.gain)
+      }
+    }
+
+    lines.push(row_cells(shown.columns, row))
+  }
+
   if not chosen.others.is_empty() {
     lines.push(sum_cells(shown.columns, "Others", chosen.others))
   }

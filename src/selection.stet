@@ -15,6 +15,12 @@ pub fn choose(rows: [Row], least_ms: Int) -> Selection {
     == rows.sum(row => row.gain)
   claim if least_ms == 0 { identical(result.kept, rows) and result.others.is_empty() }
 
+  prove every n in 0..=rows.size {
+    rows[..n].filter(row => stays(row, least_ms)).sum(row => row.gain)
+        + rows[..n].filter(row => not stays(row, least_ms)).sum(row => row.gain)
+      == rows[..n].sum(row => row.gain)
+  }
+
   left_out = rows.filter(row => not stays(row, least_ms))
   Selection {
     kept: rows.filter(row => stays(row, least_ms)),
