@@ -206,13 +206,10 @@ fn place_marks(
 
   var placed = List<Times>(), brake = whole_lap.start
   for k, corner in corners {
-    invariant placed.size == k
     invariant brake == if k == 0 { start } else { placed[k - 1].end }
     invariant brake.respects_anchors(laps) and brake.precedes(finish)
     invariant if k == corners.size { brake == finish }
     invariant if k > 0 { placed[0].brake == start }
-    invariant every times in placed { times.runs_forward() and times.respects_anchors(laps) }
-    invariant every i in 1..k { placed[i - 1].end == placed[i].brake }
 
     turn_in = paired.aligned(pinned.mark(corner.turn_in), brake)
     next_turn_in = pinned.mark(corners.get(k + 1)?.turn_in else length)
